@@ -1,0 +1,78 @@
+// What a model ships with, and the overrides that turn one such list into another.
+import sql
+
+pub type Section = program | setting
+pub Section is sql.Row
+
+// A program or a setting. One of each may have the same name.
+pub data Item { section: Section, name: Text }
+
+// Each program's version, and each setting's value.
+pub type Choices = Map<Item, Text>
+
+// Changes to inherited choices. An item whose value is none is left out.
+pub type Overrides = Map<Item, Text?>
+
+// What `item` ends up as, if it inherits `inherited`.
+pub spec fn overridden(inherited: Text?, overrides: Overrides, item: Item) -> Text? {
+  if overrides.get(item) is some(choice) { choice } else { inherited }
+}
+
+pub fn apply(take choices: Choices, overrides: Overrides) -> Choices {
+  claim every item: Item {
+    result.get(item) == overridden(choices.get(item), overrides, item)
+  }
+
+  var changed = choices
+  for item, choice in overrides {
+    if choice is some(value) { changed[item] = value } else { changed.swap_remove(item) }
+  }
+
+  changed
+}
+
+// Returns the fewest overrides that turn `inherited` into `wanted`.
+pub fn difference(inherited: Choices, wanted: Choices) -> Overrides {
+  claim every item: Item {
+    overridden(inherited.get(item), result, item) == wanted.get(item)
+  }
+
+  claim every item: Item {
+    result.has(item) == (inherited.get(item) != wanted.get(item))
+  }
+
+  var overrides = Overrides()
+  for item, value in wanted {
+    invariant every other: Item {
+      is_listed =
+        wanted.has(other) and not _rest.has(other) and inherited.get(other) != wanted.get(other)
+      overrides.get(other) == if is_listed { some(wanted.get(other)) } else { none }
+    }
+
+    if inherited.get(item) != value { overrides[item] = some(value) }
+  }
+
+  for item, _ in inherited {
+    invariant every other: Item {
+      is_listed =
+        (wanted.has(other) or not _rest.has(other)) and inherited.get(other) != wanted.get(other)
+      overrides.get(other) == if is_listed { some(wanted.get(other)) } else { none }
+    }
+
+    if not wanted.has(item) { overrides[item] = none }
+  }
+
+  overrides
+}
+
+// Returns those of `overrides` that change something.
+pub fn effective(overrides: Overrides, inherited: Choices) -> Overrides {
+  claim every item: Item {
+    overridden(inherited.get(item), result, item)
+      == overridden(inherited.get(item), overrides, item)
+  }
+
+  claim every item, choice in result { choice != inherited.get(item) and overrides.has(item) }
+
+  overrides.filter((item, choice) => choice != inherited.get(item))
+}
