@@ -1,0 +1,57 @@
+// The catalog as a value, and every way to change it.
+import ./choices { Choices, Item, Overrides, overridden }
+import ./tree { Kind, Node, Nodes, choice, keeps_choices }
+
+pub type Catalog { pub readonly nodes: Nodes = Map() }
+  // No profile inherits from itself.
+  claim tree.is_ordered(@nodes)
+
+  // Nothing keeps an override that changes nothing.
+  claim tree.is_tidy(@nodes)
+
+// Why a change can't be made. `name` is the profile or model that's in the way.
+pub data Refusal { reason: Reason, name: Text }
+pub type Reason = name_taken | unknown_profile | unknown_model
+
+// Fails unless the catalog has a node of this name and kind.
+pub fn Catalog.check_has(self, kind: Kind, name: Text) {
+  claim succeeds == tree.is_kind(@nodes, name, kind)
+
+  if tree.is_kind(@nodes, name, kind) { return }
+  reason: Reason = match kind {
+    :profile => :unknown_profile
+    :model => :unknown_model
+  }
+
+  fail Refusal { reason, name }
+}
+
+// The programs and settings that a profile or a model ends up with.
+pub fn Catalog.choices_at(self, place: Text?) -> Choices {
+  claim every item: Item { result.get(item) == choice(@nodes, place, item) }
+
+  tree.choices_at(@nodes, place)
+}
+
+// Overrides that would change nothing are dropped.
+pub fn Catalog.add(edit self, kind: Kind, name: Text, parent: Text?, overrides: Overrides) {
+  claim succeeds == (not (old @nodes).has(name) and tree.can_be_parent(old @nodes, parent))
+  claim keeps_choices(old @nodes, @nodes)
+  claim every other: Text {
+    other == name or identical(@nodes.get(other), (old @nodes).get(other))
+  }
+
+  claim if succeeds {
+    tree.is_kind(@nodes, name, kind) and @nodes[name].parent == parent and every item: Item {
+      choice(@nodes, name, item) == overridden(choice(old @nodes, parent, item), overrides, item)
+    }
+  }
+
+  if @nodes.has(name) { fail Refusal { reason: :name_taken, name } }
+  if parent is some(profile) { @check_has(:profile, profile) }
+
+  kept = choices.effective(overrides, @choices_at(parent))
+  rank = tree.rank_of(@nodes, parent) + 1
+  @nodes[name] = Node { kind, parent, overrides: kept, rank }
+  proof tree.choices_are_kept(old @nodes, @nodes)
+}

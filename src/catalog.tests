@@ -1,0 +1,38 @@
+import ./examples { choices_of, overrides_of }
+
+// base has office, which has the models desk and tower. solo is a model with no parent.
+fn sample() -> Catalog {
+  var catalog = Catalog {}
+  catalog.add(:profile, "base", none, overrides_of("browser=1 game=1"))
+  catalog.add(:profile, "office", "base", overrides_of("game=- mail=1"))
+  catalog.add(:model, "desk", "office", overrides_of("browser=2"))
+  catalog.add(:model, "tower", "office", overrides_of("game=1"))
+  catalog.add(:model, "solo", none, overrides_of("browser=2"))
+  catalog
+}
+
+fn Catalog.has_node(self, name: Str, parent: Text?, overrides: Str) -> Bool {
+  @nodes[name].parent == parent and @nodes[name].overrides == overrides_of(overrides)
+}
+
+test "the nearest override wins" {
+  catalog = sample()
+  expect catalog.choices_at("desk") == choices_of("browser=2 mail=1")
+  expect catalog.choices_at("tower") == choices_of("browser=1 game=1 mail=1")
+  expect catalog.choices_at("solo") == choices_of("browser=2")
+}
+
+test "a new model keeps only the overrides that change something" {
+  var catalog = sample()
+  catalog.add(:model, "mini", "office", overrides_of("browser=1 game=- mail=2"))
+  expect catalog.has_node("mini", "office", "mail=2")
+}
+
+test "a name is used once, and a parent is a profile that's already there" {
+  var catalog = sample()
+  expect catalog.add(:model, "base", none, Map()) fails Refusal { reason: :name_taken, .. }
+  expect catalog.add(:profile, "new", each("desk", "new"), Map()) fails Refusal {
+    reason: :unknown_profile,
+    ..,
+  }
+}

@@ -1,0 +1,57 @@
+part of tree
+
+// Each node that's in both trees, given what its new parent used to end up with, would end up as
+// it used to. Unlike `keeps_choices`, this can be seen one node at a time.
+pub spec fn fits_old_choices(before: Nodes, after: Nodes) -> Bool {
+  every name, node in after {
+    if before.has(name) {
+      can_be_parent(before, node.parent) and every item: Item {
+        overridden(choice(before, node.parent, item), node.overrides, item) == choice(before, name, item)
+      }
+    }
+  }
+}
+
+proof fn choice_is_kept(before: Nodes, after: Nodes, name: Text, item: Item) {
+  require is_ordered(after), fits_old_choices(before, after), before.has(name), after.has(name)
+  claim choice(after, name, item) == choice(before, name, item)
+  decreases rank_of(after, name)
+
+  if after[name].parent is some(parent) { choice_is_kept(before, after, parent, item) }
+}
+
+pub proof fn choices_are_kept(before: Nodes, after: Nodes) {
+  require is_ordered(after), fits_old_choices(before, after)
+  claim keeps_choices(before, after)
+
+  prove every name: Text {
+    every item: Item {
+      if before.has(name) and after.has(name) {
+        choice(after, name, item) == choice(before, name, item)
+      }
+    }
+  } by { choice_is_kept(before, after, name, item) }
+}
+
+// The place that's reached by following `steps` parents. This doesn't look at ranks.
+spec fn ancestor(nodes: Nodes, place: Text?, steps: Int) -> Text? {
+  if steps <= 0 { return place }
+  name = ancestor(nodes, place, steps - 1) else return none
+  node = nodes.get(name) else return none
+  node.parent
+}
+
+proof fn ancestors_rank_lower(nodes: Nodes, name: Text, steps: Int) {
+  require is_ordered(nodes), steps >= 1
+  claim if ancestor(nodes, name, steps) is some(above) { rank_of(nodes, above) < rank_of(nodes, name) }
+
+  if steps > 1 { ancestors_rank_lower(nodes, name, steps - 1) }
+}
+
+// No profile inherits from itself, however many parents lie between.
+pub proof fn has_no_loop(nodes: Nodes, name: Text, steps: Int) {
+  require is_ordered(nodes), steps >= 1
+  claim ancestor(nodes, name, steps) != name
+
+  ancestors_rank_lower(nodes, name, steps)
+}
