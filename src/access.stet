@@ -6,6 +6,7 @@ import sql { Row }
 import server/auth
 import server/http { SignedIn, Staff }
 import server/tables
+import server/verbs
 
 // In order of rank, since the library knows a role by its number.
 pub type Role = approver | engineer | admin
@@ -13,6 +14,7 @@ pub Role is Json
 pub Role is Row
 
 pub type Reader = SignedIn<Text>
+pub type Engineer = verbs.HasRole<Text, 1>  // An engineer or an admin.
 pub type Admin = Staff<Text>
 
 // The first migration adds this account, which is an admin.

@@ -13,6 +13,8 @@ pub type Catalog { pub readonly nodes: Nodes = Map() }
 pub data Refusal { reason: Reason, name: Text }
 pub type Reason = name_taken | unknown_profile | unknown_model
 
+pub fn Catalog.new() -> Catalog { Catalog {} }
+
 // Fails unless the catalog has a node of this name and kind.
 pub fn Catalog.check_has(self, kind: Kind, name: Text) {
   claim succeeds == tree.is_kind(@nodes, name, kind)

@@ -33,5 +33,22 @@ pub Migrations is db.Schema {
         create index node_by_parent on node (parent)
         """,
     ),
+    db.step(
+      "create_entry",
+      """
+        create table entry (
+          node text not null references node on delete cascade,
+          section text not null check (section in ('program', 'setting')),
+          item text not null,
+          value text,
+          primary key (node, section, item))
+        """,
+    ),
+
+    // Every change to the catalog begins by updating this one row, which makes it the lock.
+    db.step(
+      "create_catalog",
+      "create table catalog (version bigint not null); insert into catalog values (0)",
+    ),
   ]
 }

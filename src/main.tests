@@ -2,7 +2,7 @@
 import json
 import keys { FakeKeys }
 import server/db { Schema }
-import server/scenarios { TestClient, anonymous, as_user }
+import server/scenarios { Reply, TestClient, anonymous, as_user, kill, start }
 import server/test_db
 
 with scenarios
@@ -35,5 +35,88 @@ test "only admins hand out tokens, and a new token ends the last one" {
     expect ann.post("/accounts/2/token", "").status() == 403
     expect admin().post("/accounts/2/token", "").status() == 201
     expect ann.get("/profiles").status() == 401
+  })
+}
+
+// base has office, which has the models desk and tower. solo is a model with no parent.
+fn add_sample(engineer: TestClient) {
+  for (path, body) in [
+    ("/profiles", `{"name":"base","programs":{"browser":"1","game":"1"},"settings":{"lang":"en"}}`),
+    ("/profiles", `{"name":"office","parent":"base","programs":{"game":null,"mail":"1"}}`),
+    ("/models", `{"name":"desk","parent":"office","programs":{"browser":"2","mail":"1"}}`),
+    ("/models", `{"name":"tower","parent":"office","settings":{"lang":"de","mail":"off"}}`),
+    ("/models", `{"name":"solo","programs":{"browser":"2"}}`),
+  ] {
+    expect engineer.post(path, body).status() == 201
+  }
+}
+
+// Gives the scene an engineer, and a catalog that holds the sample.
+fn with_sample(scene: fn(TestClient)) {
+  with_server(() => {
+    ann = add_account("ann", :engineer)
+    add_sample(ann)
+    scene(ann)
+  })
+}
+
+fn is_refused(reply: Reply, status: Int, code: Str, name: Str) -> Bool {
+  reply.status() == status and reply.text_at("code") == code and reply.text_at("name") == name
+}
+
+test "a model shows its overrides and what it ships with, after a restart too" {
+  with_sample(ann => {
+    kill()
+    start([])
+    desk = ann.get("/models/desk")
+    expect desk.text_at("parent") == "office"
+    expect desk.json_at("overrides") == `{"programs":{"browser":"2"},"settings":{}}`
+    expect desk.json_at("final")
+      == `{"programs":{"browser":"2","mail":"1"},"settings":{"lang":"en"}}`
+    expect ann.get("/profiles/office").json_at("overrides.programs") == `{"game":null,"mail":"1"}`
+    expect ann.get("/models/tower").json_at("final")
+      == `{"programs":{"browser":"1","mail":"1"},"settings":{"lang":"de","mail":"off"}}`
+  })
+}
+
+test "lists are in order of name, and can be narrowed to one parent" {
+  with_sample(ann => {
+    expect ann.get("/profiles").json_at("items")
+      == `[{"name":"base","parent":null},{"name":"office","parent":"base"}]`
+    first = ann.get("/models?parent=office&limit=1")
+    expect first.text_at("items.0.name") == "desk"
+    expect ann.get("/models?parent=office&after={first.text_at("next")}").json_at("items")
+      == `[{"name":"tower","parent":"office"}]`
+  })
+}
+
+test "a refusal says which name is at fault" {
+  with_sample(ann => {
+    expect is_refused(ann.post("/models", `{"name":"base"}`), 409, "name_taken", "base")
+    under_model = ann.post("/models", `{"name":"mini","parent":"desk"}`)
+    expect is_refused(under_model, 404, "unknown_profile", "desk")
+    expect is_refused(ann.get("/models/base"), 404, "unknown_model", "base")
+  })
+}
+
+test "a name is refused unless it can be used in a path" {
+  with_server(() => {
+    for name in ["", ".", "..", "a/b", "a\\b", "a\nb", "a".repeat(101)] {
+      expect admin().post("/models", json.object().text("name", name).finish()).status() == 400
+    }
+
+    for name in [
+      "Pad X1 (Gen 9)",
+      "50% off?",
+      "a%2Fb",
+      "...",
+      " ",
+      "NULL",
+      `{"a",b}`,
+      "é".repeat(100),
+    ] {
+      expect admin().post("/models", json.object().text("name", name).finish()).status() == 201
+      expect admin().get("/models/{name.percent_encode()}").text_at("name") == name
+    }
   })
 }

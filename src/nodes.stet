@@ -1,20 +1,104 @@
 // The routes for profiles and models.
 import json { Json }
 import sql { Row }
-import server/db { Page }
-import server/http
+import server/db { Page, Tx }
+import server/http { Created }
 import server/owned
+import server/row_ids { Id }
 import server/verbs { Verbs }
-import ./access { Reader }
-import ./storage
+import ./access { Engineer, Reader }
+import ./catalog { Catalog }
+import ./refusals
+import ./storage { Scope }
+import ./tree { Kind }
+import ./wire { Listing, Name, Values }
 
-pub fn add_routes(edit router: http.Router<Text>) { router.read("GET /profiles", list_profiles) }
+pub fn add_routes(edit router: http.Router<Text>) {
+  router.read("GET /profiles", list_profiles)
+  router.query("GET /profiles/:name", show_profile)
+  router.change("POST /profiles", add_profile)
+
+  router.read("GET /models", list_models)
+  router.query("GET /models/:name", show_model)
+  router.change("POST /models", add_model)
+}
+
+// ## Listing
 
 type Paging = owned.Wanted<500>
+data Filter is http.Query { parent: Name? = none }
 
 data Listed is Row { name: Text, parent: Text? }
 Listed is Json { writes_null = true }
 
-fn list_profiles(_: Reader, paging: Paging) -> Page<Listed> {
-  db.page<Listed>(storage.nodes().where("kind = 'profile'"), "name", paging.page())
+fn list_profiles(_: Reader, filter: Filter, paging: Paging) -> Page<Listed> {
+  list(:profile, filter, paging)
+}
+
+fn list_models(_: Reader, filter: Filter, paging: Paging) -> Page<Listed> {
+  list(:model, filter, paging)
+}
+
+fn list(kind: Kind, filter: Filter, paging: Paging) -> Page<Listed> {
+  var rows = storage.nodes().where("kind = {kind}")
+  if filter.parent is some(parent) { rows = rows.where("parent = {parent}") }
+  db.page<Listed>(rows, "name", paging.page())
+}
+
+// ## Showing
+
+data View { name: Id<storage.Nodes>, parent: Text?, overrides: Listing, final: Listing }
+View is Json { writes_null = true }
+
+View is row_ids.Searchable {
+  skip parent
+  skip overrides
+  skip final
+}
+
+fn show_profile(_: Reader, edit tx: Tx, name: Name) -> View { show(edit tx, :profile, name) }
+fn show_model(_: Reader, edit tx: Tx, name: Name) -> View { show(edit tx, :model, name) }
+
+fn show(edit tx: Tx, kind: Kind, name: Text) -> View {
+  catalog = storage.load(edit tx, Scope { names: [name] })
+  catalog.check_has(kind, name) catch refusal { fail refusals.to_error(refusal) }
+  view_of(catalog, name)
+}
+
+fn view_of(catalog: Catalog, name: Text) -> View {
+  node = catalog.nodes[name]
+  final = Listing.of_choices(catalog.choices_at(name))
+  View {
+    name: Id<storage.Nodes>(name),
+    parent: node.parent,
+    overrides: Listing.of(node.overrides),
+    final,
+  }
+}
+
+// ## Adding
+
+data NewNode is Json {
+  name: Name,
+  parent: Name? = none,
+  programs: Values = Map(),
+  settings: Values = Map(),
+}
+
+fn add_profile(engineer: Engineer, edit tx: Tx, new: NewNode) -> Created<View> {
+  add(engineer, edit tx, :profile, new)
+}
+
+fn add_model(engineer: Engineer, edit tx: Tx, new: NewNode) -> Created<View> {
+  add(engineer, edit tx, :model, new)
+}
+
+fn add(engineer: Engineer, edit tx: Tx, kind: Kind, new: NewNode) -> Created<View> {
+  overrides = Listing { programs: new.programs, settings: new.settings }.overrides()
+  var scope = Scope { names: [new.name] }
+  if new.parent is some(parent) { scope.names.push(parent) }
+  storage.update(edit tx, engineer, scope, catalog => {
+    catalog.add(kind, new.name, new.parent, overrides)
+    Created(view_of(catalog, new.name))
+  })
 }

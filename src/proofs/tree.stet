@@ -6,7 +6,8 @@ pub spec fn fits_old_choices(before: Nodes, after: Nodes) -> Bool {
   every name, node in after {
     if before.has(name) {
       can_be_parent(before, node.parent) and every item: Item {
-        overridden(choice(before, node.parent, item), node.overrides, item) == choice(before, name, item)
+        overridden(choice(before, node.parent, item), node.overrides, item)
+          == choice(before, name, item)
       }
     }
   }
@@ -30,7 +31,9 @@ pub proof fn choices_are_kept(before: Nodes, after: Nodes) {
         choice(after, name, item) == choice(before, name, item)
       }
     }
-  } by { choice_is_kept(before, after, name, item) }
+  } by {
+    choice_is_kept(before, after, name, item)
+  }
 }
 
 // The place that's reached by following `steps` parents. This doesn't look at ranks.
@@ -43,7 +46,9 @@ spec fn ancestor(nodes: Nodes, place: Text?, steps: Int) -> Text? {
 
 proof fn ancestors_rank_lower(nodes: Nodes, name: Text, steps: Int) {
   require is_ordered(nodes), steps >= 1
-  claim if ancestor(nodes, name, steps) is some(above) { rank_of(nodes, above) < rank_of(nodes, name) }
+  claim if ancestor(nodes, name, steps) is some(above) {
+    rank_of(nodes, above) < rank_of(nodes, name)
+  }
 
   if steps > 1 { ancestors_rank_lower(nodes, name, steps - 1) }
 }
