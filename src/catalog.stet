@@ -57,3 +57,27 @@ pub fn Catalog.add(edit self, kind: Kind, name: Text, parent: Text?, overrides: 
   @nodes[name] = Node { kind, parent, overrides: kept, rank }
   proof tree.choices_are_kept(old @nodes, @nodes)
 }
+
+// Changes what a profile or a model ends up with. All that inherits those items changes with it, so
+// an override further down may no longer change anything, and is then dropped.
+pub fn Catalog.change_choices(edit self, kind: Kind, name: Text, changes: Overrides) {
+  claim succeeds == tree.is_kind(old @nodes, name, kind)
+
+  @check_has(kind, name)
+  var changed = copy @nodes
+  edit node = changed[name]
+  for item, value in changes { node.overrides[item] = value }
+  @nodes = tree.tidied(changed)
+}
+
+pub fn Catalog.remove_model(edit self, name: Text) {
+  claim succeeds == tree.is_kind(old @nodes, name, :model)
+  claim keeps_choices(old @nodes, @nodes)
+  claim every other: Text {
+    @nodes.has(other) == ((old @nodes).has(other) and (fails or other != name))
+  }
+
+  @check_has(:model, name)
+  @nodes.swap_remove(name)
+  proof tree.choices_are_kept(old @nodes, @nodes)
+}

@@ -36,3 +36,20 @@ test "a name is used once, and a parent is a profile that's already there" {
     ..,
   }
 }
+
+test "a profile's change reaches all that's below it, unless it's overridden" {
+  var catalog = sample()
+  catalog.change_choices(:profile, "base", overrides_of("browser=3 clock=1"))
+  expect catalog.choices_at("desk") == choices_of("browser=2 clock=1 mail=1")
+  expect catalog.choices_at("tower") == choices_of("browser=3 clock=1 game=1 mail=1")
+  expect catalog.choices_at("solo") == choices_of("browser=2")
+}
+
+test "an override is dropped once a profile above agrees with it" {
+  var catalog = sample()
+  catalog.change_choices(:profile, "base", overrides_of("browser=2 game=-"))
+  expect catalog.has_node("base", none, "browser=2")
+  expect catalog.has_node("office", "base", "mail=1")
+  expect catalog.has_node("desk", "office", "")
+  expect catalog.has_node("tower", "office", "game=1")
+}

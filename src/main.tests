@@ -120,3 +120,31 @@ test "a name is refused unless it can be used in a path" {
     }
   })
 }
+
+test "a profile's change reaches its models, and drops the overrides that now agree with it" {
+  with_sample(ann => {
+    changed = ann.patch("/profiles/base", `{"programs":{"browser":"2"},"settings":{"lang":null}}`)
+    expect changed.json_at("final") == `{"programs":{"browser":"2","game":"1"},"settings":{}}`
+    expect ann.get("/models/desk").json_at("overrides") == `{"programs":{},"settings":{}}`
+    expect ann.get("/models/tower").json_at("final")
+      == `{"programs":{"browser":"2","mail":"1"},"settings":{"lang":"de","mail":"off"}}`
+  })
+}
+
+test "a model inherits an item again once it's given the inherited value" {
+  with_sample(ann => {
+    changed = ann.patch("/models/tower", `{"settings":{"lang":"en"}}`)
+    expect changed.json_at("overrides.settings") == `{"mail":"off"}`
+    expect is_refused(ann.patch("/models/base", `{}`), 404, "unknown_model", "base")
+  })
+}
+
+test "a model can be deleted, and its name used again" {
+  with_sample(ann => {
+    expect ann.delete("/models/desk").status() == 204
+    expect is_refused(ann.delete("/models/desk"), 404, "unknown_model", "desk")
+    expect is_refused(ann.delete("/models/office"), 404, "unknown_model", "office")
+    expect ann.post("/models", `{"name":"desk"}`).status() == 201
+    expect ann.get("/models/desk").json_at("final") == `{"programs":{},"settings":{}}`
+  })
+}

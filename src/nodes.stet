@@ -17,10 +17,13 @@ pub fn add_routes(edit router: http.Router<Text>) {
   router.read("GET /profiles", list_profiles)
   router.query("GET /profiles/:name", show_profile)
   router.change("POST /profiles", add_profile)
+  router.change("PATCH /profiles/:name", change_profile)
 
   router.read("GET /models", list_models)
   router.query("GET /models/:name", show_model)
   router.change("POST /models", add_model)
+  router.change("PATCH /models/:name", change_model)
+  router.change("DELETE /models/:name", remove_model)
 }
 
 // ## Listing
@@ -101,4 +104,27 @@ fn add(engineer: Engineer, edit tx: Tx, kind: Kind, new: NewNode) -> Created<Vie
     catalog.add(kind, new.name, new.parent, overrides)
     Created(view_of(catalog, new.name))
   })
+}
+
+// ## Changing
+// A request says what some items should end up as, and not which overrides to keep. So it means the
+// same if someone has reorganized the profiles since its sender last looked.
+
+fn change_profile(engineer: Engineer, edit tx: Tx, name: Name, changes: Listing) -> View {
+  change(engineer, edit tx, :profile, name, changes)
+}
+
+fn change_model(engineer: Engineer, edit tx: Tx, name: Name, changes: Listing) -> View {
+  change(engineer, edit tx, :model, name, changes)
+}
+
+fn change(engineer: Engineer, edit tx: Tx, kind: Kind, name: Text, changes: Listing) -> View {
+  storage.update(edit tx, engineer, Scope { subtree: name }, catalog => {
+    catalog.change_choices(kind, name, changes.overrides())
+    view_of(catalog, name)
+  })
+}
+
+fn remove_model(engineer: Engineer, edit tx: Tx, name: Name) {
+  storage.update(edit tx, engineer, Scope { names: [name] }, catalog => catalog.remove_model(name))
 }

@@ -34,14 +34,20 @@ pub fn nodes() -> sql.Rows<Nodes> { Nodes.rows().read_only() }
 
 // The part of the catalog that a request needs. All that's above it is loaded too, so the part is a
 // catalog in its own right. A name that nothing has is ignored.
-pub data Scope { names: List<Text> }
+pub data Scope {
+  names: List<Text> = [],
+  subtree: Text? = none,  // This is loaded with all that's below it.
+}
 
 pub fn load(edit tx: Tx, scope: Scope) -> Catalog {
   rows = tx.all<NodeRow>("""
-    with recursive needed (name) as (
-      select unnest({scope.names}::text[])
-      union
-      select node.parent from {Nodes.rows()} join needed using (name))
+    with recursive
+      below (name) as (
+        select {scope.subtree}::text
+        union select node.name from {Nodes.rows()} join below on node.parent = below.name),
+      needed (name) as (
+        select unnest({scope.names}::text[]) union select name from below
+        union select node.parent from {Nodes.rows()} join needed using (name))
     select name, kind, parent from {Nodes.rows()} join needed using (name)
     """)
   names = rows.map(node => copy node.name)

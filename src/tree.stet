@@ -69,3 +69,27 @@ pub fn choices_at(nodes: Nodes, place: Text?) -> Choices {
   node = nodes[name]
   choices.apply(choices_at(nodes, node.parent), node.overrides)
 }
+
+// Drops each override that changes nothing.
+pub fn tidied(nodes: Nodes) -> Nodes {
+  proved require is_ordered(nodes)
+  claim is_ordered(result) and is_tidy(result) and keeps_choices(nodes, result)
+  claim every name: Text { result.has(name) == nodes.has(name) }
+
+  var tidy = copy nodes
+  for name, node in nodes {
+    invariant every other: Text { tidy.has(other) == nodes.has(other) }
+    invariant every other, was in nodes {
+      if _rest.has(other) {
+        identical(tidy[other], was)
+      } else {
+        is_tidied(nodes, was, tidy[other])
+      }
+    }
+
+    tidy[name].overrides = choices.effective(node.overrides, choices_at(nodes, node.parent))
+  }
+
+  proof choices_are_kept(nodes, tidy)
+  tidy
+}

@@ -13,6 +13,15 @@ pub spec fn fits_old_choices(before: Nodes, after: Nodes) -> Bool {
   }
 }
 
+// `now` is `was` without the overrides that change nothing in `nodes`.
+spec fn is_tidied(nodes: Nodes, was: Node, now: Node) -> Bool {
+  now.kind == was.kind and now.parent == was.parent and now.rank == was.rank and every item: Item {
+    inherited = choice(nodes, was.parent, item)
+    wanted = overridden(inherited, was.overrides, item)
+    now.overrides.get(item) == if wanted == inherited { none } else { some(wanted) }
+  }
+}
+
 proof fn choice_is_kept(before: Nodes, after: Nodes, name: Text, item: Item) {
   require is_ordered(after), fits_old_choices(before, after), before.has(name), after.has(name)
   claim choice(after, name, item) == choice(before, name, item)
