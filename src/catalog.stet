@@ -11,7 +11,7 @@ pub type Catalog { pub readonly nodes: Nodes = Map() }
 
 // Why a change can't be made. `name` is the profile or model that's in the way.
 pub data Refusal { reason: Reason, name: Text }
-pub type Reason = name_taken | unknown_profile | unknown_model
+pub type Reason = name_taken | unknown_name | unknown_profile | unknown_model | would_loop
 
 pub fn Catalog.new() -> Catalog { Catalog {} }
 
@@ -79,5 +79,26 @@ pub fn Catalog.remove_model(edit self, name: Text) {
 
   @check_has(:model, name)
   @nodes.swap_remove(name)
+  proof tree.choices_are_kept(old @nodes, @nodes)
+}
+
+// Gives a profile or a model another parent. What it used to inherit is pushed down into its own
+// overrides, so it ends up with the same choices, and so does all that's below it.
+pub fn Catalog.move(edit self, name: Text, parent: Text?) {
+  claim keeps_choices(old @nodes, @nodes) and tree.only_moves(old @nodes, @nodes, name)
+  claim if succeeds { @nodes[name].parent == parent }
+  claim succeeds
+    == ((old @nodes).has(name)
+      and tree.can_be_parent(old @nodes, parent)
+      and not tree.is_under(old @nodes, parent, name))
+
+  if not @nodes.has(name) { fail Refusal { reason: :unknown_name, name } }
+  if parent is some(profile) { @check_has(:profile, profile) }
+  if tree.leads_to(@nodes, parent, name) { fail Refusal { reason: :would_loop, name } }
+
+  overrides = choices.difference(@choices_at(parent), @choices_at(name))
+  tree.rank_above(edit @nodes, name, tree.rank_of(@nodes, parent))
+  @nodes[name].parent = parent
+  @nodes[name].overrides = overrides
   proof tree.choices_are_kept(old @nodes, @nodes)
 }

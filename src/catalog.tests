@@ -53,3 +53,39 @@ test "an override is dropped once a profile above agrees with it" {
   expect catalog.has_node("desk", "office", "")
   expect catalog.has_node("tower", "office", "game=1")
 }
+
+test "a moved profile takes over what it used to inherit, and its models are left alone" {
+  var catalog = sample()
+  catalog.add(:profile, "other", none, overrides_of("mail=1 clock=1"))
+  catalog.move("office", "other")
+  expect catalog.has_node("office", "other", "browser=1 clock=-")
+  expect catalog.has_node("desk", "office", "browser=2")
+  expect catalog.choices_at("tower") == sample().choices_at("tower")
+}
+
+test "a profile can move under one that used to be below it" {
+  var catalog = sample()
+  catalog.move("office", none)
+  catalog.move("base", "office")
+  catalog.move("solo", "base")
+  expect catalog.has_node("base", "office", "game=1 mail=-")
+  expect catalog.has_node("solo", "base", "browser=2 game=-")
+}
+
+test "a profile can't move under itself, or under anything that inherits from it" {
+  var catalog = sample()
+  catalog.add(:profile, "lowest", "office", Map())
+  expect catalog.move("base", each("base", "office", "lowest")) fails Refusal {
+    reason: :would_loop,
+    ..,
+  }
+}
+
+test "a move needs something to move, and a profile to move it to" {
+  var catalog = sample()
+  expect catalog.move("nothing", none) fails Refusal { reason: :unknown_name, .. }
+  expect catalog.move("solo", each("desk", "nothing")) fails Refusal {
+    reason: :unknown_profile,
+    ..,
+  }
+}

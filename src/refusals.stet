@@ -5,14 +5,16 @@ import server/http
 import ./catalog { Reason, Refusal }
 
 table status_of(reason: Reason) -> u16 {
-  :unknown_profile or :unknown_model => 404
-  :name_taken                        => 409
+  :unknown_name or :unknown_profile or :unknown_model => 404
+  :name_taken or :would_loop                          => 409
 }
 
 table sentence_of(reason: Reason) -> Literal {
   :name_taken      => "A profile or a model already has that name."
   :unknown_profile => "There's no profile of that name."
   :unknown_model   => "There's no model of that name."
+  :unknown_name    => "There's no profile or model of that name."
+  :would_loop      => "That profile would inherit from itself."
 }
 
 pub fn to_error(refusal: Refusal) -> error.Error {

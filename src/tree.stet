@@ -64,9 +64,13 @@ pub spec fn keeps_choices(before: Nodes, after: Nodes) -> Bool {
 pub fn choices_at(nodes: Nodes, place: Text?) -> Choices {
   proved require is_ordered(nodes)
   claim every item: Item { result.get(item) == choice(nodes, place, item) }
+  claim terminates
+  decreases rank_of(nodes, place)
 
   name = place else return Choices()
   node = nodes[name]
+
+  // allow(deep-input): there's one call for each profile above, and the stack holds far more.
   choices.apply(choices_at(nodes, node.parent), node.overrides)
 }
 
@@ -92,4 +96,85 @@ pub fn tidied(nodes: Nodes) -> Nodes {
 
   proof choices_are_kept(nodes, tidy)
   tidy
+}
+
+// Whether `place` is `top`, or inherits from it.
+pub spec fn is_under(nodes: Nodes, place: Text?, top: Text) -> Bool {
+  claim if result and nodes.has(top) { rank_of(nodes, top) <= rank_of(nodes, place) }
+  decreases max(rank_of(nodes, place), 0)
+
+  name = place else return false
+  if name == top { return true }
+  node = nodes.get(name) else return false
+  0 <= rank_of(nodes, node.parent) < node.rank and is_under(nodes, node.parent, top)
+}
+
+pub fn leads_to(nodes: Nodes, place: Text?, top: Text) -> Bool {
+  proved require is_ordered(nodes)
+  claim result == is_under(nodes, place, top)
+
+  var at = place
+  while at is some(name) {
+    invariant is_under(nodes, at, top) == is_under(nodes, place, top)
+
+    if name == top { return true }
+    at = nodes[name].parent
+  }
+
+  false
+}
+
+fn names_under(nodes: Nodes, top: Text) -> Set<Text> {
+  proved require is_ordered(nodes)
+  claim every name: Text {
+    result.has(name) == (nodes.has(name) and is_under(nodes, name, top))
+  }
+
+  var names = Set<Text>()
+  for name, _ in nodes {
+    if leads_to(nodes, name, top) { names.add(name) }
+  }
+
+  names
+}
+
+// Raises the ranks of `top` and all that's under it, so that it can be given a parent of `rank`.
+pub fn rank_above(edit nodes: Nodes, top: Text, rank: Int) {
+  proved require is_ordered(nodes) and nodes.has(top)
+  claim is_ordered(nodes) and nodes[top].rank > rank
+  claim every name: Text { nodes.has(name) == (old nodes).has(name) }
+  claim every name, was in old nodes {
+    identical(nodes[name], Node { ..was, rank: nodes[name].rank })
+      and (is_under(old nodes, name, top) or nodes[name].rank == was.rank)
+  }
+
+  if nodes[top].rank > rank { return }
+  rise = rank + 1 - nodes[top].rank
+
+  // Nothing is under a model, so there's no need to search.
+  if nodes[top].kind is :model {
+    nodes[top].rank += rise
+    return
+  }
+
+  raised = names_under(nodes, top)
+  for name in raised {
+    invariant every other: Text { nodes.has(other) == (old nodes).has(other) }
+    invariant every other, was in old nodes {
+      is_raised = is_under(old nodes, other, top) and not _rest.has(other)
+      identical(nodes[other], Node { ..was, rank: nodes[other].rank })
+        and nodes[other].rank == was.rank + if is_raised { rise } else { 0 }
+    }
+
+    nodes[name].rank += rise
+  }
+}
+
+// Whether `after` differs from `before` only in ranks, and in the parent and overrides of `moved`.
+pub spec fn only_moves(before: Nodes, after: Nodes, moved: Text) -> Bool {
+  (every name: Text { after.has(name) == before.has(name) }) and every name, was in before {
+    now = after[name]
+    now.kind == was.kind
+      and (name == moved or (now.parent == was.parent and identical(now.overrides, was.overrides)))
+  }
 }
