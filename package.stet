@@ -6,5 +6,5 @@ limits src/main.stet
   may connect to $DATABASE_URL
 
   // A statement can only name a table that one of these modules gives it.
-  only src/access, src/storage may use server/tables
+  only src/access, src/reorganizations, src/storage may use server/tables
   nobody may use db.unchecked

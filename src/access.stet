@@ -4,7 +4,9 @@ import json { Json }
 import keys
 import sql { Row }
 import server/auth
+import server/db { Tx }
 import server/http { SignedIn, Staff }
+import server/row
 import server/tables
 import server/verbs
 
@@ -47,4 +49,8 @@ Accounts is tables.OfMember {
 
 pub fn accounts_for_admin(admin: Admin) -> sql.Writable<Accounts, sql.Everyone> {
   Accounts.whole().for_staff(admin)
+}
+
+pub fn name_of(edit tx: Tx, engineer: Engineer) -> Text {
+  row.required(tx.one<Text>("select name from {Accounts.readable(engineer.caller.owner())}"))
 }

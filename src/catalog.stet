@@ -1,4 +1,5 @@
 // The catalog as a value, and every way to change it.
+import maps
 import ./choices { Choices, Item, Overrides, overridden }
 import ./tree { Kind, Node, Nodes, choice, keeps_choices }
 
@@ -33,6 +34,13 @@ pub fn Catalog.choices_at(self, place: Text?) -> Choices {
   claim every item: Item { result.get(item) == choice(@nodes, place, item) }
 
   tree.choices_at(@nodes, place)
+}
+
+// An entry is one override, of one profile or model.
+pub fn Catalog.entry_count(self) -> Int {
+  claim result == @nodes.values().sum(node => node.overrides.size)
+
+  Int(maps.sum(@nodes, node => node.overrides.size))
 }
 
 // Overrides that would change nothing are dropped.

@@ -50,5 +50,18 @@ pub Migrations is db.Schema {
       "create_catalog",
       "create table catalog (version bigint not null); insert into catalog values (0)",
     ),
+    db.step(
+      "create_reorganization",
+      """
+        create table reorganization (
+          id bigserial primary key,
+          made_at timestamptz not null default now(),
+          made_by text not null,
+          plan jsonb not null,
+          entries_before bigint not null,
+          entries_after bigint not null,
+          entries_saved bigint not null generated always as (entries_before - entries_after) stored)
+        """,
+    ),
   ]
 }

@@ -13,10 +13,12 @@ import ./accounts
 import ./database
 import ./nodes
 import ./refusals
+import ./reorganizations
 
 fn add_routes(edit router: http.Router<Text>) {
   accounts.add_routes(edit router)
   nodes.add_routes(edit router)
+  reorganizations.add_routes(edit router)
   router.health("/healthz", () => true)
 }
 

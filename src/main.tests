@@ -148,3 +148,39 @@ test "a model can be deleted, and its name used again" {
     expect ann.get("/models/desk").json_at("final") == `{"programs":{},"settings":{}}`
   })
 }
+
+fn what_ships(client: TestClient) -> List<Text> {
+  ["desk", "solo", "tower"].map(model => client.get("/models/{model}").json_at("final"))
+}
+
+fn counts_in(report: Reply) -> (Int, Int, Int) {
+  (report.int_at("entries_before"), report.int_at("entries_after"), report.int_at("entries_saved"))
+}
+
+test "approvers are told what each move saved or cost, newest first" {
+  with_sample(ann => {
+    (shipped, bo) = (what_ships(ann), add_account("bo", :approver))
+    to_top = ann.post("/reorganizations", `{"action":"move","name":"office"}`)
+    expect to_top.status() == 201 and counts_in(to_top) == (9, 10, -1)
+    expect ann.get("/profiles/office").json_at("overrides")
+      == `{"programs":{"browser":"1","mail":"1"},"settings":{"lang":"en"}}`
+    expect what_ships(ann) == shipped
+
+    back = `{"action":"move","name":"office","parent":"base"}`
+    expect counts_in(ann.post("/reorganizations", back)) == (10, 9, 1)
+    expect what_ships(ann) == shipped
+
+    history = bo.get("/reorganizations")
+    expect history.int_at("items.size") == 2 and history.json_at("items.0.plan") == back
+    expect history.text_at("items.0.made_by") == "ann"
+    expect bo.get("/reorganizations/{to_top.int_at("id")}").body == to_top.body
+  })
+}
+
+test "a move that would make a loop is refused, and isn't in the history" {
+  with_sample(ann => {
+    reply = ann.post("/reorganizations", `{"action":"move","name":"base","parent":"office"}`)
+    expect is_refused(reply, 409, "would_loop", "base")
+    expect ann.get("/reorganizations").int_at("items.size") == 0
+  })
+}

@@ -98,9 +98,7 @@ fn add_model(engineer: Engineer, edit tx: Tx, new: NewNode) -> Created<View> {
 
 fn add(engineer: Engineer, edit tx: Tx, kind: Kind, new: NewNode) -> Created<View> {
   overrides = Listing { programs: new.programs, settings: new.settings }.overrides()
-  var scope = Scope { names: [new.name] }
-  if new.parent is some(parent) { scope.names.push(parent) }
-  storage.update(edit tx, engineer, scope, catalog => {
+  storage.update(edit tx, engineer, Scope.of_child(new.name, new.parent), catalog => {
     catalog.add(kind, new.name, new.parent, overrides)
     Created(view_of(catalog, new.name))
   })

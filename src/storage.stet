@@ -39,6 +39,14 @@ pub data Scope {
   subtree: Text? = none,  // This is loaded with all that's below it.
 }
 
+pub fn Scope.of_child(name: Text, parent: Text?) -> Scope {
+  Scope { names: if parent is some(profile) { [name, profile] } else { [name] } }
+}
+
+pub fn entry_count(edit tx: Tx) -> Int {
+  row.required(tx.one<Int>("select count(*) from {Entries.rows()}"))
+}
+
 pub fn load(edit tx: Tx, scope: Scope) -> Catalog {
   rows = tx.all<NodeRow>("""
     with recursive

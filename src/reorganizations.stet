@@ -1,0 +1,73 @@
+// The routes that reorganize the catalog, and the history that tells approvers what each saved.
+import error
+import json { Json }
+import sql { Row }
+import server/db { Page, Tx }
+import server/http { Created }
+import server/owned
+import server/row
+import server/row_ids { Id }
+import server/tables
+import server/verbs { Verbs }
+import ./access { Engineer, Reader }
+import ./plans { Plan }
+import ./storage { Scope }
+
+pub fn add_routes(edit router: http.Router<Text>) {
+  router.change("POST /reorganizations", reorganize)
+  router.read("GET /reorganizations", list_reports)
+  router.read("GET /reorganizations/:id", show_report)
+}
+
+type Reports {}
+Reports is tables.Shared { name = "reorganization" }
+
+Reports is row_ids.Table {
+  Key = Int
+  fn column() -> row_ids.Column { Reports.whole().ids_in("id") }
+}
+
+// The counts are of the whole catalog's entries.
+data Report is Json, Row {
+  id: Id<Reports>,
+  made_at: Moment,
+  made_by: Text,
+  plan: json.AsText<Plan>,
+  entries_before: Int,
+  entries_after: Int,
+  entries_saved: Int,
+}
+
+Report is row_ids.Searchable { skip plan }
+
+fn scope_of(plan: Plan) -> Scope {
+  match plan {
+    :move(move) => Scope.of_child(move.name, move.parent)
+  }
+}
+
+fn reorganize(engineer: Engineer, edit tx: Tx, plan: Plan) -> Created<Report> {
+  saved = storage.update(
+    edit tx,
+    engineer,
+    scope_of(plan),
+    catalog => plans.carry_out(edit catalog, plan),
+  )
+  after = storage.entry_count(edit tx)
+  made_by = access.name_of(edit tx, engineer)
+  Created(row.required(tx.execute_one<Report>("""
+    insert into {Reports.rows()} (made_by, plan, entries_before, entries_after)
+    values ({made_by}, {json.AsText(copy plan)}, {after + saved}, {after})
+    returning *
+    """)))
+}
+
+type Paging = owned.Wanted<100>
+
+fn list_reports(_: Reader, paging: Paging) -> Page<Report> {
+  db.page<Report>(Reports.rows(), "id desc", paging.page())
+}
+
+fn show_report(_: Reader, id: Id<Reports>) -> Report {
+  error.found(db.find<Report>(Reports.rows(), id))
+}
