@@ -78,14 +78,17 @@ pub fn Catalog.change_choices(edit self, kind: Kind, name: Text, changes: Overri
   @nodes = tree.tidied(changed)
 }
 
-pub fn Catalog.remove_model(edit self, name: Text) {
-  claim succeeds == tree.is_kind(old @nodes, name, :model)
+// A profile's children have to be moved away first.
+pub fn Catalog.remove(edit self, kind: Kind, name: Text) {
+  proved require kind is :model or every _, node in @nodes { node.parent != name }
+  claim succeeds == tree.is_kind(old @nodes, name, kind)
   claim keeps_choices(old @nodes, @nodes)
+  claim if succeeds { not @nodes.has(name) }
   claim every other: Text {
-    @nodes.has(other) == ((old @nodes).has(other) and (fails or other != name))
+    (succeeds and other == name) or identical(@nodes.get(other), (old @nodes).get(other))
   }
 
-  @check_has(:model, name)
+  @check_has(kind, name)
   @nodes.swap_remove(name)
   proof tree.choices_are_kept(old @nodes, @nodes)
 }
@@ -93,7 +96,7 @@ pub fn Catalog.remove_model(edit self, name: Text) {
 // Gives a profile or a model another parent. What it used to inherit is pushed down into its own
 // overrides, so it ends up with the same choices, and so does all that's below it.
 pub fn Catalog.move(edit self, name: Text, parent: Text?) {
-  claim keeps_choices(old @nodes, @nodes) and tree.only_moves(old @nodes, @nodes, name)
+  claim keeps_choices(old @nodes, @nodes) and tree.only_moves(old @nodes, @nodes, [name])
   claim if succeeds { @nodes[name].parent == parent }
   claim succeeds
     == ((old @nodes).has(name)

@@ -1,19 +1,4 @@
-import ./examples { choices_of, overrides_of }
-
-// base has office, which has the models desk and tower. solo is a model with no parent.
-fn sample() -> Catalog {
-  var catalog = Catalog {}
-  catalog.add(:profile, "base", none, overrides_of("browser=1 game=1"))
-  catalog.add(:profile, "office", "base", overrides_of("game=- mail=1"))
-  catalog.add(:model, "desk", "office", overrides_of("browser=2"))
-  catalog.add(:model, "tower", "office", overrides_of("game=1"))
-  catalog.add(:model, "solo", none, overrides_of("browser=2"))
-  catalog
-}
-
-fn Catalog.has_node(self, name: Str, parent: Text?, overrides: Str) -> Bool {
-  @nodes[name].parent == parent and @nodes[name].overrides == overrides_of(overrides)
-}
+import ./examples { choices_of, has_node, overrides_of, sample }
 
 test "the nearest override wins" {
   catalog = sample()
@@ -25,7 +10,7 @@ test "the nearest override wins" {
 test "a new model keeps only the overrides that change something" {
   var catalog = sample()
   catalog.add(:model, "mini", "office", overrides_of("browser=1 game=- mail=2"))
-  expect catalog.has_node("mini", "office", "mail=2")
+  expect has_node(catalog, "mini", "office", "mail=2")
 }
 
 test "a name is used once, and a parent is a profile that's already there" {
@@ -48,18 +33,18 @@ test "a profile's change reaches all that's below it, unless it's overridden" {
 test "an override is dropped once a profile above agrees with it" {
   var catalog = sample()
   catalog.change_choices(:profile, "base", overrides_of("browser=2 game=-"))
-  expect catalog.has_node("base", none, "browser=2")
-  expect catalog.has_node("office", "base", "mail=1")
-  expect catalog.has_node("desk", "office", "")
-  expect catalog.has_node("tower", "office", "game=1")
+  expect has_node(catalog, "base", none, "browser=2")
+  expect has_node(catalog, "office", "base", "mail=1")
+  expect has_node(catalog, "desk", "office", "")
+  expect has_node(catalog, "tower", "office", "game=1")
 }
 
 test "a moved profile takes over what it used to inherit, and its models are left alone" {
   var catalog = sample()
   catalog.add(:profile, "other", none, overrides_of("mail=1 clock=1"))
   catalog.move("office", "other")
-  expect catalog.has_node("office", "other", "browser=1 clock=-")
-  expect catalog.has_node("desk", "office", "browser=2")
+  expect has_node(catalog, "office", "other", "browser=1 clock=-")
+  expect has_node(catalog, "desk", "office", "browser=2")
   expect catalog.choices_at("tower") == sample().choices_at("tower")
 }
 
@@ -68,8 +53,8 @@ test "a profile can move under one that used to be below it" {
   catalog.move("office", none)
   catalog.move("base", "office")
   catalog.move("solo", "base")
-  expect catalog.has_node("base", "office", "game=1 mail=-")
-  expect catalog.has_node("solo", "base", "browser=2 game=-")
+  expect has_node(catalog, "base", "office", "game=1 mail=-")
+  expect has_node(catalog, "solo", "base", "browser=2 game=-")
 }
 
 test "a profile can't move under itself, or under anything that inherits from it" {

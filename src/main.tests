@@ -184,3 +184,13 @@ test "a move that would make a loop is refused, and isn't in the history" {
     expect ann.get("/reorganizations").int_at("items.size") == 0
   })
 }
+
+test "dissolving a profile pushes its entries down to its children" {
+  with_sample(ann => {
+    (shipped, plan) = (what_ships(ann), `{"action":"dissolve","profile":"base"}`)
+    expect counts_in(ann.post("/reorganizations", plan)) == (9, 7, 2)
+    expect what_ships(ann) == shipped
+    expect ann.get("/profiles").json_at("items") == `[{"name":"office","parent":null}]`
+    expect is_refused(ann.post("/reorganizations", plan), 404, "unknown_profile", "base")
+  })
+}

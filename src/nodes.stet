@@ -124,5 +124,10 @@ fn change(engineer: Engineer, edit tx: Tx, kind: Kind, name: Text, changes: List
 }
 
 fn remove_model(engineer: Engineer, edit tx: Tx, name: Name) {
-  storage.update(edit tx, engineer, Scope { names: [name] }, catalog => catalog.remove_model(name))
+  storage.update(
+    edit tx,
+    engineer,
+    Scope { names: [name] },
+    catalog => catalog.remove(:model, name),
+  )
 }

@@ -2,15 +2,17 @@
 import json { Json }
 import ./catalog { Catalog }
 import ./choices { Item }
-import ./tree { Nodes, choice, is_kind }
+import ./tree { Nodes, choice, is_kind, keeps_choices, only_moves }
 import ./wire { Name }
 
-pub type Plan = move(Move)
+pub type Plan = dissolve(Dissolve) | move(Move)
 
 pub Plan is Json {
   tag = :member("action")
   is_saved = true
 }
+
+pub data Dissolve { profile: Name }
 
 // Without a parent, it moves to the top.
 pub data Move { name: Name, parent: Name? = none }
@@ -33,8 +35,44 @@ pub fn carry_out(edit catalog: Catalog, plan: Plan) -> Int {
 
   before = catalog.entry_count()
   match plan {
-    :move(move) => catalog.move(move.name, move.parent)
+    :dissolve(asked) => dissolve(edit catalog, asked.profile)
+    :move(asked) => catalog.move(asked.name, asked.parent)
   }
 
   before - catalog.entry_count()
+}
+
+// Deletes a profile. Its children take over its overrides, and inherit from its parent instead.
+fn dissolve(edit catalog: Catalog, profile: Text) {
+  claim ships_the_same((old catalog).nodes, catalog.nodes)
+  claim keeps_choices((old catalog).nodes, catalog.nodes)
+  claim if succeeds { not catalog.nodes.has(profile) }
+
+  catalog.check_has(:profile, profile)
+  move_all(
+    edit catalog,
+    tree.children_of(catalog.nodes, profile),
+    copy catalog.nodes[profile].parent,
+  )
+  catalog.remove(:profile, profile)
+}
+
+fn move_all(edit catalog: Catalog, names: [Text], parent: Text?) {
+  claim keeps_choices((old catalog).nodes, catalog.nodes)
+  claim only_moves((old catalog).nodes, catalog.nodes, names)
+  claim if succeeds {
+    every name in names {
+      catalog.nodes.has(name) and catalog.nodes[name].parent == parent
+    }
+  }
+
+  for at, name in names {
+    invariant keeps_choices((old catalog).nodes, catalog.nodes)
+    invariant only_moves((old catalog).nodes, catalog.nodes, names)
+    invariant every done in names[..at] {
+      catalog.nodes.has(done) and catalog.nodes[done].parent == parent
+    }
+
+    catalog.move(name, parent)
+  }
 }

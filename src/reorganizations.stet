@@ -42,7 +42,8 @@ Report is row_ids.Searchable { skip plan }
 
 fn scope_of(plan: Plan) -> Scope {
   match plan {
-    :move(move) => Scope.of_child(move.name, move.parent)
+    :dissolve(asked) => Scope { subtree: asked.profile }
+    :move(asked) => Scope.of_child(asked.name, asked.parent)
   }
 }
 

@@ -98,6 +98,19 @@ pub fn tidied(nodes: Nodes) -> Nodes {
   tidy
 }
 
+pub fn children_of(nodes: Nodes, profile: Text) -> List<Text> {
+  claim every name, node in nodes {
+    if node.parent == profile { result.has(name) }
+  }
+
+  var children = List<Text>()
+  for name, node in nodes {
+    if node.parent == profile { children.push(name) }
+  }
+
+  children
+}
+
 // Whether `place` is `top`, or inherits from it.
 pub spec fn is_under(nodes: Nodes, place: Text?, top: Text) -> Bool {
   claim if result and nodes.has(top) { rank_of(nodes, top) <= rank_of(nodes, place) }
@@ -171,10 +184,11 @@ pub fn rank_above(edit nodes: Nodes, top: Text, rank: Int) {
 }
 
 // Whether `after` differs from `before` only in ranks, and in the parent and overrides of `moved`.
-pub spec fn only_moves(before: Nodes, after: Nodes, moved: Text) -> Bool {
+pub spec fn only_moves(before: Nodes, after: Nodes, moved: [Text]) -> Bool {
   (every name: Text { after.has(name) == before.has(name) }) and every name, was in before {
     now = after[name]
     now.kind == was.kind
-      and (name == moved or (now.parent == was.parent and identical(now.overrides, was.overrides)))
+      and (moved.has(name)
+        or (now.parent == was.parent and identical(now.overrides, was.overrides)))
   }
 }
