@@ -194,3 +194,24 @@ test "dissolving a profile pushes its entries down to its children" {
     expect is_refused(ann.post("/reorganizations", plan), 404, "unknown_profile", "base")
   })
 }
+
+test "picked models get a common parent, and ship as they did" {
+  with_sample(ann => {
+    shipped = what_ships(ann)
+    plan = `{"action":"extract","profile":"all","models":["desk","solo","tower"]}`
+    expect counts_in(ann.post("/reorganizations", plan)) == (9, 12, -3)
+    expect what_ships(ann) == shipped
+    expect ann.get("/profiles/all").json_at("overrides")
+      == `{"programs":{"browser":"2","mail":"1"},"settings":{}}`
+    expect ann.get("/models?parent=all").int_at("items.size") == 3
+  })
+}
+
+test "a model can't be picked twice to make a majority, and at least one has to be picked" {
+  with_sample(ann => {
+    twice = `{"action":"extract","profile":"new","models":["desk","desk","tower"]}`
+    expect ann.post("/reorganizations", twice).status() == 400
+    expect ann.post("/reorganizations", `{"action":"extract","profile":"new","models":[]}`).status()
+      == 400
+  })
+}

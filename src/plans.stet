@@ -2,15 +2,20 @@
 import json { Json }
 import ./catalog { Catalog }
 import ./choices { Item }
+import ./majority { is_majority }
 import ./tree { Nodes, choice, is_kind, keeps_choices, only_moves }
 import ./wire { Name }
 
-pub type Plan = dissolve(Dissolve) | move(Move)
+pub type Plan = extract(Extract) | dissolve(Dissolve) | move(Move)
 
 pub Plan is Json {
   tag = :member("action")
   is_saved = true
 }
+
+// `profile` is the name for the new parent.
+pub data Extract { profile: Name, models: Picked }
+pub type Picked = Set<Text> where not it.is_empty(), "needs at least one model"
 
 pub data Dissolve { profile: Name }
 
@@ -35,11 +40,49 @@ pub fn carry_out(edit catalog: Catalog, plan: Plan) -> Int {
 
   before = catalog.entry_count()
   match plan {
+    :extract(asked) => extract(edit catalog, asked.profile, asked.models)
     :dissolve(asked) => dissolve(edit catalog, asked.profile)
     :move(asked) => catalog.move(asked.name, asked.parent)
   }
 
   before - catalog.entry_count()
+}
+
+// Gives `picked` a new parent, which has their majority choices. It goes under the lowest profile
+// that they have in common, so they go on inheriting from that.
+fn extract(edit catalog: Catalog, profile: Text, picked: Set<Text>) {
+  claim ships_the_same((old catalog).nodes, catalog.nodes)
+  claim keeps_choices((old catalog).nodes, catalog.nodes)
+
+  // The new profile's children are the picked models, and nothing else.
+  claim if succeeds {
+    is_kind(catalog.nodes, profile, :profile) and every name: Text {
+      picked.has(name) == (catalog.nodes.get(name) is some(node) and node.parent == profile)
+    }
+  }
+
+  // It has an entry only for a choice that more than half of them shared.
+  claim if succeeds {
+    every item, value in catalog.nodes[profile].overrides {
+      is_majority((old catalog).nodes, picked.keys(), item, value)
+    }
+  }
+
+  // It ends up with every such choice.
+  claim every item: Item {
+    every value: Text? {
+      if succeeds and is_majority((old catalog).nodes, picked.keys(), item, value) {
+        choice(catalog.nodes, profile, item) == value
+      }
+    }
+  }
+
+  models = picked.keys()
+  for model in models { catalog.check_has(:model, model) }
+
+  parent = tree.common_profile(catalog.nodes, models)
+  catalog.add(:profile, profile, parent, majority.overrides_for(catalog, models, parent))
+  move_all(edit catalog, models, profile)
 }
 
 // Deletes a profile. Its children take over its overrides, and inherit from its parent instead.

@@ -24,3 +24,46 @@ test "only a profile can be dissolved" {
     ..,
   }
 }
+
+fn extracting(profile: Name, models: [Text]) -> Plan {
+  :extract(Extract { profile, models: Set.of(models) })
+}
+
+test "a new parent takes the majority's choices, and the rest keep exceptions" {
+  var catalog = Catalog()
+  catalog.add(:model, "a", none, overrides_of("browser=1 mail=1 game=1"))
+  catalog.add(:model, "b", none, overrides_of("browser=1 mail=1 game=1"))
+  catalog.add(:model, "c", none, overrides_of("browser=1 mail=2 clock=1"))
+  expect carry_out(edit catalog, extracting("common", ["a", "b", "c"])) == 3
+  expect has_node(catalog, "common", none, "browser=1 mail=1 game=1")
+  expect has_node(catalog, "a", "common", "") and has_node(catalog, "b", "common", "")
+  expect has_node(catalog, "c", "common", "mail=2 game=- clock=1")
+}
+
+test "a new parent goes under the lowest profile that its models have in common" {
+  var catalog = sample()
+  catalog.add(:model, "mini", "base", overrides_of("browser=2"))
+  _ = carry_out(edit catalog, extracting("small", ["desk", "mini"]))
+  expect has_node(catalog, "small", "base", "browser=2")
+  expect has_node(catalog, "desk", "small", "game=- mail=1")
+}
+
+test "models with no profile in common bring along what they inherited" {
+  var catalog = sample()
+  expect carry_out(edit catalog, extracting("mixed", ["tower", "solo"])) == -2
+  expect has_node(catalog, "mixed", none, "")
+  expect has_node(catalog, "tower", "mixed", "browser=1 game=1 mail=1")
+}
+
+test "a new parent needs a free name, and only models can be picked" {
+  var catalog = sample()
+  expect carry_out(edit catalog, extracting(each("base", "desk"), ["desk"])) fails Refusal {
+    reason: :name_taken,
+    ..,
+  }
+
+  expect carry_out(edit catalog, extracting("new", ["desk", each("office", "new")])) fails Refusal {
+    reason: :unknown_model,
+    ..,
+  }
+}

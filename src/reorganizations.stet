@@ -42,6 +42,7 @@ Report is row_ids.Searchable { skip plan }
 
 fn scope_of(plan: Plan) -> Scope {
   match plan {
+    :extract(asked) => Scope { names: asked.models.keys() + [copy asked.profile] }
     :dissolve(asked) => Scope { subtree: asked.profile }
     :move(asked) => Scope.of_child(asked.name, asked.parent)
   }

@@ -192,3 +192,17 @@ pub spec fn only_moves(before: Nodes, after: Nodes, moved: [Text]) -> Bool {
         or (now.parent == was.parent and identical(now.overrides, was.overrides)))
   }
 }
+
+// The lowest profile that all of `models` inherit from, or none if they have none in common.
+pub fn common_profile(nodes: Nodes, models: [Text]) -> Text? {
+  proved require is_ordered(nodes)
+
+  var common = copy nodes[try models.first()].parent
+  for model in models {
+    while common is some(profile) and not leads_to(nodes, model, profile) {
+      common = nodes[profile].parent
+    }
+  }
+
+  common
+}
