@@ -215,3 +215,13 @@ test "a model can't be picked twice to make a majority, and at least one has to 
       == 400
   })
 }
+
+test "an approver can preview a reorganization, which changes nothing" {
+  with_sample(ann => {
+    (bo, plan) = (add_account("bo", :approver), `{"action":"dissolve","profile":"base"}`)
+    expect counts_in(bo.post("/reorganizations/preview", plan)) == (9, 7, 2)
+    expect bo.get("/reorganizations").int_at("items.size") == 0
+    expect counts_in(ann.post("/reorganizations", plan)) == (9, 7, 2)
+    expect is_refused(bo.post("/reorganizations/preview", plan), 404, "unknown_profile", "base")
+  })
+}

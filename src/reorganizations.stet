@@ -15,6 +15,7 @@ import ./storage { Scope }
 
 pub fn add_routes(edit router: http.Router<Text>) {
   router.change("POST /reorganizations", reorganize)
+  router.query("POST /reorganizations/preview", preview)
   router.read("GET /reorganizations", list_reports)
   router.read("GET /reorganizations/:id", show_report)
 }
@@ -62,6 +63,14 @@ fn reorganize(engineer: Engineer, edit tx: Tx, plan: Plan) -> Created<Report> {
     values ({made_by}, {json.AsText(copy plan)}, {after + saved}, {after})
     returning *
     """)))
+}
+
+data Preview is Json { entries_before: Int, entries_after: Int, entries_saved: Int }
+
+fn preview(_: Reader, edit tx: Tx, plan: Plan) -> Preview {
+  saved = storage.preview(edit tx, scope_of(plan), catalog => plans.carry_out(edit catalog, plan))
+  before = storage.entry_count(edit tx)
+  Preview { entries_before: before, entries_after: before - saved, entries_saved: saved }
 }
 
 type Paging = owned.Wanted<100>

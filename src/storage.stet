@@ -108,11 +108,32 @@ pub fn update<T: Owned>(
   _ = row.required(
     tx.execute_one<Int>("update {Lock.rows()} set version = version + 1 returning version")
   )
+  trial = try_change(edit tx, scope, change)
+  save(edit tx, trial.before, trial.after)
+  take trial.outcome
+}
+
+// Returns what `update` would, or fails as it would, but saves nothing.
+pub fn preview<T: Owned>(
+  edit tx: Tx,
+  scope: Scope,
+  change: pure fn(edit Catalog) -> T fails Refusal,
+) -> T {
+  trial = try_change(edit tx, scope, change)
+  take trial.outcome
+}
+
+data Trial<T> { before: Catalog, after: Catalog, outcome: T }
+
+fn try_change<T: Owned>(
+  edit tx: Tx,
+  scope: Scope,
+  change: pure fn(edit Catalog) -> T fails Refusal,
+) -> Trial<T> {
   before = load(edit tx, scope)
   var after = copy before
   outcome = change(edit after) catch refusal { fail refusals.to_error(refusal) }
-  save(edit tx, before, after)
-  outcome
+  Trial { before, after, outcome }
 }
 
 // A node that has changed is deleted, which takes its entries too, and is then inserted again.
