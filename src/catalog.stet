@@ -10,9 +10,18 @@ pub type Catalog { pub readonly nodes: Nodes = Map() }
   // Nothing keeps an override that changes nothing.
   claim tree.is_tidy(@nodes)
 
-// Why a change can't be made. `name` is the profile or model that's in the way.
-pub data Refusal { reason: Reason, name: Text }
-pub type Reason = name_taken | unknown_name | unknown_profile | unknown_model | would_loop
+// Why a change can't be made. `name` is the profile or model that's in the way, if there's one.
+pub data Refusal { reason: Reason, name: Text? = none }
+
+pub type Reason =
+  | name_taken
+  | unknown_name
+  | unknown_profile
+  | unknown_model
+  | would_loop
+  | too_many_names
+  | too_many_entries
+  | too_many_inherited
 
 pub fn Catalog.new() -> Catalog { Catalog {} }
 

@@ -45,7 +45,7 @@ pub Migrations is db.Schema {
         """,
     ),
 
-    // Every change to the catalog begins by updating this one row, which makes it the lock.
+    // Every change to the catalog begins by locking this one row.
     db.step(
       "create_catalog",
       "create table catalog (version bigint not null); insert into catalog values (0)",
@@ -61,6 +61,15 @@ pub Migrations is db.Schema {
           entries_before bigint not null,
           entries_after bigint not null,
           entries_saved bigint not null generated always as (entries_before - entries_after) stored)
+        """,
+    ),
+    db.step(
+      "keep_totals_in_catalog",
+      """
+        alter table catalog drop column version,
+          add column nodes bigint not null default 0, add column entries bigint not null default 0;
+        update catalog
+          set nodes = (select count(*) from node), entries = (select count(*) from entry)
         """,
     ),
   ]

@@ -17,8 +17,13 @@ import ./reorganizations
 
 fn add_routes(edit router: http.Router<Text>) {
   accounts.add_routes(edit router)
-  nodes.add_routes(edit router)
-  reorganizations.add_routes(edit router)
+
+  // These suit the largest catalog that quotas.stet allows.
+  router.with(http.Options { max_body: 4 << 20, memory: 2 << 30, cpu: 30s }, group => {
+    nodes.add_routes(edit group)
+    reorganizations.add_routes(edit group)
+  })
+
   router.health("/healthz", () => true)
 }
 

@@ -63,9 +63,10 @@ fn show_profile(_: Reader, edit tx: Tx, name: Name) -> View { show(edit tx, :pro
 fn show_model(_: Reader, edit tx: Tx, name: Name) -> View { show(edit tx, :model, name) }
 
 fn show(edit tx: Tx, kind: Kind, name: Text) -> View {
-  catalog = storage.load(edit tx, Scope { names: [name] })
-  catalog.check_has(kind, name) catch refusal { fail refusals.to_error(refusal) }
-  view_of(catalog, name)
+  storage.look(edit tx, Scope { names: [name] }, catalog => {
+    catalog.check_has(kind, name)
+    view_of(catalog, name)
+  })
 }
 
 fn view_of(catalog: Catalog, name: Text) -> View {

@@ -3,6 +3,7 @@ import json { Json }
 import ./catalog { Catalog }
 import ./choices { Item }
 import ./majority { is_majority }
+import ./quotas
 import ./tree { Nodes, choice, is_kind, keeps_choices, only_moves }
 import ./wire { Name }
 
@@ -109,6 +110,7 @@ fn move_all(edit catalog: Catalog, names: [Text], parent: Text?) {
     }
   }
 
+  var entries = 0
   for at, name in names {
     invariant keeps_choices((old catalog).nodes, catalog.nodes)
     invariant only_moves((old catalog).nodes, catalog.nodes, names)
@@ -117,5 +119,9 @@ fn move_all(edit catalog: Catalog, names: [Text], parent: Text?) {
     }
 
     catalog.move(name, parent)
+
+    // Each may take over thousands of entries, so stop as soon as they can't fit.
+    entries += catalog.nodes[name].overrides.size
+    quotas.check_entries(entries)
   }
 }

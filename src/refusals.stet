@@ -4,23 +4,22 @@ import json
 import server/http
 import ./catalog { Reason, Refusal }
 
-table status_of(reason: Reason) -> u16 {
-  :unknown_name or :unknown_profile or :unknown_model => 404
-  :name_taken or :would_loop                          => 409
-}
-
-table sentence_of(reason: Reason) -> Literal {
-  :name_taken      => "A profile or a model already has that name."
-  :unknown_profile => "There's no profile of that name."
-  :unknown_model   => "There's no model of that name."
-  :unknown_name    => "There's no profile or model of that name."
-  :would_loop      => "That profile would inherit from itself."
+table answer_to(reason: Reason) -> (u16, Literal) {
+  :name_taken         => (409, "A profile or a model already has that name.")
+  :unknown_name       => (404, "There's no profile or model of that name.")
+  :unknown_profile    => (404, "There's no profile of that name.")
+  :unknown_model      => (404, "There's no model of that name.")
+  :would_loop         => (409, "That profile would inherit from itself.")
+  :too_many_names     => (409, "The catalog has no room for another profile or model.")
+  :too_many_entries   => (409, "The catalog has no room for that many entries.")
+  :too_many_inherited => (409, "It and the profiles above it would have too many entries.")
 }
 
 pub fn to_error(refusal: Refusal) -> error.Error {
-  reason = refusal.reason
-  coded = error.new(status_of(reason), code: "{reason}")
-  error.with_sentence(coded, sentence_of(reason), [("name", copy refusal.name)])
+  (status, sentence) = answer_to(refusal.reason)
+  var values = List<(Text, Text)>()
+  if refusal.name is some(name) { values.push(("name", name)) }
+  error.with_sentence(error.new(status, code: "{refusal.reason}"), sentence, values)
 }
 
 // A request may name hundreds of models, so a refusal says which one it's about.

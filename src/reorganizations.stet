@@ -56,7 +56,7 @@ fn reorganize(engineer: Engineer, edit tx: Tx, plan: Plan) -> Created<Report> {
     scope_of(plan),
     catalog => plans.carry_out(edit catalog, plan),
   )
-  after = storage.entry_count(edit tx)
+  after = storage.totals(edit tx).entries
   made_by = access.name_of(edit tx, engineer)
   Created(row.required(tx.execute_one<Report>("""
     insert into {Reports.rows()} (made_by, plan, entries_before, entries_after)
@@ -69,7 +69,7 @@ data Preview is Json { entries_before: Int, entries_after: Int, entries_saved: I
 
 fn preview(_: Reader, edit tx: Tx, plan: Plan) -> Preview {
   saved = storage.preview(edit tx, scope_of(plan), catalog => plans.carry_out(edit catalog, plan))
-  before = storage.entry_count(edit tx)
+  before = storage.totals(edit tx).entries
   Preview { entries_before: before, entries_after: before - saved, entries_saved: saved }
 }
 

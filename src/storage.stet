@@ -7,6 +7,7 @@ import server/tables
 import ./access { Engineer }
 import ./catalog { Catalog, Refusal }
 import ./choices { Item, Overrides, Section }
+import ./quotas { Totals }
 import ./refusals
 import ./tree { Kind, Node }
 
@@ -27,8 +28,9 @@ type Entries {}
 Entries is tables.Shared { name = "entry" }
 data EntryRow is Row { node: Text, section: Section, item: Text, value: Text? }
 
-type Lock {}
-Lock is tables.Shared { name = "catalog" }
+// Its one row has the totals, and is the lock that every change takes.
+type Whole {}
+Whole is tables.Shared { name = "catalog" }
 
 pub fn nodes() -> sql.Rows<Nodes> { Nodes.rows().read_only() }
 
@@ -43,12 +45,22 @@ pub fn Scope.of_child(name: Text, parent: Text?) -> Scope {
   Scope { names: if parent is some(profile) { [name, profile] } else { [name] } }
 }
 
-pub fn entry_count(edit tx: Tx) -> Int {
-  row.required(tx.one<Int>("select count(*) from {Entries.rows()}"))
+pub fn totals(edit tx: Tx) -> Totals {
+  row.required(tx.one<Totals>("select * from {Whole.rows()}"))
 }
 
-pub fn load(edit tx: Tx, scope: Scope) -> Catalog {
-  rows = tx.all<NodeRow>("""
+// ## Reading
+
+data Rows { nodes: List<NodeRow> = [], entries: List<EntryRow> = [] }
+
+// Loads part of the catalog, and returns what `f` makes of it.
+pub fn look<T: Owned>(edit tx: Tx, scope: Scope, f: pure fn(Catalog) -> T fails Refusal) -> T {
+  catalog = assemble(load(edit tx, scope))
+  f(catalog) catch refusal { fail refusals.to_error(refusal) }
+}
+
+fn load(edit tx: Tx, scope: Scope) -> Rows {
+  found = tx.all<NodeRow>("""
     with recursive
       below (name) as (
         select {scope.subtree}::text
@@ -58,20 +70,20 @@ pub fn load(edit tx: Tx, scope: Scope) -> Catalog {
         union select node.parent from {Nodes.rows()} join needed using (name))
     select name, kind, parent from {Nodes.rows()} join needed using (name)
     """)
-  names = rows.map(node => copy node.name)
+  names = found.map(node => copy node.name)
   entries = tx.all<EntryRow>("select * from {Entries.rows()} where node = any({names})")
-  assemble(rows, entries)
+  Rows { nodes: found, entries }
 }
 
 // Rows that break the catalog's rules can only come from a bug or an edit by hand.
-fn assemble(rows: [NodeRow], take entries: List<EntryRow>) -> Catalog {
-  var overrides = Map.of(rows, node => (copy node.name, Overrides()))
-  for entry in take entries {
+fn assemble(take rows: Rows) -> Catalog {
+  var overrides = Map.of(rows.nodes, node => (copy node.name, Overrides()))
+  for entry in take rows.entries {
     overrides[entry.node][Item { section: entry.section, name: entry.item }] = entry.value
   }
 
   var catalog = Catalog()
-  for node in parents_first(rows) {
+  for node in parents_first(rows.nodes) {
     own = overrides.swap_remove(node.name) else panic("each node is stored once")
     catalog.add(node.kind, node.name, node.parent, own) catch _ {
       panic("a stored parent is a model")
@@ -97,6 +109,8 @@ fn parents_first(rows: [NodeRow]) -> List<NodeRow> {
   ordered
 }
 
+// ## Changing
+
 // Loads part of the catalog, calls `change` on it, and saves the difference. Changes take turns, so
 // what one has loaded is still true when it commits.
 pub fn update<T: Owned>(
@@ -105,12 +119,15 @@ pub fn update<T: Owned>(
   scope: Scope,
   change: pure fn(edit Catalog) -> T fails Refusal,
 ) -> T {
-  _ = row.required(
-    tx.execute_one<Int>("update {Lock.rows()} set version = version + 1 returning version")
-  )
-  trial = try_change(edit tx, scope, change)
-  save(edit tx, trial.before, trial.after)
-  take trial.outcome
+  whole = row.required(tx.one<Totals>("select * from {Whole.rows()} for update"))
+  (outcome, writes) = look(edit tx, scope, before => {
+    var after = copy before
+    outcome = change(edit after)
+    (outcome, writes_for(before, after, quotas.totals_after(whole, before, after)))
+  })
+
+  save(edit tx, writes)
+  outcome
 }
 
 // Returns what `update` would, or fails as it would, but saves nothing.
@@ -119,43 +136,43 @@ pub fn preview<T: Owned>(
   scope: Scope,
   change: pure fn(edit Catalog) -> T fails Refusal,
 ) -> T {
-  trial = try_change(edit tx, scope, change)
-  take trial.outcome
-}
-
-data Trial<T> { before: Catalog, after: Catalog, outcome: T }
-
-fn try_change<T: Owned>(
-  edit tx: Tx,
-  scope: Scope,
-  change: pure fn(edit Catalog) -> T fails Refusal,
-) -> Trial<T> {
-  before = load(edit tx, scope)
-  var after = copy before
-  outcome = change(edit after) catch refusal { fail refusals.to_error(refusal) }
-  Trial { before, after, outcome }
+  whole = totals(edit tx)
+  look(edit tx, scope, before => {
+    var after = copy before
+    outcome = change(edit after)
+    _ = quotas.totals_after(whole, before, after)
+    outcome
+  })
 }
 
 // A node that has changed is deleted, which takes its entries too, and is then inserted again.
-fn save(edit tx: Tx, before: Catalog, after: Catalog) {
-  stale = before.nodes.keys().filter(name => not is_unchanged(before, after, name))
-  tx.execute("delete from {Nodes.rows()} where name = any({stale})")
+data Writes { deleted: List<Text>, inserted: Rows, totals: Totals }
 
-  var rows = List<NodeRow>(), entries = List<EntryRow>()
+fn writes_for(before: Catalog, after: Catalog, whole: Totals) -> Writes {
+  var inserted = Rows {}
   for name, node in after.nodes {
     if is_unchanged(before, after, name) { continue }
-    rows.push(NodeRow { name, kind: node.kind, parent: node.parent })
+    inserted.nodes.push(NodeRow { name, kind: node.kind, parent: node.parent })
     for item, value in node.overrides {
-      entries.push(EntryRow { node: name, section: item.section, item: item.name, value })
+      inserted.entries.push(EntryRow { node: name, section: item.section, item: item.name, value })
     }
   }
 
-  _ = tx.insert_all(Nodes.rows(), rows)
-  _ = tx.insert_all(Entries.rows(), entries)
+  deleted = before.nodes.keys().filter(name => not is_unchanged(before, after, name))
+  Writes { deleted, inserted, totals: whole }
 }
 
 fn is_unchanged(before: Catalog, after: Catalog, name: Text) -> Bool {
   was = before.nodes.get(name) else return false
   now = after.nodes.get(name) else return false
   was.kind == now.kind and was.parent == now.parent and was.overrides == now.overrides
+}
+
+fn save(edit tx: Tx, writes: Writes) {
+  tx.execute("delete from {Nodes.rows()} where name = any({writes.deleted})")
+  _ = tx.insert_all(Nodes.rows(), writes.inserted.nodes)
+  _ = tx.insert_all(Entries.rows(), writes.inserted.entries)
+  tx.execute(
+    "update {Whole.rows()} set nodes = {writes.totals.nodes}, entries = {writes.totals.entries}"
+  )
 }

@@ -11,7 +11,7 @@ fn is_name(text: Str) -> Bool {
 }
 
 type ItemName = Text where 1 <= it.size <= 200
-type Value = Text where it.size <= 1000
+type Value = Text where it.size <= 500
 
 // Each program's version or each setting's value, by its name. A null leaves it out.
 pub type Values = Map<ItemName, Value?>

@@ -1,0 +1,102 @@
+#!/usr/bin/env python3
+"""Fills the built server to its quotas, and runs each route on that catalog."""
+import json
+import os
+import secrets
+import subprocess
+import time
+import urllib.error
+import urllib.request
+
+URL, TOKEN = os.environ["URL"], secrets.token_hex(16)
+MODELS, ITEMS = 999, 300
+
+
+def call(method, path, body=None, status=200):
+    request = urllib.request.Request(
+        URL + path,
+        None if body is None else json.dumps(body).encode(),
+        {"Authorization": f"Bearer {TOKEN}", "Content-Type": "application/json"},
+        method=method,
+    )
+    began = time.monotonic()
+    try:
+        reply = urllib.request.urlopen(request, timeout=120)
+    except urllib.error.HTTPError as refusal:
+        reply = refusal
+    text = reply.read()
+    if time.monotonic() - began > 0.5:
+        print(f"{time.monotonic() - began:.1f} s: {method} {path} {str(body)[:60]}", flush=True)
+    assert reply.status == status, (method, path, reply.status, text[:300])
+    return json.loads(text) if text else None
+
+
+def wait_until_up():
+    for _ in range(300):
+        try:
+            return urllib.request.urlopen(URL + "/healthz", timeout=5)
+        except OSError:
+            time.sleep(0.1)
+    raise SystemExit("the server didn't start")
+
+
+def programs_of(model):
+    """Each model has its own version of one program, and the usual one of the rest."""
+    return {f"program-{i}": "beta" if i == model % ITEMS else "1.0" for i in range(ITEMS)}
+
+
+def reorganize(status=201, **plan):
+    return call("POST", "/reorganizations", plan, status)
+
+
+def check_models():
+    for model in range(0, MODELS, 37):
+        assert call("GET", f"/models/m{model}")["final"]["programs"] == programs_of(model)
+
+
+def run():
+    names = [f"m{model}" for model in range(MODELS)]
+    for model, name in enumerate(names):
+        call("POST", "/models", {"name": name, "programs": programs_of(model)}, 201)
+
+    # The catalog has room for exactly one more list of that size.
+    extra = {"name": "extra", "programs": programs_of(0), "settings": {"one": "more"}}
+    assert call("POST", "/profiles", extra, 409)["code"] == "too_many_entries"
+
+    plan = {"action": "extract", "profile": "common", "models": names}
+    saved = MODELS * ITEMS - (ITEMS + MODELS)
+    assert call("POST", "/reorganizations/preview", plan)["entries_saved"] == saved
+    assert reorganize(**plan)["entries_saved"] == saved
+    check_models()
+
+    # Put the models at the bottom of a chain that uses up all the names.
+    parent = None
+    for level in range(2000 - MODELS - 1):
+        call("POST", "/profiles", {"name": f"p{level}", "parent": parent}, 201)
+        parent = f"p{level}"
+    assert call("POST", "/models", {"name": "extra"}, 409)["code"] == "too_many_names"
+    assert reorganize(action="move", name="common", parent=parent)["entries_saved"] == 0
+    assert reorganize(409, action="move", name="p0", parent="common")["code"] == "would_loop"
+
+    # Give them as many inherited entries as they may have, which is too many to push down.
+    settings = {f"setting-{i}": "on" for i in range(5000 - ITEMS - 1)}
+    call("PATCH", "/profiles/p0", {"settings": settings})
+    assert call("GET", "/models/m0")["final"]["settings"] == settings
+    refusal = call("PATCH", "/profiles/p1", {"settings": {"one": "more"}}, 409)
+    assert refusal["code"] == "too_many_inherited"
+    assert reorganize(action="move", name="common")["entries_saved"] == -len(settings)
+    assert reorganize(409, action="dissolve", profile="common")["code"] == "too_many_entries"
+
+    call("PATCH", "/profiles/common", {"settings": dict.fromkeys(settings)})
+    call("PATCH", "/profiles/p0", {"settings": dict.fromkeys(settings)})
+    assert reorganize(action="dissolve", profile="common")["entries_saved"] == -saved
+    check_models()
+
+
+server = subprocess.Popen([os.environ["PROGRAM"]], env={**os.environ, "ADMIN_TOKEN": TOKEN})
+try:
+    wait_until_up()
+    run()
+finally:
+    server.terminate()
+    server.wait()
