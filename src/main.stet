@@ -45,6 +45,9 @@ fn main() {
   // Changes to the catalog wait for the lock in `storage.update`, and each then reads what the last
   // one saved. So a long reorganization never has to run again because of a short edit.
   var opened = db.open_from_settings(db.all_read_committed())
+
+  // The largest reorganizations compute for several seconds between two statements.
+  opened.idle_transaction_timeout = 30s
   opened.migrate<database.Migrations>()
 
   // Up to four cores serve requests. They share what's created above, and the database's

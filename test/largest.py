@@ -9,7 +9,7 @@ import urllib.error
 import urllib.request
 
 URL, TOKEN = os.environ["URL"], secrets.token_hex(16)
-MODELS, ITEMS = 999, 300
+MODELS, ITEMS, LEVELS = 999, 300, 1000
 
 
 def call(method, path, body=None, status=200):
@@ -69,21 +69,28 @@ def run():
     assert reorganize(**plan)["entries_saved"] == saved
     check_models()
 
-    # Put the models at the bottom of a chain that uses up all the names.
-    parent = None
-    for level in range(2000 - MODELS - 1):
+    # Put the models at the bottom of a chain that uses up all the names. It's quicker to build
+    # in short pieces, and then to join those.
+    for level in range(LEVELS):
+        parent = f"p{level - 1}" if level % 50 else None
         call("POST", "/profiles", {"name": f"p{level}", "parent": parent}, 201)
-        parent = f"p{level}"
+    for level in range(50, LEVELS, 50):
+        reorganize(action="move", name=f"p{level}", parent=f"p{level - 1}")
     assert call("POST", "/models", {"name": "extra"}, 409)["code"] == "too_many_names"
-    assert reorganize(action="move", name="common", parent=parent)["entries_saved"] == 0
+    assert reorganize(action="move", name="common", parent=f"p{LEVELS - 1}")["entries_saved"] == 0
     assert reorganize(409, action="move", name="p0", parent="common")["code"] == "would_loop"
 
     # Give them as many inherited entries as they may have, which is too many to push down.
-    settings = {f"setting-{i}": "on" for i in range(5000 - ITEMS - 1)}
+    settings = {f"{i:0200}": "x" * 500 for i in range(5000 - ITEMS - 1)}
     call("PATCH", "/profiles/p0", {"settings": settings})
     assert call("GET", "/models/m0")["final"]["settings"] == settings
     refusal = call("PATCH", "/profiles/p1", {"settings": {"one": "more"}}, 409)
     assert refusal["code"] == "too_many_inherited"
+
+    # This computes for the longest, with its transaction open.
+    plan["profile"] = "second"
+    assert call("POST", "/reorganizations/preview", plan, 409)["code"] == "too_many_names"
+
     assert reorganize(action="move", name="common")["entries_saved"] == -len(settings)
     assert reorganize(409, action="dissolve", profile="common")["code"] == "too_many_entries"
 
