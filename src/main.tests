@@ -4,6 +4,7 @@ import keys { FakeKeys }
 import server/db { Schema }
 import server/scenarios { Reply, TestClient, anonymous, as_user, kill, start }
 import server/test_db
+import ./plain_catalog { PlainCatalog, Version, members_for }
 
 with scenarios
 
@@ -223,5 +224,119 @@ test "an approver can preview a reorganization, which changes nothing" {
     expect bo.get("/reorganizations").int_at("items.size") == 0
     expect counts_in(ann.post("/reorganizations", plan)) == (9, 7, 2)
     expect is_refused(bo.post("/reorganizations/preview", plan), 404, "unknown_profile", "base")
+  })
+}
+
+// ## Against a plain catalog
+
+// A u8 picks one of the nodes that are there at the time.
+type Changes = [Version?; 3]
+
+type Action =
+  | add_profile(u8, Changes)
+  | add_model(u8, Changes)
+  | change(u8, Changes)
+  | delete(u8)
+  | move(u8, u8)
+  | extract(u8, u8)
+
+type Actions = List<Action> where it.size <= 10
+
+fn pick(plain: PlainCatalog, n: u8) -> Text { plain.nodes.key_at(Int(n) % plain.nodes.size) }
+
+fn pick_parent(plain: PlainCatalog, n: u8) -> Text? {
+  profiles = plain.nodes.keys().filter(name => not plain.nodes[name].is_model)
+  copy profiles.get(Int(n) % (profiles.size + 1))
+}
+
+fn add_to_both(
+  edit plain: PlainCatalog,
+  name: Text,
+  is_model: Bool,
+  parent: Text?,
+  changes: Changes,
+) {
+  body = "\{\"name\":\"{name}\",\"parent\":{json.encode(parent)},{members_for(changes)}}"
+  plain.add(name, is_model, parent, changes)
+  expect admin().post(if is_model { "/models" } else { "/profiles" }, body).body == plain.view(name)
+}
+
+// `plain` has already carried out the plan, and had `before` entries until then.
+fn reorganize_to_match(plain: PlainCatalog, before: Int, plan: Str) {
+  counts = (before, plain.entries(), before - plain.entries())
+  expect counts_in(admin().post("/reorganizations/preview", plan)) == counts
+  expect counts_in(admin().post("/reorganizations", plan)) == counts
+}
+
+fn act_on_both(edit plain: PlainCatalog, action: Action, new_name: Text) {
+  before = plain.entries()
+  match action {
+    :add_profile(n, changes) =>
+      add_to_both(edit plain, new_name, false, pick_parent(plain, n), changes)
+    :add_model(n, changes) =>
+      add_to_both(edit plain, new_name, true, pick_parent(plain, n), changes)
+    :change(n, changes) => {
+      name = pick(plain, n)
+      plain.change(name, changes)
+      expect admin().patch(plain.path(name), "\{{members_for(changes)}}").body == plain.view(name)
+    }
+    :delete(n) => {
+      name = pick(plain, n)
+      is_model = plain.nodes[name].is_model
+      plain.delete(name)
+      if is_model {
+        expect admin().delete("/models/{name}").status() == 204
+      } else {
+        reorganize_to_match(
+          plain,
+          before,
+          json.object().text("action", "dissolve").text("profile", name).finish(),
+        )
+      }
+    }
+    :move(n, to) => {
+      (name, parent) = (pick(plain, n), pick_parent(plain, to))
+      plan = json.object().text("action", "move").text("name", name).put("parent", parent).finish()
+      if plain.move(name, parent) {
+        reorganize_to_match(plain, before, plan)
+      } else {
+        expect is_refused(admin().post("/reorganizations", plan), 409, "would_loop", name)
+      }
+    }
+    :extract(first, count) => {
+      all = plain.nodes.keys().filter(name => plain.nodes[name].is_model)
+      if all.is_empty() { return }
+      models = List.filled_by(
+        all.size - Int(count) % all.size,
+        at => copy all[(Int(first) + at) % all.size],
+      )
+      plain.extract(new_name, models)
+      plan = json.object().text("action", "extract").text("profile", new_name).put("models", models)
+      reorganize_to_match(plain, before, plan.finish())
+    }
+  }
+}
+
+test "the server agrees with a plain catalog" (start_with: [Changes; 11], actions: Actions) {
+  set_time_limit(5m)
+  with_server(() => {
+    // n0 to n3 are profiles, in two branches under n0. The rest are models, spread among those.
+    parents: List<Text?> = [none, "n0", "n1", "n0", none, "n0", "n1", "n2", "n2", "n2", "n3"]
+    var plain = PlainCatalog {}
+    for at, changes in start_with {
+      add_to_both(edit plain, "n{at}", at >= 4, parents[at], changes)
+    }
+
+    for at, action in actions {
+      act_on_both(edit plain, action, "new{at}")
+      for name in plain.nodes.keys() {
+        expect admin().get(plain.path(name)).body == plain.view(name)
+      }
+
+      expect test_db.rows("select count(*) from entry") == [["{plain.entries()}"]]
+      expect test_db.rows("select count(*) from node") == [["{plain.nodes.size}"]]
+      expect test_db.rows("select nodes, entries from catalog")
+        == [["{plain.nodes.size}", "{plain.entries()}"]]
+    }
   })
 }

@@ -1,0 +1,112 @@
+// A slow, plain catalog, written from SPEC.md, to compare the server with. It calls none of the
+// server's code, and keeps what each node ends up with, where the server keeps overrides.
+import json
+
+// There are few items and values, so that nodes often agree.
+pub type Version = absent | one | two
+pub type Versions = [Version; 3]
+const items: [(Str, Str)] = [("programs", "a"), ("programs", "b"), ("settings", "a")]
+
+pub data PlainNode { is_model: Bool, parent: Text?, final: Versions }
+pub data PlainCatalog { nodes: Map<Text, PlainNode> = Map() }
+
+fn PlainCatalog.final_at(self, place: Text?) -> Versions {
+  if place is some(name) { @nodes[name].final } else { [:absent; 3] }
+}
+
+// Nearest first.
+fn PlainCatalog.ancestors(self, name: Text) -> List<Text> {
+  parent = @nodes[name].parent else return []
+  [copy parent] + @ancestors(parent)
+}
+
+fn PlainCatalog.overrides(self, name: Text) -> List<Version?> {
+  (own, inherited) = (@final_at(name), @final_at(@nodes[name].parent))
+  List.filled_by(3, item => if own[item] != inherited[item] { some(own[item]) } else { none })
+}
+
+pub fn PlainCatalog.entries(self) -> Int {
+  @nodes.keys().sum(name => @overrides(name).count(own => own is not none))
+}
+
+pub fn PlainCatalog.add(edit self, name: Text, is_model: Bool, parent: Text?, changes: [Version?]) {
+  @nodes[name] = PlainNode { is_model, parent, final: @final_at(parent) }
+  @change(name, changes)
+}
+
+pub fn PlainCatalog.change(edit self, name: Text, changes: [Version?]) {
+  for item, change in changes {
+    if change is some(version) { @choose(name, item, version) }
+  }
+}
+
+// A child that agreed with its parent had no override, so it follows.
+fn PlainCatalog.choose(edit self, name: Text, item: Int, version: Version) {
+  was = @nodes[name].final[item]
+  @nodes[name].final[item] = version
+  for child in @nodes.keys() {
+    if @nodes[child].parent == name and @nodes[child].final[item] == was {
+      @choose(child, item, version)
+    }
+  }
+}
+
+// Returns false if that would make a loop.
+pub fn PlainCatalog.move(edit self, name: Text, parent: Text?) -> Bool {
+  if parent is some(above) and (above == name or @ancestors(above).has(name)) { return false }
+  @nodes[name].parent = parent
+  true
+}
+
+pub fn PlainCatalog.delete(edit self, name: Text) {
+  gone = @nodes.swap_remove(name) else panic("it's there")
+  for child in @nodes.keys() {
+    if @nodes[child].parent == name { @nodes[child].parent = gone.parent }
+  }
+}
+
+pub fn PlainCatalog.extract(edit self, name: Text, models: [Text]) {
+  common = @ancestors(models[0]).filter(above => models.all(model => @ancestors(model).has(above)))
+  parent = copy common.first()
+  var final = @final_at(parent)
+  for item in 0..3 {
+    for version in Version.all {
+      sharing = models.count(model => @nodes[model].final[item] == version)
+      if sharing > models.size - sharing { final[item] = version }
+    }
+  }
+
+  @nodes[name] = PlainNode { is_model: false, parent, final }
+  for model in models { @nodes[model].parent = name }
+}
+
+// ## As JSON
+
+pub fn PlainCatalog.path(self, name: Text) -> Text {
+  if @nodes[name].is_model { "/models/{name}" } else { "/profiles/{name}" }
+}
+
+pub fn PlainCatalog.view(self, name: Text) -> Text {
+  node = @nodes[name]
+  final = node.final.map(version => if version is :absent { none } else { some(version) })
+  "\{\"name\":\"{name}\",\"parent\":{json.encode(node.parent)},"
+    + "\"overrides\":\{{members_for(@overrides(name))}},\"final\":\{{members_for(final)}}}"
+}
+
+// The members "programs" and "settings", with each item that isn't none.
+pub fn members_for(versions: [Version?]) -> Text {
+  ["programs", "settings"]
+    .map(section => {
+      var members = List<Text>()
+      for at, (its_section, item) in items {
+        if its_section == section and versions[at] is some(version) {
+          members.push(
+            "\"{item}\":" + if version is :absent { "null" } else { json.quote(version.name) }
+          )
+        }
+      }
+
+      "\"{section}\":\{{members.join(",")}}"
+    })
+    .join(",")
+}
