@@ -1,8 +1,9 @@
 // These tests run the real server beside an empty database, on a simulated network and clock.
 import json
 import keys { FakeKeys }
+import tasks
 import server/db { Schema }
-import server/scenarios { Reply, TestClient, anonymous, as_user, kill, start }
+import server/scenarios { Reply, TestClient, anonymous, as_user, becomes_true, kill, start }
 import server/test_db
 import ./plain_catalog { PlainCatalog, Version, members_for }
 
@@ -338,5 +339,111 @@ test "the server agrees with a plain catalog" (start_with: [Changes; 11], action
       expect test_db.rows("select nodes, entries from catalog")
         == [["{plain.nodes.size}", "{plain.entries()}"]]
     }
+  })
+}
+
+// ## Roles, races and failures
+
+test "approvers can't change the catalog, and strangers can't read it" {
+  with_sample(ann => {
+    (shipped, bo) = (what_ships(ann), add_account("bo", :approver))
+    plan = `{"action":"dissolve","profile":"base"}`
+    for (client, status) in [(copy bo, 403), (anonymous(), 401)] {
+      expect client.post("/profiles", `{"name":"new"}`).status() == status
+      expect client.post("/models", `{"name":"new"}`).status() == status
+      expect client.patch("/profiles/base", `{"programs":{"new":"1"}}`).status() == status
+      expect client.patch("/models/desk", `{"programs":{"new":"1"}}`).status() == status
+      expect client.delete("/models/desk").status() == status
+      expect client.post("/reorganizations", plan).status() == status
+      expect client.post("/accounts", `{"name":"cy","role":"admin"}`).status() == status
+    }
+
+    expect what_ships(bo) == shipped
+    expect anonymous().post("/reorganizations/preview", plan).status() == 401
+    for path in [
+      "/models", "/models/desk", "/profiles/base", "/reorganizations", "/reorganizations/1",
+    ] {
+      expect anonymous().get(path).status() == 401
+    }
+  })
+}
+
+test "two profiles that are moved under each other at once don't make a loop" {
+  with_sample(ann => {
+    expect ann.post("/profiles", `{"name":"other"}`).status() == 201
+    plans = [
+      `{"action":"move","name":"base","parent":"other"}`,
+      `{"action":"move","name":"other","parent":"office"}`,
+    ]
+    statuses = tasks.map_index(2, at => ann.post("/reorganizations", plans[at]).status())
+    expect statuses.sorted() == [201, 409]
+  })
+}
+
+test "reorganizations and edits at once lose nothing, and readers never see one half done" {
+  with_sample(ann => {
+    desk = ann.get("/models/desk").json_at("final")
+    plans = [
+      `{"action":"dissolve","profile":"office"}`,
+      `{"action":"extract","profile":"all","models":["desk","solo","tower"]}`,
+      `{"action":"dissolve","profile":"base"}`,
+    ]
+    _ = tasks.map_index(5, at => match at {
+      0..=2 => expect ann.post("/reorganizations", plans[at]).status() == 201
+      3 => expect ann.patch("/models/tower", `{"programs":{"mail":null}}`).status() == 200
+      else => for _ in 0..20 { expect ann.get("/models/desk").json_at("final") == desk }
+    })
+
+    expect ann.get("/models/desk").json_at("final") == desk
+    expect ann.get("/models/tower").json_at("final")
+      == `{"programs":{"browser":"1"},"settings":{"lang":"de","mail":"off"}}`
+    expect test_db.rows("select entries from catalog") == test_db.rows("select count(*) from entry")
+  })
+}
+
+test "a reorganization is saved whole or not at all, and a retry doesn't repeat it" {
+  set_time_limit(5m)
+  with_sample(ann => {
+    (shipped, once) = (what_ships(ann), ann.with_header("idempotency-key", "k"))
+    plan = `{"action":"dissolve","profile":"base"}`
+    _ = simulate(() => once.post("/reorganizations", plan))
+
+    expect becomes_true(5m, () => ann.get("/profiles").end is :status(200))
+    expect what_ships(ann) == shipped
+    expect counts_in(once.post("/reorganizations", plan)) == (9, 7, 2)
+    expect what_ships(ann) == shipped
+    expect ann.get("/reorganizations").int_at("items.size") == 1
+  })
+}
+
+test "a change that's over a quota is refused, and saves nothing" {
+  with_sample(ann => {
+    (shipped, many) =
+      (what_ships(ann), Map.of(List.filled_by(4994, at => at), at => ("{at}", "on")))
+    reply = ann.patch("/profiles/base", json.object().put("settings", many).finish())
+    expect is_refused(reply, 409, "too_many_inherited", "tower")
+    expect what_ships(ann) == shipped
+  })
+}
+
+test "choices that can't be stored are refused" {
+  with_sample(ann => {
+    for body in [
+      `{"programs":{"":"1"}}`,
+      `{"programs":{"a":1}}`,
+      `{"programs":{"a":"1","a":"2"}}`,
+      `{"programs":{"a":"\u0000"}}`,
+      `{"program":{"a":"1"}}`,
+    ] {
+      expect ann.patch("/models/desk", body).status() == 400
+    }
+  })
+}
+
+test "values that SQL could misread come back as they were sent" {
+  with_sample(ann => {
+    settings = `{"NULL":"NULL","a\\b":"\"{x,y}\"","empty":""}`
+    expect ann.patch("/models/solo", `{"settings":` + settings + `}`).status() == 200
+    expect ann.get("/models/solo").json_at("final.settings") == settings
   })
 }
