@@ -4,12 +4,14 @@ import json
 import os
 import secrets
 import subprocess
+import sys
 import time
 import urllib.error
 import urllib.request
 
 URL, TOKEN = os.environ["URL"], secrets.token_hex(16)
 MODELS, ITEMS, LEVELS = 999, 300, 1000
+NAME_SIZE, VALUE_SIZE = (200, 500) if "--longest" in sys.argv else (10, 10)
 
 
 def call(method, path, body=None, status=200):
@@ -81,7 +83,7 @@ def run():
     assert reorganize(409, action="move", name="p0", parent="common")["code"] == "would_loop"
 
     # Give them as many inherited entries as they may have, which is too many to push down.
-    settings = {f"{i:0200}": "x" * 500 for i in range(5000 - ITEMS - 1)}
+    settings = {f"{i:0{NAME_SIZE}}": "x" * VALUE_SIZE for i in range(5000 - ITEMS - 1)}
     call("PATCH", "/profiles/p0", {"settings": settings})
     assert call("GET", "/models/m0")["final"]["settings"] == settings
     refusal = call("PATCH", "/profiles/p1", {"settings": {"one": "more"}}, 409)
