@@ -12,3 +12,18 @@
 4. No profile or model keeps an override that changes nothing.
 5. The number of entries that approvers are told was saved is the number that really went away.
 6. Only engineers and admins change the catalog, and a change is saved whole or not at all.
+
+## Other rules
+- There's one catalog, which every account can read.
+- Profiles and models share one set of names, in which case matters. A name has 1 to 100 characters, with no slash, backslash or control character, and isn't `.` or `..`. Nothing can be renamed.
+- Only a profile can be a parent, and only models can be picked for a new one. At least one has to be picked, and picking one twice is refused.
+- A new parent goes under the lowest profile that all of the picked models inherit from, or at the top. It inherits that profile's choices, whether or not they have a majority.
+- Lacking an item is a choice too. If more than half of the picked models lack an inherited program, the new parent leaves it out.
+- Versions and values are compared as exact text, so `1.0` isn't `1.00`, and an empty value isn't a missing one.
+- A reorganization may add entries, as when the picked models had different parents. It's still carried out, and `entries_saved` is then negative.
+- A profile that's left with no children or no entries stays until it's dissolved.
+- An override that's sent but would change nothing is dropped, and isn't refused.
+- A preview reserves nothing, so the counts may differ if the catalog changes before the plan is sent.
+- The history has only reorganizations, and not edits. Its reports are never changed or deleted.
+- The catalog holds up to 2,000 profiles and models, and 300,000 entries. One of them, together with the profiles above it, holds up to 5,000 entries. A change that would go past any of those gets 409.
+- A program's or a setting's name has 1 to 200 bytes, a version or a value up to 500, and a request up to 4 MiB.
