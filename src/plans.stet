@@ -112,6 +112,7 @@ fn move_all(edit catalog: Catalog, names: [Text], parent: Text?) {
 
   var entries = 0
   for at, name in names {
+    // No move changes what anything ends up with, so nor do all of them together.
     invariant keeps_choices((old catalog).nodes, catalog.nodes)
     invariant only_moves((old catalog).nodes, catalog.nodes, names)
     invariant every done in names[..at] {

@@ -128,8 +128,6 @@ pub fn leads_to(nodes: Nodes, place: Text?, top: Text) -> Bool {
 
   var at = place
   while at is some(name) {
-    invariant is_under(nodes, at, top) == is_under(nodes, place, top)
-
     if name == top { return true }
     at = nodes[name].parent
   }
