@@ -15,6 +15,9 @@ import ./nodes
 import ./refusals
 import ./reorganizations
 
+// The largest reorganizations compute for several seconds between two statements.
+const idle_transaction_timeout = 30s
+
 fn add_routes(edit router: http.Router<Text>) {
   accounts.add_routes(edit router)
 
@@ -45,9 +48,7 @@ fn main() {
   // Changes to the catalog wait for the lock in `storage.update`, and each then reads what the last
   // one saved. So a long reorganization never has to run again because of a short edit.
   var opened = db.open_from_settings(db.all_read_committed())
-
-  // The largest reorganizations compute for several seconds between two statements.
-  opened.idle_transaction_timeout = 30s
+  opened.idle_transaction_timeout = idle_transaction_timeout
   opened.migrate<database.Migrations>()
 
   // Up to four cores serve requests. They share what's created above, and the database's

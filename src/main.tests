@@ -3,7 +3,7 @@ import json
 import keys { FakeKeys }
 import tasks
 import server/db { Schema }
-import server/scenarios { Reply, TestClient, anonymous, as_user, becomes_true, kill, start }
+import server/scenarios { Reply, TestClient, anonymous, as_user, becomes_true, kill, start, wait }
 import server/test_db
 import ./plain_catalog { PlainCatalog, Version, members_for }
 
@@ -410,6 +410,16 @@ test "a reorganization is saved whole or not at all, and a retry doesn't repeat 
 
     expect becomes_true(5m, () => ann.get("/profiles").end is :status(200))
     expect what_ships(ann) == shipped
+
+    // If its connection went silent, the first try holds the key until the database ends that idle
+    // transaction. Until then a retry is told to come back later.
+    wait(idle_transaction_timeout)
+    saved = test_db.rows("""
+      select (select count(*) from node), (select count(*) from entry), entries,
+        (select count(*) from reorganization)
+      from catalog
+      """)
+    expect saved == [["5", "9", "9", "0"]] or saved == [["4", "7", "7", "1"]]
     expect counts_in(once.post("/reorganizations", plan)) == (9, 7, 2)
     expect what_ships(ann) == shipped
     expect ann.get("/reorganizations").int_at("items.size") == 1
