@@ -436,6 +436,21 @@ test "a change that's over a quota is refused, and saves nothing" {
   })
 }
 
+test "a profile can't be moved to where a model below it would be over its quota" {
+  with_sample(ann => {
+    // Under big, office would leave out each of its entries and have 3 more. With its own 2,
+    // tower's line would then have 5,001.
+    many = Map.of(List.filled_by(2498, at => at), at => ("{at}", "on"))
+    big = json.object().text("name", "big").put("settings", many).finish()
+    expect ann.post("/profiles", big).status() == 201
+
+    plan = `{"action":"move","name":"office","parent":"big"}`
+    for path in ["/reorganizations/preview", "/reorganizations"] {
+      expect is_refused(ann.post(path, plan), 409, "too_many_inherited", "tower")
+    }
+  })
+}
+
 test "choices that can't be stored are refused" {
   with_sample(ann => {
     for body in [

@@ -45,7 +45,9 @@ fn scope_of(plan: Plan) -> Scope {
   match plan {
     :extract(asked) => Scope { names: asked.models.keys() + [copy asked.profile] }
     :dissolve(asked) => Scope { subtree: asked.profile }
-    :move(asked) => Scope.of_child(asked.name, asked.parent)
+
+    // A move adds to the entries above all that it takes along, and those have a quota.
+    :move(asked) => Scope { ..Scope.of_child(asked.name, asked.parent), subtree: asked.name }
   }
 }
 
