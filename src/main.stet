@@ -12,6 +12,7 @@ import ./access { Role }
 import ./accounts
 import ./database
 import ./nodes
+import ./quotas { Quotas }
 import ./refusals
 import ./reorganizations
 
@@ -30,8 +31,10 @@ fn add_routes(edit router: http.Router<Text>) {
   router.health("/healthz", () => true)
 }
 
+fn main() { serve(quotas.standard) }
+
 // HOSTS lists the names that the server answers to, and DATABASE_URL names the database.
-fn main() {
+fn serve(limits: Quotas) {
   system.private_file_modes()  // so that this machine's other users can't read what it saves
   host = settings.host("HOST") else "127.0.0.1"
   port = settings.port("PORT") else 8080
@@ -54,7 +57,7 @@ fn main() {
   // Up to four cores serve requests. They share what's created above, and the database's
   // connections. Each has its own copy of anything that's created inside this call.
   cores.each(config.core_count(port), _ => {
-    with Db = opened {
+    with Db = opened, settings.Given = settings.give(limits) {
       http.serve(
         host,
         port,

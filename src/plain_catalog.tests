@@ -80,6 +80,25 @@ pub fn PlainCatalog.extract(edit self, name: Text, models: [Text]) {
   for model in models { @nodes[model].parent = name }
 }
 
+// ## Quotas
+
+// The entries of a node and of all that's above it.
+pub fn PlainCatalog.entries_in_line(self, name: Text) -> Int {
+  ([copy name] + @ancestors(name)).sum(each => @overrides(each).count(own => own is not none))
+}
+
+// The code and the name of each refusal that a catalog this large would deserve.
+pub fn PlainCatalog.excesses(self, nodes: Int, entries: Int, in_line: Int) -> List<(Text, Text?)> {
+  var found = List<(Text, Text?)>()
+  if @nodes.size > nodes { found.push(("too_many_names", none)) }
+  if @entries() > entries { found.push(("too_many_entries", none)) }
+  for name in @nodes.keys() {
+    if @entries_in_line(name) > in_line { found.push(("too_many_inherited", name)) }
+  }
+
+  found
+}
+
 // ## As JSON
 
 pub fn PlainCatalog.path(self, name: Text) -> Text {

@@ -3,7 +3,7 @@ import json { Json }
 import ./catalog { Catalog }
 import ./choices { Item }
 import ./majority { is_majority }
-import ./quotas
+import ./quotas { Quotas }
 import ./tree { Nodes, choice, is_kind, keeps_choices, only_moves }
 import ./wire { Name }
 
@@ -33,7 +33,7 @@ pub spec fn ships_the_same(before: Nodes, after: Nodes) -> Bool {
 }
 
 // Returns how many entries were saved, which is negative if the catalog has grown.
-pub fn carry_out(edit catalog: Catalog, plan: Plan) -> Int {
+pub fn carry_out(edit catalog: Catalog, plan: Plan, limits: Quotas) -> Int {
   claim ships_the_same((old catalog).nodes, catalog.nodes)
   claim if succeeds {
     result == (old catalog).entry_count() - catalog.entry_count()
@@ -41,8 +41,8 @@ pub fn carry_out(edit catalog: Catalog, plan: Plan) -> Int {
 
   before = catalog.entry_count()
   match plan {
-    :extract(asked) => extract(edit catalog, asked.profile, asked.models)
-    :dissolve(asked) => dissolve(edit catalog, asked.profile)
+    :extract(asked) => extract(edit catalog, asked.profile, asked.models, limits)
+    :dissolve(asked) => dissolve(edit catalog, asked.profile, limits)
     :move(asked) => catalog.move(asked.name, asked.parent)
   }
 
@@ -51,7 +51,7 @@ pub fn carry_out(edit catalog: Catalog, plan: Plan) -> Int {
 
 // Gives `picked` a new parent, which has their majority choices. It goes under the lowest profile
 // that they have in common, so they go on inheriting from that.
-fn extract(edit catalog: Catalog, profile: Text, picked: Set<Text>) {
+fn extract(edit catalog: Catalog, profile: Text, picked: Set<Text>, limits: Quotas) {
   claim ships_the_same((old catalog).nodes, catalog.nodes)
   claim keeps_choices((old catalog).nodes, catalog.nodes)
 
@@ -83,11 +83,11 @@ fn extract(edit catalog: Catalog, profile: Text, picked: Set<Text>) {
 
   parent = tree.common_profile(catalog.nodes, models)
   catalog.add(:profile, profile, parent, majority.overrides_for(catalog, models, parent))
-  move_all(edit catalog, models, profile)
+  move_all(edit catalog, models, profile, limits)
 }
 
 // Deletes a profile. Its children take over its overrides, and inherit from its parent instead.
-fn dissolve(edit catalog: Catalog, profile: Text) {
+fn dissolve(edit catalog: Catalog, profile: Text, limits: Quotas) {
   claim ships_the_same((old catalog).nodes, catalog.nodes)
   claim keeps_choices((old catalog).nodes, catalog.nodes)
   claim if succeeds { not catalog.nodes.has(profile) }
@@ -97,11 +97,12 @@ fn dissolve(edit catalog: Catalog, profile: Text) {
     edit catalog,
     tree.children_of(catalog.nodes, profile),
     copy catalog.nodes[profile].parent,
+    limits,
   )
   catalog.remove(:profile, profile)
 }
 
-fn move_all(edit catalog: Catalog, names: [Text], parent: Text?) {
+fn move_all(edit catalog: Catalog, names: [Text], parent: Text?, limits: Quotas) {
   claim keeps_choices((old catalog).nodes, catalog.nodes)
   claim only_moves((old catalog).nodes, catalog.nodes, names)
   claim if succeeds {
@@ -123,6 +124,6 @@ fn move_all(edit catalog: Catalog, names: [Text], parent: Text?) {
 
     // Each may take over thousands of entries, so stop as soon as they can't fit.
     entries += catalog.nodes[name].overrides.size
-    quotas.check_entries(entries)
+    limits.check_entries(entries)
   }
 }

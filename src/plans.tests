@@ -1,11 +1,15 @@
 import ./catalog { Refusal }
 import ./examples { has_node, overrides_of, sample }
 
+fn saved_by(edit catalog: Catalog, plan: Plan) -> Int {
+  carry_out(edit catalog, plan, quotas.standard)
+}
+
 fn dissolving(profile: Name) -> Plan { :dissolve(Dissolve { profile }) }
 
 test "a dissolved profile's children keep only what differs from their new parent" {
   var catalog = sample()
-  expect carry_out(edit catalog, dissolving("office")) == 0
+  expect saved_by(edit catalog, dissolving("office")) == 0
   expect not catalog.nodes.has("office")
   expect has_node(catalog, "desk", "base", "browser=2 game=- mail=1")
   expect has_node(catalog, "tower", "base", "mail=1")
@@ -14,12 +18,12 @@ test "a dissolved profile's children keep only what differs from their new paren
 test "dissolving a profile with no children saves all of its entries" {
   var catalog = sample()
   catalog.add(:profile, "unused", "base", overrides_of("game=- clock=1"))
-  expect carry_out(edit catalog, dissolving("unused")) == 2
+  expect saved_by(edit catalog, dissolving("unused")) == 2
 }
 
 test "only a profile can be dissolved" {
   var catalog = sample()
-  expect carry_out(edit catalog, dissolving(each("desk", "nothing"))) fails Refusal {
+  expect saved_by(edit catalog, dissolving(each("desk", "nothing"))) fails Refusal {
     reason: :unknown_profile,
     ..,
   }
@@ -34,7 +38,7 @@ test "a new parent takes the majority's choices, and the rest keep exceptions" {
   catalog.add(:model, "a", none, overrides_of("browser=1 mail=1 game=1"))
   catalog.add(:model, "b", none, overrides_of("browser=1 mail=1 game=1"))
   catalog.add(:model, "c", none, overrides_of("browser=1 mail=2 clock=1"))
-  expect carry_out(edit catalog, extracting("common", ["a", "b", "c"])) == 3
+  expect saved_by(edit catalog, extracting("common", ["a", "b", "c"])) == 3
   expect has_node(catalog, "common", none, "browser=1 mail=1 game=1")
   expect has_node(catalog, "a", "common", "") and has_node(catalog, "b", "common", "")
   expect has_node(catalog, "c", "common", "mail=2 game=- clock=1")
@@ -43,26 +47,26 @@ test "a new parent takes the majority's choices, and the rest keep exceptions" {
 test "a new parent goes under the lowest profile that its models have in common" {
   var catalog = sample()
   catalog.add(:model, "mini", "base", overrides_of("browser=2"))
-  _ = carry_out(edit catalog, extracting("small", ["desk", "mini"]))
+  _ = saved_by(edit catalog, extracting("small", ["desk", "mini"]))
   expect has_node(catalog, "small", "base", "browser=2")
   expect has_node(catalog, "desk", "small", "game=- mail=1")
 }
 
 test "models with no profile in common bring along what they inherited" {
   var catalog = sample()
-  expect carry_out(edit catalog, extracting("mixed", ["tower", "solo"])) == -2
+  expect saved_by(edit catalog, extracting("mixed", ["tower", "solo"])) == -2
   expect has_node(catalog, "mixed", none, "")
   expect has_node(catalog, "tower", "mixed", "browser=1 game=1 mail=1")
 }
 
 test "a new parent needs a free name, and only models can be picked" {
   var catalog = sample()
-  expect carry_out(edit catalog, extracting(each("base", "desk"), ["desk"])) fails Refusal {
+  expect saved_by(edit catalog, extracting(each("base", "desk"), ["desk"])) fails Refusal {
     reason: :name_taken,
     ..,
   }
 
-  expect carry_out(edit catalog, extracting("new", ["desk", each("office", "new")])) fails Refusal {
+  expect saved_by(edit catalog, extracting("new", ["desk", each("office", "new")])) fails Refusal {
     reason: :unknown_model,
     ..,
   }

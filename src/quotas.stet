@@ -3,25 +3,27 @@ import sql
 import ./catalog { Catalog, Refusal }
 import ./tree { Nodes }
 
-const max_nodes = 2000
-const max_entries = 300_000
+pub data Quotas {
+  nodes: Size,
+  entries: Size,
+  entries_in_line: Size,  // For a profile or a model, together with all the profiles above it.
+}
 
-// For a profile or a model, together with all the profiles above it.
-const max_entries_in_line = 5000
+pub const standard = Quotas { nodes: 2000, entries: 300_000, entries_in_line: 5000 }
 
 pub data Totals { nodes: Int, entries: Int }
 pub Totals is sql.Row
 
 // The whole catalog's totals, once a part of it has changed from `before` to `after`. Fails if it
 // would be too large.
-pub fn totals_after(whole: Totals, before: Catalog, after: Catalog) -> Totals {
+pub fn Quotas.totals_after(self, whole: Totals, before: Catalog, after: Catalog) -> Totals {
   nodes = whole.nodes - before.nodes.size + after.nodes.size
-  if nodes > max_nodes { fail Refusal { reason: :too_many_names } }
+  if nodes > @nodes { fail Refusal { reason: :too_many_names } }
 
   entries = whole.entries - before.entry_count() + after.entry_count()
-  check_entries(entries)
+  @check_entries(entries)
   for name, _ in after.nodes {
-    if entries_in_line(after.nodes, name) > max_entries_in_line {
+    if entries_in_line(after.nodes, name) > @entries_in_line {
       fail Refusal { reason: :too_many_inherited, name }
     }
   }
@@ -29,8 +31,8 @@ pub fn totals_after(whole: Totals, before: Catalog, after: Catalog) -> Totals {
   Totals { nodes, entries }
 }
 
-pub fn check_entries(count: Int) {
-  if count > max_entries { fail Refusal { reason: :too_many_entries } }
+pub fn Quotas.check_entries(self, count: Int) {
+  if count > @entries { fail Refusal { reason: :too_many_entries } }
 }
 
 fn entries_in_line(nodes: Nodes, name: Text) -> Int {

@@ -10,26 +10,28 @@ fn with_model(own: Size) -> Catalog {
 }
 
 test "the catalog can be filled exactly to each quota" {
-  expect totals_after(Totals { nodes: 1999, entries: 299_999 }, sample(), with_model(1))
+  expect standard.totals_after(Totals { nodes: 1999, entries: 299_999 }, sample(), with_model(1))
     == Totals { nodes: 2000, entries: 300_000 }
-  expect totals_after(Totals { nodes: 5, entries: 7 }, sample(), with_model(4996))
+  expect standard.totals_after(Totals { nodes: 5, entries: 7 }, sample(), with_model(4996))
     == Totals { nodes: 6, entries: 5003 }
 }
 
 test "one more than a quota is refused" {
-  expect totals_after(Totals { nodes: 2000, entries: 7 }, sample(), with_model(1)) fails Refusal {
-    reason: :too_many_names,
-    ..,
-  }
+  expect standard.totals_after(
+    Totals { nodes: 2000, entries: 7 },
+    sample(),
+    with_model(1),
+  ) fails Refusal { reason: :too_many_names, .. }
 
-  expect totals_after(
+  expect standard.totals_after(
     Totals { nodes: 5, entries: 300_000 },
     sample(),
     with_model(1),
   ) fails Refusal { reason: :too_many_entries, .. }
 
-  expect totals_after(Totals { nodes: 5, entries: 7 }, sample(), with_model(4997)) fails Refusal {
-    reason: :too_many_inherited,
-    ..,
-  }
+  expect standard.totals_after(
+    Totals { nodes: 5, entries: 7 },
+    sample(),
+    with_model(4997),
+  ) fails Refusal { reason: :too_many_inherited, .. }
 }

@@ -56,7 +56,7 @@ fn reorganize(engineer: Engineer, edit tx: Tx, plan: Plan) -> Created<Report> {
     edit tx,
     engineer,
     scope_of(plan),
-    catalog => plans.carry_out(edit catalog, plan),
+    catalog => plans.carry_out(edit catalog, plan, storage.limits()),
   )
   after = storage.totals(edit tx).entries
   made_by = access.name_of(edit tx, engineer)
@@ -70,7 +70,11 @@ fn reorganize(engineer: Engineer, edit tx: Tx, plan: Plan) -> Created<Report> {
 data Preview is Json { entries_before: Int, entries_after: Int, entries_saved: Int }
 
 fn preview(_: Reader, edit tx: Tx, plan: Plan) -> Preview {
-  saved = storage.preview(edit tx, scope_of(plan), catalog => plans.carry_out(edit catalog, plan))
+  saved = storage.preview(
+    edit tx,
+    scope_of(plan),
+    catalog => plans.carry_out(edit catalog, plan, storage.limits()),
+  )
   before = storage.totals(edit tx).entries
   Preview { entries_before: before, entries_after: before - saved, entries_saved: saved }
 }

@@ -1,4 +1,5 @@
 // Keeps the catalog in the database. No other module can write to its tables.
+import settings
 import sql { Row }
 import server/db { Tx }
 import server/row
@@ -7,7 +8,7 @@ import server/tables
 import ./access { Engineer }
 import ./catalog { Catalog, Refusal }
 import ./choices { Item, Overrides, Section }
-import ./quotas { Totals }
+import ./quotas { Quotas, Totals }
 import ./refusals
 import ./tree { Kind, Node }
 
@@ -44,6 +45,8 @@ pub data Scope {
 pub fn Scope.of_child(name: Text, parent: Text?) -> Scope {
   Scope { names: if parent is some(profile) { [name, profile] } else { [name] } }
 }
+
+pub fn limits() -> Quotas { settings.Given<Quotas>.get() }
 
 pub fn totals(edit tx: Tx) -> Totals {
   row.required(tx.one<Totals>("select * from {Whole.rows()}"))
@@ -123,7 +126,7 @@ pub fn update<T: Owned>(
   (outcome, writes) = look(edit tx, scope, before => {
     var after = copy before
     outcome = change(edit after)
-    (outcome, writes_for(before, after, quotas.totals_after(whole, before, after)))
+    (outcome, writes_for(before, after, limits().totals_after(whole, before, after)))
   })
 
   save(edit tx, writes)
@@ -140,7 +143,7 @@ pub fn preview<T: Owned>(
   look(edit tx, scope, before => {
     var after = copy before
     outcome = change(edit after)
-    _ = quotas.totals_after(whole, before, after)
+    _ = limits().totals_after(whole, before, after)
     outcome
   })
 }
