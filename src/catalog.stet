@@ -79,12 +79,28 @@ pub fn Catalog.add(edit self, kind: Kind, name: Text, parent: Text?, overrides: 
 // an override further down may no longer change anything, and is then dropped.
 pub fn Catalog.change_choices(edit self, kind: Kind, name: Text, changes: Overrides) {
   claim succeeds == tree.is_kind(old @nodes, name, kind)
+  claim if succeeds { tree.is_edited(old @nodes, @nodes, name, changes) }
+
+  // Nothing ends up with a choice that nobody sent.
+  claim every other: Text {
+    every item: Item {
+      now = choice(@nodes, other, item)
+      now == choice(old @nodes, other, item) or changes.get(item) == some(now)
+    }
+  }
+
+  // What isn't under it is left alone.
+  claim every other: Text {
+    tree.is_under(old @nodes, other, name)
+      or tree.is_same((old @nodes).get(other), @nodes.get(other))
+  }
 
   @check_has(kind, name)
   var changed = copy @nodes
-  edit node = changed[name]
-  for item, value in changes { node.overrides[item] = value }
+  changed[name].overrides = choices.combine(@nodes[name].overrides, changes)
+  proof tree.edit_is_followed(@nodes, changed, name, changes)
   @nodes = tree.tidied(changed)
+  proof tree.rest_is_unedited(old @nodes, @nodes, name, changes)
 }
 
 // A profile's children have to be moved away first.

@@ -31,6 +31,17 @@ pub fn apply(take choices: Choices, overrides: Overrides) -> Choices {
   changed
 }
 
+// Where both have an item, `later` wins.
+pub fn combine(take earlier: Overrides, later: Overrides) -> Overrides {
+  claim every item: Item {
+    result.get(item) == if later.has(item) { later.get(item) } else { earlier.get(item) }
+  }
+
+  var both = earlier
+  for item, choice in later { both[item] = choice }
+  both
+}
+
 // Returns the fewest overrides that turn `inherited` into `wanted`.
 pub fn difference(inherited: Choices, wanted: Choices) -> Overrides {
   claim every item: Item {

@@ -61,6 +61,20 @@ pub spec fn keeps_choices(before: Nodes, after: Nodes) -> Bool {
   }
 }
 
+// Both are missing, or they differ at most in their ranks.
+pub spec fn is_same(one: Node?, other: Node?) -> Bool {
+  was = one else return other is none
+  now = other else return false
+  now.kind == was.kind and now.parent == was.parent and now.overrides == was.overrides
+}
+
+// Both trees have the same profiles and models, each with the same parent.
+pub spec fn keeps_places(before: Nodes, after: Nodes) -> Bool {
+  (every name: Text { after.has(name) == before.has(name) }) and every name, was in before {
+    after[name].kind == was.kind and after[name].parent == was.parent
+  }
+}
+
 pub fn choices_at(nodes: Nodes, place: Text?) -> Choices {
   proved require is_ordered(nodes)
   claim every item: Item { result.get(item) == choice(nodes, place, item) }
@@ -78,7 +92,7 @@ pub fn choices_at(nodes: Nodes, place: Text?) -> Choices {
 pub fn tidied(nodes: Nodes) -> Nodes {
   proved require is_ordered(nodes)
   claim is_ordered(result) and is_tidy(result) and keeps_choices(nodes, result)
-  claim every name: Text { result.has(name) == nodes.has(name) }
+  claim keeps_places(nodes, result)
 
   var tidy = copy nodes
   for name, node in nodes {
@@ -120,6 +134,30 @@ pub spec fn is_under(nodes: Nodes, place: Text?, top: Text) -> Bool {
   if name == top { return true }
   node = nodes.get(name) else return false
   0 <= rank_of(nodes, node.parent) < node.rank and is_under(nodes, node.parent, top)
+}
+
+// Whether `place` gets `item` from `top`. It's `top`, or is under it with no override in between.
+pub spec fn follows(nodes: Nodes, place: Text?, top: Text, item: Item) -> Bool {
+  claim if result { is_under(nodes, place, top) }
+  decreases max(rank_of(nodes, place), 0)
+
+  name = place else return false
+  if name == top { return true }
+  node = nodes.get(name) else return false
+  if node.overrides.has(item) { return false }
+  0 <= rank_of(nodes, node.parent) < node.rank and follows(nodes, node.parent, top, item)
+}
+
+// `top` ends up with `changes`, and so does each node that got those items from it. Every other
+// choice stays as it was, and nothing is added, removed or moved.
+pub spec fn is_edited(before: Nodes, after: Nodes, top: Text, changes: Overrides) -> Bool {
+  keeps_places(before, after) and every name: Text {
+    every item: Item {
+      was = choice(before, name, item)
+      choice(after, name, item)
+        == if follows(before, name, top, item) { overridden(was, changes, item) } else { was }
+    }
+  }
 }
 
 pub fn leads_to(nodes: Nodes, place: Text?, top: Text) -> Bool {

@@ -18,22 +18,66 @@ pub type Values = Map<ItemName, Value?>
 
 pub data Listing is Json { programs: Values = Map(), settings: Values = Map() }
 
+// What's listed for `item`. That's none if it isn't listed, and some(none) for a null.
+pub spec fn Listing.get(self, item: Item) -> Text?? {
+  match item.section {
+    :program => listed(@programs, item.name)
+    :setting => listed(@settings, item.name)
+  }
+}
+
+spec fn listed(values: Values, name: Text) -> Text?? {
+  if 1 <= name.size <= 200 and values.has(name) { some(values[name]) } else { none }
+}
+
 pub fn Listing.overrides(self) -> Overrides {
+  claim every item: Item { result.get(item) == @get(item) }
+
   var overrides = Overrides()
-  for name, value in @programs { overrides[Item { section: :program, name }] = value }
-  for name, value in @settings { overrides[Item { section: :setting, name }] = value }
+  add_values(edit overrides, :program, @programs)
+  add_values(edit overrides, :setting, @settings)
   overrides
 }
 
+fn add_values(edit overrides: Overrides, section: Section, values: Values) {
+  claim every item: Item {
+    is_added = item.section == section and listed(values, item.name) is not none
+    overrides.get(item)
+      == if is_added { listed(values, item.name) } else { (old overrides).get(item) }
+  }
+
+  for name, value in values {
+    invariant every item: Item {
+      is_added = item.section == section
+        and listed(values, item.name) is not none
+        and not _rest.has(item.name)
+      overrides.get(item)
+        == if is_added { listed(values, item.name) } else { (old overrides).get(item) }
+    }
+
+    overrides[Item { section, name }] = value
+  }
+}
+
 pub fn Listing.of(overrides: Overrides) -> Listing {
+  claim every item: Item { result.get(item) == overrides.get(item) }
+
   Listing { programs: values_in(overrides, :program), settings: values_in(overrides, :setting) }
 }
 
 pub fn Listing.of_choices(all: Choices) -> Listing {
+  claim every item: Item {
+    result.get(item) == if all.has(item) { some(all.get(item)) } else { none }
+  }
+
   Listing.of(choices.difference(Choices(), all))
 }
 
 fn values_in(overrides: Overrides, section: Section) -> Values {
+  claim every item: Item {
+    if item.section == section { listed(result, item.name) == overrides.get(item) }
+  }
+
   items = overrides.keys().filter(item => item.section == section).sorted_by(item => item.name[..])
   Map.of(items, item => (copy item.name, copy overrides[item]))
 }

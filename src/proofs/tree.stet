@@ -45,6 +45,88 @@ pub proof fn choices_are_kept(before: Nodes, after: Nodes) {
   }
 }
 
+// `after` is `before` with `changes` added to the overrides of `top`.
+pub spec fn adds_overrides(before: Nodes, after: Nodes, top: Text, changes: Overrides) -> Bool {
+  before.has(top)
+    and after.has(top)
+    and identical(after[top], Node { ..before[top], overrides: after[top].overrides })
+    and (every name: Text { name == top or identical(after.get(name), before.get(name)) })
+    and every item: Item {
+      after[top].overrides.get(item)
+        == if changes.has(item) { changes.get(item) } else { before[top].overrides.get(item) }
+    }
+}
+
+proof fn item_is_followed(
+  before: Nodes,
+  after: Nodes,
+  top: Text,
+  changes: Overrides,
+  name: Text,
+  item: Item,
+) {
+  require is_ordered(before), adds_overrides(before, after, top, changes)
+  claim choice(after, name, item)
+    == if follows(before, name, top, item) {
+      overridden(choice(before, name, item), changes, item)
+    } else {
+      choice(before, name, item)
+    }
+
+  decreases rank_of(before, name)
+
+  if before.get(name) is some(node) and node.parent is some(parent) {
+    item_is_followed(before, after, top, changes, parent, item)
+  }
+}
+
+pub proof fn edit_is_followed(before: Nodes, after: Nodes, top: Text, changes: Overrides) {
+  require is_ordered(before), adds_overrides(before, after, top, changes)
+  claim is_ordered(after) and is_edited(before, after, top, changes)
+
+  prove every name: Text {
+    every item: Item {
+      was = choice(before, name, item)
+      choice(after, name, item)
+        == if follows(before, name, top, item) { overridden(was, changes, item) } else { was }
+    }
+  } by {
+    item_is_followed(before, after, top, changes, name, item)
+  }
+}
+
+// A tidy node has an override just where it differs from its parent.
+proof fn overrides_are_implied(nodes: Nodes, name: Text) {
+  require is_ordered(nodes), is_tidy(nodes), nodes.has(name)
+  claim every item: Item {
+    own = choice(nodes, name, item)
+    nodes[name].overrides.get(item)
+      == if own == choice(nodes, nodes[name].parent, item) { none } else { some(own) }
+  }
+}
+
+pub proof fn rest_is_unedited(before: Nodes, after: Nodes, top: Text, changes: Overrides) {
+  require is_ordered(before), is_tidy(before), is_ordered(after), is_tidy(after)
+  require is_edited(before, after, top, changes)
+  claim every name: Text {
+    is_under(before, name, top) or is_same(before.get(name), after.get(name))
+  }
+
+  prove every name, was in before {
+    if not is_under(before, name, top) { after[name].overrides == was.overrides }
+  } by {
+    overrides_are_implied(before, name)
+    overrides_are_implied(after, name)
+    prove not is_under(before, was.parent, top)
+    prove every item: Item { choice(after, name, item) == choice(before, name, item) }
+    prove every item: Item {
+      choice(after, was.parent, item) == choice(before, was.parent, item)
+    }
+
+    prove every item: Item { after[name].overrides.get(item) == was.overrides.get(item) }
+  }
+}
+
 // The place that's reached by following `steps` parents. This doesn't look at ranks.
 spec fn ancestor(nodes: Nodes, place: Text?, steps: Int) -> Text? {
   if steps <= 0 { return place }
