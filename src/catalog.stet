@@ -56,6 +56,7 @@ pub fn Catalog.entry_count(self) -> Int {
 pub fn Catalog.add(edit self, kind: Kind, name: Text, parent: Text?, overrides: Overrides) {
   claim succeeds == (not (old @nodes).has(name) and tree.can_be_parent(old @nodes, parent))
   claim keeps_choices(old @nodes, @nodes)
+  claim if fails { identical(self, old self) }
   claim every other: Text {
     other == name or identical(@nodes.get(other), (old @nodes).get(other))
   }

@@ -1,11 +1,13 @@
 // The ways to reorganize a catalog. None of them changes what any model ships with.
 import json { Json }
-import ./catalog { Catalog }
+import ./catalog { Catalog, Refusal }
 import ./choices { Item }
 import ./majority { is_majority }
 import ./quotas { Quotas }
-import ./tree { Nodes, choice, is_kind, keeps_choices, only_moves }
+import ./tree { Node, Nodes, choice, is_kind, is_same, keeps_choices, only_moves }
 import ./wire { Name }
+
+part proofs/plans
 
 pub type Plan = extract(Extract) | dissolve(Dissolve) | move(Move)
 
@@ -32,9 +34,114 @@ pub spec fn ships_the_same(before: Nodes, after: Nodes) -> Bool {
   }
 }
 
+pub spec fn Plan.is_valid(self, nodes: Nodes) -> Bool {
+  match self {
+    :extract(asked) => can_extract(nodes, asked.profile, asked.models)
+    :dissolve(asked) => is_kind(nodes, asked.profile, :profile)
+    :move(asked) => nodes.has(asked.name)
+      and tree.can_be_parent(nodes, asked.parent)
+      and not tree.is_under(nodes, asked.parent, asked.name)
+  }
+}
+
+pub spec fn can_extract(nodes: Nodes, profile: Text, picked: Set<Text>) -> Bool {
+  not nodes.has(profile) and every model in picked { is_kind(nodes, model, :model) }
+}
+
+// All that a plan does. No node keeps an idle override, so this settles their overrides too.
+pub spec fn Plan.is_done(self, before: Nodes, after: Nodes) -> Bool {
+  keeps_choices(before, after) and match self {
+    :extract(asked) => is_extracted(before, after, asked.profile, asked.models)
+      and has_majority_choices(before, after, asked.profile, asked.models.keys())
+    :dissolve(asked) => is_dissolved(before, after, asked.profile)
+    :move(asked) => every name: Text {
+      if name == asked.name {
+        is_moved(before.get(name), after.get(name), asked.parent)
+      } else {
+        is_same(before.get(name), after.get(name))
+      }
+    }
+  }
+}
+
+pub spec fn is_moved(before: Node?, after: Node?, parent: Text?) -> Bool {
+  before is some(was) and after is some(now) and now.kind == was.kind and now.parent == parent
+}
+
+// `profile` is the parent of `picked`, and is under the lowest profile that they had in common.
+pub spec fn is_extracted(before: Nodes, after: Nodes, profile: Text, picked: Set<Text>) -> Bool {
+  is_kind(after, profile, :profile)
+    and tree.is_lowest_common(before, picked.keys(), after[profile].parent)
+    and every name: Text {
+      if picked.has(name) {
+        is_moved(before.get(name), after.get(name), profile)
+      } else {
+        name == profile or is_same(before.get(name), after.get(name))
+      }
+    }
+}
+
+// `profile` has an entry only for a choice that more than half of `models` shared, and it ends up
+// with every such choice.
+pub spec fn has_majority_choices(
+  before: Nodes,
+  after: Nodes,
+  profile: Text,
+  models: [Text],
+) -> Bool {
+  after.has(profile)
+    and (every item, value in after[profile].overrides { is_majority(before, models, item, value) })
+    and every item: Item {
+      every value: Text? {
+        if is_majority(before, models, item, value) { choice(after, profile, item) == value }
+      }
+    }
+}
+
+// `profile` is gone, and its children have its parent.
+pub spec fn is_dissolved(before: Nodes, after: Nodes, profile: Text) -> Bool {
+  before.has(profile) and not after.has(profile) and every name: Text {
+    if before.get(name) is some(was) and was.parent == profile {
+      is_moved(before.get(name), after.get(name), before[profile].parent)
+    } else {
+      name == profile or is_same(before.get(name), after.get(name))
+    }
+  }
+}
+
+// The nodes that have been given another parent have more entries than a whole catalog may.
+pub spec fn is_overfull(before: Nodes, after: Nodes, limits: Quotas) -> Bool {
+  any moved: List<Text> {
+    are_moved(before, after, moved) and entries_of(after, moved) > limits.entries
+  }
+}
+
+spec fn are_moved(before: Nodes, after: Nodes, names: [Text]) -> Bool {
+  (every name in names {
+    before.has(name) and after.has(name) and after[name].parent != before[name].parent
+  })
+    and every j in 0..names.size {
+      every i in 0..j { names[i] != names[j] }
+    }
+}
+
+spec fn entries_of(nodes: Nodes, names: [Text]) -> Int {
+  names.sum(name => if nodes.get(name) is some(node) { node.overrides.size } else { 0 })
+}
+
 // Returns how many entries were saved, which is negative if the catalog has grown.
 pub fn carry_out(edit catalog: Catalog, plan: Plan, limits: Quotas) -> Int {
   claim ships_the_same((old catalog).nodes, catalog.nodes)
+  claim if succeeds {
+    plan.is_valid((old catalog).nodes) and plan.is_done((old catalog).nodes, catalog.nodes)
+  }
+
+  // A valid plan is only given up once it has run out of room.
+  claim if fails and plan.is_valid((old catalog).nodes) {
+    fails Refusal { reason: :too_many_entries, .. }
+      and is_overfull((old catalog).nodes, catalog.nodes, limits)
+  }
+
   claim if succeeds {
     result == (old catalog).entry_count() - catalog.entry_count()
   }
@@ -51,30 +158,25 @@ pub fn carry_out(edit catalog: Catalog, plan: Plan, limits: Quotas) -> Int {
 
 // Gives `picked` a new parent, which has their majority choices. It goes under the lowest profile
 // that they have in common, so they go on inheriting from that.
-fn extract(edit catalog: Catalog, profile: Text, picked: Set<Text>, limits: Quotas) {
-  claim ships_the_same((old catalog).nodes, catalog.nodes)
-  claim keeps_choices((old catalog).nodes, catalog.nodes)
+fn extract(edit catalog: Catalog, profile: Text, picked: Picked, limits: Quotas) {
+  spec before = (old catalog).nodes
+  claim ships_the_same(before, catalog.nodes) and keeps_choices(before, catalog.nodes)
+  claim if succeeds {
+    can_extract(before, profile, picked) and is_extracted(before, catalog.nodes, profile, picked)
+  }
+
+  claim if succeeds {
+    has_majority_choices(before, catalog.nodes, profile, picked.keys())
+  }
+
+  claim if fails and can_extract(before, profile, picked) {
+    fails Refusal { reason: :too_many_entries, .. } and is_overfull(before, catalog.nodes, limits)
+  }
 
   // The new profile's children are the picked models, and nothing else.
   claim if succeeds {
     is_kind(catalog.nodes, profile, :profile) and every name: Text {
       picked.has(name) == (catalog.nodes.get(name) is some(node) and node.parent == profile)
-    }
-  }
-
-  // It has an entry only for a choice that more than half of them shared.
-  claim if succeeds {
-    every item, value in catalog.nodes[profile].overrides {
-      is_majority((old catalog).nodes, picked.keys(), item, value)
-    }
-  }
-
-  // It ends up with every such choice.
-  claim every item: Item {
-    every value: Text? {
-      if succeeds and is_majority((old catalog).nodes, picked.keys(), item, value) {
-        choice(catalog.nodes, profile, item) == value
-      }
     }
   }
 
@@ -88,42 +190,61 @@ fn extract(edit catalog: Catalog, profile: Text, picked: Set<Text>, limits: Quot
 
 // Deletes a profile. Its children take over its overrides, and inherit from its parent instead.
 fn dissolve(edit catalog: Catalog, profile: Text, limits: Quotas) {
-  claim ships_the_same((old catalog).nodes, catalog.nodes)
-  claim keeps_choices((old catalog).nodes, catalog.nodes)
-  claim if succeeds { not catalog.nodes.has(profile) }
+  spec before = (old catalog).nodes
+  claim ships_the_same(before, catalog.nodes) and keeps_choices(before, catalog.nodes)
+  claim if succeeds {
+    is_kind(before, profile, :profile) and is_dissolved(before, catalog.nodes, profile)
+  }
+
+  claim if fails and is_kind(before, profile, :profile) {
+    fails Refusal { reason: :too_many_entries, .. } and is_overfull(before, catalog.nodes, limits)
+  }
 
   catalog.check_has(:profile, profile)
-  move_all(
-    edit catalog,
-    tree.children_of(catalog.nodes, profile),
-    copy catalog.nodes[profile].parent,
-    limits,
-  )
+  children = tree.children_of(catalog.nodes, profile).keys()
+  move_all(edit catalog, children, copy catalog.nodes[profile].parent, limits)
   catalog.remove(:profile, profile)
 }
 
 fn move_all(edit catalog: Catalog, names: [Text], parent: Text?, limits: Quotas) {
-  claim keeps_choices((old catalog).nodes, catalog.nodes)
-  claim only_moves((old catalog).nodes, catalog.nodes, names)
+  proved require tree.can_be_parent(catalog.nodes, parent)
+  proved require every j in 0..names.size {
+    every i in 0..j { names[i] != names[j] }
+  }
+
+  proved require every name in names { can_move(catalog.nodes, name, parent) }
+  spec before = (old catalog).nodes
+  claim keeps_choices(before, catalog.nodes) and only_moves(before, catalog.nodes, names)
   claim if succeeds {
     every name in names {
       catalog.nodes.has(name) and catalog.nodes[name].parent == parent
     }
   }
 
+  claim if fails {
+    fails Refusal { reason: :too_many_entries, .. } and is_overfull(before, catalog.nodes, limits)
+  }
+
   var entries = 0
   for at, name in names {
     // No move changes what anything ends up with, so nor do all of them together.
-    invariant keeps_choices((old catalog).nodes, catalog.nodes)
-    invariant only_moves((old catalog).nodes, catalog.nodes, names)
+    invariant keeps_choices(before, catalog.nodes)
+    invariant only_moves(before, catalog.nodes, names)
     invariant every done in names[..at] {
       catalog.nodes.has(done) and catalog.nodes[done].parent == parent
     }
 
+    invariant entries == entries_of(catalog.nodes, names[..at])
+
+    proof place_is_unmoved(before, catalog.nodes, names, parent, name)
+    spec was = catalog.nodes
     catalog.move(name, parent)
 
     // Each may take over thousands of entries, so stop as soon as they can't fit.
     entries += catalog.nodes[name].overrides.size
+    prove entries_of(catalog.nodes, names[..at]) == entries_of(was, names[..at])
+    prove entries == entries_of(catalog.nodes, names[..at + 1])
+    prove are_moved(before, catalog.nodes, names[..at + 1])
     limits.check_entries(entries)
   }
 }

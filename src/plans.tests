@@ -71,3 +71,13 @@ test "a new parent needs a free name, and only models can be picked" {
     ..,
   }
 }
+
+test "a plan stops early only if what it has moved can't fit" {
+  // desk would have 3 entries under base, and tower 1.
+  var roomy = sample(), cramped = sample()
+  expect carry_out(edit roomy, dissolving("office"), Quotas { ..quotas.standard, entries: 4 }) == 0
+  expect carry_out(edit cramped, dissolving("office"), Quotas {
+    ..quotas.standard,
+    entries: 3,
+  }) fails Refusal { reason: :too_many_entries, .. }
+}

@@ -112,14 +112,14 @@ pub fn tidied(nodes: Nodes) -> Nodes {
   tidy
 }
 
-pub fn children_of(nodes: Nodes, profile: Text) -> List<Text> {
-  claim every name, node in nodes {
-    if node.parent == profile { result.has(name) }
+pub fn children_of(nodes: Nodes, profile: Text) -> Set<Text> {
+  claim every name: Text {
+    result.has(name) == (nodes.get(name) is some(node) and node.parent == profile)
   }
 
-  var children = List<Text>()
+  var children = Set<Text>()
   for name, node in nodes {
-    if node.parent == profile { children.push(name) }
+    if node.parent == profile { children.add(name) }
   }
 
   children
@@ -229,13 +229,37 @@ pub spec fn only_moves(before: Nodes, after: Nodes, moved: [Text]) -> Bool {
   }
 }
 
+// All of `models` inherit from `place`, and from no profile in common but it and those above it.
+pub spec fn is_lowest_common(nodes: Nodes, models: [Text], place: Text?) -> Bool {
+  can_be_parent(nodes, place)
+    and (if place is some(lowest) { is_common(nodes, models, lowest) } else { true })
+    and every profile: Text {
+      if is_kind(nodes, profile, :profile) and is_common(nodes, models, profile) {
+        is_under(nodes, place, profile)
+      }
+    }
+}
+
+pub spec fn is_common(nodes: Nodes, models: [Text], profile: Text) -> Bool {
+  every model in models { is_under(nodes, model, profile) }
+}
+
 // The lowest profile that all of `models` inherit from, or none if they have none in common.
 pub fn common_profile(nodes: Nodes, models: [Text]) -> Text? {
-  proved require is_ordered(nodes)
+  proved require is_ordered(nodes) and models.size > 0
+  proved require every model in models { is_kind(nodes, model, :model) }
+  claim is_lowest_common(nodes, models, result)
 
-  var common = copy nodes[try models.first()].parent
-  for model in models {
+  var common = copy nodes[models[0]].parent
+  for at, model in models {
+    invariant is_not_too_high(nodes, models, common)
+    invariant if common is some(profile) { is_common(nodes, models[..at], profile) }
+
     while common is some(profile) and not leads_to(nodes, model, profile) {
+      invariant is_not_too_high(nodes, models, common)
+      invariant if common is some(lowest) { is_common(nodes, models[..at], lowest) }
+
+      proof parent_is_common(nodes, models[..at], profile)
       common = nodes[profile].parent
     }
   }

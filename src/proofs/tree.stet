@@ -127,6 +127,36 @@ pub proof fn rest_is_unedited(before: Nodes, after: Nodes, top: Text, changes: O
   }
 }
 
+spec fn is_not_too_high(nodes: Nodes, models: [Text], place: Text?) -> Bool {
+  can_be_parent(nodes, place) and every profile: Text {
+    if is_kind(nodes, profile, :profile) and is_common(nodes, models, profile) {
+      is_under(nodes, place, profile)
+    }
+  }
+}
+
+proof fn is_under_parent(nodes: Nodes, name: Text, profile: Text, parent: Text) {
+  require is_ordered(nodes), is_under(nodes, name, profile)
+  require nodes.has(profile), nodes[profile].parent == parent
+  claim is_under(nodes, name, parent)
+  decreases rank_of(nodes, name)
+
+  if name != profile and nodes[name].parent is some(above) {
+    is_under_parent(nodes, above, profile, parent)
+  }
+}
+
+proof fn parent_is_common(nodes: Nodes, models: [Text], profile: Text) {
+  require is_ordered(nodes), nodes.has(profile), is_common(nodes, models, profile)
+  claim if nodes[profile].parent is some(parent) { is_common(nodes, models, parent) }
+
+  if nodes[profile].parent is some(parent) {
+    prove every model in models { is_under(nodes, model, parent) } by {
+      is_under_parent(nodes, model, profile, parent)
+    }
+  }
+}
+
 // The place that's reached by following `steps` parents. This doesn't look at ranks.
 spec fn ancestor(nodes: Nodes, place: Text?, steps: Int) -> Text? {
   if steps <= 0 { return place }
