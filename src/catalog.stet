@@ -45,9 +45,8 @@ pub fn Catalog.choices_at(self, place: Text?) -> Choices {
   tree.choices_at(@nodes, place)
 }
 
-// An entry is one override, of one profile or model.
 pub fn Catalog.entry_count(self) -> Int {
-  claim result == @nodes.values().sum(node => node.overrides.size)
+  claim result == tree.entry_count(@nodes)
 
   Int(maps.sum(@nodes, node => node.overrides.size))
 }

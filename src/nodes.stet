@@ -8,8 +8,8 @@ import server/row_ids { Id }
 import server/verbs { Verbs }
 import ./access { Engineer, Reader }
 import ./catalog { Catalog }
-import ./refusals
-import ./storage { Scope }
+import ./scopes { Scope }
+import ./storage
 import ./tree { Kind }
 import ./wire { Listing, Name, Values }
 
@@ -99,10 +99,8 @@ fn add_model(engineer: Engineer, edit tx: Tx, new: NewNode) -> Created<View> {
 
 fn add(engineer: Engineer, edit tx: Tx, kind: Kind, new: NewNode) -> Created<View> {
   overrides = Listing { programs: new.programs, settings: new.settings }.overrides()
-  storage.update(edit tx, engineer, Scope.of_child(new.name, new.parent), catalog => {
-    catalog.add(kind, new.name, new.parent, overrides)
-    Created(view_of(catalog, new.name))
-  })
+  outcome = storage.update(edit tx, engineer, :add(kind, new.name, new.parent, overrides))
+  Created(view_of(outcome.after.catalog, new.name))
 }
 
 // ## Changing
@@ -118,17 +116,10 @@ fn change_model(engineer: Engineer, edit tx: Tx, name: Name, changes: Listing) -
 }
 
 fn change(engineer: Engineer, edit tx: Tx, kind: Kind, name: Text, changes: Listing) -> View {
-  storage.update(edit tx, engineer, Scope { subtree: name }, catalog => {
-    catalog.change_choices(kind, name, changes.overrides())
-    view_of(catalog, name)
-  })
+  outcome = storage.update(edit tx, engineer, :change_choices(kind, name, changes.overrides()))
+  view_of(outcome.after.catalog, name)
 }
 
 fn remove_model(engineer: Engineer, edit tx: Tx, name: Name) {
-  storage.update(
-    edit tx,
-    engineer,
-    Scope { names: [name] },
-    catalog => catalog.remove(:model, name),
-  )
+  _ = storage.update(edit tx, engineer, :remove_model(name))
 }

@@ -129,8 +129,7 @@ spec fn entries_of(nodes: Nodes, names: [Text]) -> Int {
   names.sum(name => if nodes.get(name) is some(node) { node.overrides.size } else { 0 })
 }
 
-// Returns how many entries were saved, which is negative if the catalog has grown.
-pub fn carry_out(edit catalog: Catalog, plan: Plan, limits: Quotas) -> Int {
+pub fn carry_out(edit catalog: Catalog, plan: Plan, limits: Quotas) {
   claim ships_the_same((old catalog).nodes, catalog.nodes)
   claim if succeeds {
     plan.is_valid((old catalog).nodes) and plan.is_done((old catalog).nodes, catalog.nodes)
@@ -142,18 +141,11 @@ pub fn carry_out(edit catalog: Catalog, plan: Plan, limits: Quotas) -> Int {
       and is_overfull((old catalog).nodes, catalog.nodes, limits)
   }
 
-  claim if succeeds {
-    result == (old catalog).entry_count() - catalog.entry_count()
-  }
-
-  before = catalog.entry_count()
   match plan {
     :extract(asked) => extract(edit catalog, asked.profile, asked.models, limits)
     :dissolve(asked) => dissolve(edit catalog, asked.profile, limits)
     :move(asked) => catalog.move(asked.name, asked.parent)
   }
-
-  before - catalog.entry_count()
 }
 
 // Gives `picked` a new parent, which has their majority choices. It goes under the lowest profile

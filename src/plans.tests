@@ -1,8 +1,10 @@
 import ./catalog { Refusal }
 import ./examples { has_node, overrides_of, sample }
 
-fn saved_by(edit catalog: Catalog, plan: Plan) -> Int {
-  carry_out(edit catalog, plan, quotas.standard)
+fn saved_by(edit catalog: Catalog, plan: Plan, limits: Quotas = quotas.standard) -> Int {
+  before = catalog.entry_count()
+  carry_out(edit catalog, plan, limits)
+  before - catalog.entry_count()
 }
 
 fn dissolving(profile: Name) -> Plan { :dissolve(Dissolve { profile }) }
@@ -75,8 +77,8 @@ test "a new parent needs a free name, and only models can be picked" {
 test "a plan stops early only if what it has moved can't fit" {
   // desk would have 3 entries under base, and tower 1.
   var roomy = sample(), cramped = sample()
-  expect carry_out(edit roomy, dissolving("office"), Quotas { ..quotas.standard, entries: 4 }) == 0
-  expect carry_out(edit cramped, dissolving("office"), Quotas {
+  expect saved_by(edit roomy, dissolving("office"), Quotas { ..quotas.standard, entries: 4 }) == 0
+  expect saved_by(edit cramped, dissolving("office"), Quotas {
     ..quotas.standard,
     entries: 3,
   }) fails Refusal { reason: :too_many_entries, .. }

@@ -17,6 +17,12 @@ pub Totals is sql.Row
 // The whole catalog's totals, once a part of it has changed from `before` to `after`. Fails if it
 // would be too large.
 pub fn Quotas.totals_after(self, whole: Totals, before: Catalog, after: Catalog) -> Totals {
+  claim if succeeds {
+    result.nodes - whole.nodes == after.nodes.size - before.nodes.size
+      and result.entries - whole.entries
+        == tree.entry_count(after.nodes) - tree.entry_count(before.nodes)
+  }
+
   nodes = whole.nodes - before.nodes.size + after.nodes.size
   if nodes > @nodes { fail Refusal { reason: :too_many_names } }
 

@@ -10,8 +10,9 @@ import server/row_ids { Id }
 import server/tables
 import server/verbs { Verbs }
 import ./access { Engineer, Reader }
+import ./changes { Outcome }
 import ./plans { Plan }
-import ./storage { Scope }
+import ./storage
 
 pub fn add_routes(edit router: http.Router<Text>) {
   router.change("POST /reorganizations", reorganize)
@@ -41,42 +42,30 @@ data Report is Json, Row {
 
 Report is row_ids.Searchable { skip plan }
 
-fn scope_of(plan: Plan) -> Scope {
-  match plan {
-    :extract(asked) => Scope { names: asked.models.keys() + [copy asked.profile] }
-    :dissolve(asked) => Scope { subtree: asked.profile }
-
-    // A move adds to the entries above all that it takes along, and those have a quota.
-    :move(asked) => Scope { ..Scope.of_child(asked.name, asked.parent), subtree: asked.name }
-  }
-}
-
 fn reorganize(engineer: Engineer, edit tx: Tx, plan: Plan) -> Created<Report> {
-  saved = storage.update(
-    edit tx,
-    engineer,
-    scope_of(plan),
-    catalog => plans.carry_out(edit catalog, plan, storage.limits()),
-  )
-  after = storage.totals(edit tx).entries
+  counts = Counts.of(storage.update(edit tx, engineer, :reorganize(plan)))
   made_by = access.name_of(edit tx, engineer)
   Created(row.required(tx.execute_one<Report>("""
     insert into {Reports.rows()} (made_by, plan, entries_before, entries_after)
-    values ({made_by}, {json.AsText(copy plan)}, {after + saved}, {after})
+    values ({made_by}, {json.AsText(copy plan)}, {counts.entries_before}, {counts.entries_after})
     returning *
     """)))
 }
 
-data Preview is Json { entries_before: Int, entries_after: Int, entries_saved: Int }
+fn preview(_: Reader, edit tx: Tx, plan: Plan) -> Counts {
+  Counts.of(storage.preview(edit tx, :reorganize(plan)))
+}
 
-fn preview(_: Reader, edit tx: Tx, plan: Plan) -> Preview {
-  saved = storage.preview(
-    edit tx,
-    scope_of(plan),
-    catalog => plans.carry_out(edit catalog, plan, storage.limits()),
-  )
-  before = storage.totals(edit tx).entries
-  Preview { entries_before: before, entries_after: before - saved, entries_saved: saved }
+// `entries_saved` is negative if the catalog has grown.
+data Counts is Json { entries_before: Int, entries_after: Int, entries_saved: Int }
+
+fn Counts.of(outcome: Outcome) -> Counts {
+  claim result.entries_before == outcome.before.totals.entries
+  claim result.entries_after == outcome.after.totals.entries
+  claim result.entries_saved == result.entries_before - result.entries_after
+
+  (before, after) = (outcome.before.totals.entries, outcome.after.totals.entries)
+  Counts { entries_before: before, entries_after: after, entries_saved: before - after }
 }
 
 type Paging = owned.Wanted<100>

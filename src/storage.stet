@@ -7,9 +7,11 @@ import server/row_ids
 import server/tables
 import ./access { Engineer }
 import ./catalog { Catalog, Refusal }
+import ./changes { Change, Outcome, Part }
 import ./quotas { Quotas, Totals }
 import ./refusals
 import ./rows { EntryRow, NodeRow, Rows, Writes }
+import ./scopes { Scope }
 
 pub type Nodes {}
 
@@ -30,23 +32,6 @@ type Whole {}
 Whole is tables.Shared { name = "catalog" }
 
 pub fn nodes() -> sql.Rows<Nodes> { Nodes.rows().read_only() }
-
-// The part of the catalog that a request needs. All that's above it is loaded too, so the part is a
-// catalog in its own right. A name that nothing has is ignored.
-pub data Scope {
-  names: List<Text> = [],
-  subtree: Text? = none,  // This is loaded with all that's below it.
-}
-
-pub fn Scope.of_child(name: Text, parent: Text?) -> Scope {
-  Scope { names: if parent is some(profile) { [name, profile] } else { [name] } }
-}
-
-pub fn limits() -> Quotas { settings.Given<Quotas>.get() }
-
-pub fn totals(edit tx: Tx) -> Totals {
-  row.required(tx.one<Totals>("select * from {Whole.rows()}"))
-}
 
 // ## Reading
 
@@ -74,47 +59,39 @@ fn load(edit tx: Tx, scope: Scope) -> Rows {
 
 // ## Changing
 
-// Loads part of the catalog, calls `change` on it, and saves the difference. Changes take turns, so
-// what one has loaded is still true when it commits.
-pub fn update<T: Owned>(
-  edit tx: Tx,
-  _: Engineer,
-  scope: Scope,
-  change: pure fn(edit Catalog) -> T fails Refusal,
-) -> T {
-  whole = row.required(tx.one<Totals>("select * from {Whole.rows()} for update"))
-  (outcome, totals_after, writes) = look(edit tx, scope, before => {
-    var after = copy before
-    outcome = change(edit after)
-    (
-      outcome,
-      limits().totals_after(whole, before, after),
-      rows.writes_for(before.nodes, after.nodes),
-    )
-  })
-
-  save(edit tx, writes, totals_after)
+// Loads the part of the catalog that `change` needs, and saves the difference that it makes.
+// Changes take turns, so what one has loaded is still true when it commits.
+pub fn update(edit tx: Tx, _: Engineer, change: Change) -> Outcome {
+  totals = lock(edit tx)
+  outcome = try_change(edit tx, totals, change)
+  save(
+    edit tx,
+    rows.writes_for(outcome.before.catalog.nodes, outcome.after.catalog.nodes),
+    outcome.after.totals,
+  )
   outcome
 }
 
 // Returns what `update` would, or fails as it would, but saves nothing.
-pub fn preview<T: Owned>(
-  edit tx: Tx,
-  scope: Scope,
-  change: pure fn(edit Catalog) -> T fails Refusal,
-) -> T {
-  whole = totals(edit tx)
-  look(edit tx, scope, before => {
-    var after = copy before
-    outcome = change(edit after)
-    _ = limits().totals_after(whole, before, after)
-    outcome
-  })
+pub fn preview(edit tx: Tx, change: Change) -> Outcome {
+  totals = row.required(tx.one<Totals>("select * from {Whole.rows()}"))
+  try_change(edit tx, totals, change)
 }
 
-fn save(edit tx: Tx, writes: Writes, whole: Totals) {
+fn lock(edit tx: Tx) -> Totals {
+  row.required(tx.one<Totals>("select * from {Whole.rows()} for update"))
+}
+
+fn try_change(edit tx: Tx, totals: Totals, change: Change) -> Outcome {
+  before = Part { catalog: rows.assemble(load(edit tx, change.scope())), totals }
+  change.outcome(before, settings.Given<Quotas>.get()) catch refusal {
+    fail refusals.to_error(refusal)
+  }
+}
+
+fn save(edit tx: Tx, writes: Writes, totals: Totals) {
   tx.execute("delete from {Nodes.rows()} where name = any({writes.deleted})")
   _ = tx.insert_all(Nodes.rows(), writes.inserted.nodes)
   _ = tx.insert_all(Entries.rows(), writes.inserted.entries)
-  tx.execute("update {Whole.rows()} set nodes = {whole.nodes}, entries = {whole.entries}")
+  tx.execute("update {Whole.rows()} set nodes = {totals.nodes}, entries = {totals.entries}")
 }

@@ -61,6 +61,9 @@ pub spec fn keeps_choices(before: Nodes, after: Nodes) -> Bool {
   }
 }
 
+// An entry is one override, of one profile or model.
+pub spec fn entry_count(nodes: Nodes) -> Int { nodes.values().sum(node => node.overrides.size) }
+
 // Both are missing, or they differ at most in their ranks.
 pub spec fn is_same(one: Node?, other: Node?) -> Bool {
   was = one else return other is none
