@@ -1,7 +1,7 @@
 // How large the catalog may grow. These bound the time and memory that one request can take.
 import sql
 import ./catalog { Catalog, Refusal }
-import ./tree { Nodes }
+import ./tree { Nodes, rank_of }
 
 pub data Quotas {
   nodes: Size,
@@ -14,9 +14,40 @@ pub const standard = Quotas { nodes: 2000, entries: 300_000, entries_in_line: 50
 pub data Totals { nodes: Int, entries: Int }
 pub Totals is sql.Row
 
+pub spec fn Totals.are_of(self, nodes: Nodes) -> Bool {
+  @nodes == nodes.size and @entries == tree.entry_count(nodes)
+}
+
+// The entries of `place`, and of all the profiles above it.
+pub spec fn line_size(nodes: Nodes, place: Text?) -> Int {
+  decreases max(rank_of(nodes, place), 0)
+
+  name = place else return 0
+  node = nodes.get(name) else return 0
+  if not (0 <= rank_of(nodes, node.parent) < node.rank) { return 0 }
+  node.overrides.size + line_size(nodes, node.parent)
+}
+
+// Whether a whole catalog is within every quota.
+pub spec fn Quotas.allow(self, nodes: Nodes) -> Bool {
+  nodes.size <= @nodes and tree.entry_count(nodes) <= @entries and @allow_lines(nodes)
+}
+
+pub spec fn Quotas.allow_lines(self, nodes: Nodes) -> Bool {
+  every name, _ in nodes { line_size(nodes, name) <= @entries_in_line }
+}
+
+// The same, as far as can be told from its totals, and a part that has changed.
+pub spec fn Quotas.allow_change(self, whole: Totals, before: Nodes, after: Nodes) -> Bool {
+  whole.nodes - before.size + after.size <= @nodes
+    and whole.entries - tree.entry_count(before) + tree.entry_count(after) <= @entries
+    and @allow_lines(after)
+}
+
 // The whole catalog's totals, once a part of it has changed from `before` to `after`. Fails if it
 // would be too large.
 pub fn Quotas.totals_after(self, whole: Totals, before: Catalog, after: Catalog) -> Totals {
+  claim succeeds == @allow_change(whole, before.nodes, after.nodes)
   claim if succeeds {
     result.nodes - whole.nodes == after.nodes.size - before.nodes.size
       and result.entries - whole.entries
@@ -42,8 +73,13 @@ pub fn Quotas.check_entries(self, count: Int) {
 }
 
 fn entries_in_line(nodes: Nodes, name: Text) -> Int {
+  proved require tree.is_ordered(nodes)
+  claim result == line_size(nodes, name)
+
   var total = 0, at: Text? = name
   while at is some(current) {
+    invariant total + line_size(nodes, at) == line_size(nodes, name)
+
     total += nodes[current].overrides.size
     at = nodes[current].parent
   }
