@@ -3,6 +3,7 @@ import ./catalog { Catalog, Refusal }
 import ./choices { Item, Overrides, overridden }
 import ./plans { Plan }
 import ./quotas { Quotas, Totals }
+import ./rows { Rows, Writes }
 import ./scopes { Scope }
 import ./tree { Kind, Nodes, choice, is_kind, is_same, keeps_choices }
 
@@ -80,9 +81,20 @@ pub data Part { catalog: Catalog, totals: Totals }
 // What a change makes of the part that was loaded for it.
 pub data Outcome { before: Part, after: Part }
 
-pub fn Change.outcome(self, take before: Part, limits: Quotas) -> Outcome {
-  var catalog = copy before.catalog
-  @apply(edit catalog, limits)
-  totals = limits.totals_after(before.totals, before.catalog, catalog)
-  Outcome { before, after: Part { catalog, totals } }
+// whole.stet proves what this and `writes` do to the whole catalog.
+pub fn Change.outcome(self, take loaded: Rows, totals: Totals, limits: Quotas) -> Outcome {
+  claim if fails { Change.apply failed _ or Quotas.totals_after failed _ }
+
+  before = rows.assemble(loaded)
+  var after = copy before
+  @apply(edit after, limits)
+  totals_after = limits.totals_after(totals, before, after)
+  Outcome {
+    before: Part { catalog: before, totals },
+    after: Part { catalog: after, totals: totals_after },
+  }
+}
+
+pub fn Outcome.writes(self) -> Writes {
+  rows.writes_for(@before.catalog.nodes, @after.catalog.nodes)
 }

@@ -7,10 +7,10 @@ import server/row_ids
 import server/tables
 import ./access { Engineer }
 import ./catalog { Catalog, Refusal }
-import ./changes { Change, Outcome, Part }
+import ./changes { Change, Outcome }
 import ./quotas { Quotas, Totals }
 import ./refusals
-import ./rows { EntryRow, NodeRow, Rows, Writes }
+import ./rows { EntryRow, NodeRow, Rows }
 import ./scopes { Scope }
 
 pub type Nodes {}
@@ -64,11 +64,7 @@ fn load(edit tx: Tx, scope: Scope) -> Rows {
 pub fn update(edit tx: Tx, _: Engineer, change: Change) -> Outcome {
   totals = lock(edit tx)
   outcome = try_change(edit tx, totals, change)
-  save(
-    edit tx,
-    rows.writes_for(outcome.before.catalog.nodes, outcome.after.catalog.nodes),
-    outcome.after.totals,
-  )
+  save(edit tx, outcome)
   outcome
 }
 
@@ -83,13 +79,14 @@ fn lock(edit tx: Tx) -> Totals {
 }
 
 fn try_change(edit tx: Tx, totals: Totals, change: Change) -> Outcome {
-  before = Part { catalog: rows.assemble(load(edit tx, change.scope())), totals }
-  change.outcome(before, settings.Given<Quotas>.get()) catch refusal {
+  loaded = load(edit tx, change.scope())
+  change.outcome(loaded, totals, settings.Given<Quotas>.get()) catch refusal {
     fail refusals.to_error(refusal)
   }
 }
 
-fn save(edit tx: Tx, writes: Writes, totals: Totals) {
+fn save(edit tx: Tx, outcome: Outcome) {
+  (writes, totals) = (outcome.writes(), outcome.after.totals)
   tx.execute("delete from {Nodes.rows()} where name = any({writes.deleted})")
   _ = tx.insert_all(Nodes.rows(), writes.inserted.nodes)
   _ = tx.insert_all(Entries.rows(), writes.inserted.entries)

@@ -1,14 +1,107 @@
 // The rules are about the whole catalog, but a request only loads a part of it. This file proves
 // that the part is enough. The server never runs it.
-import ./catalog { Catalog }
+import ./catalog { Catalog, Refusal }
+import ./changes { Change, Outcome }
 import ./choices { Item }
+import ./plans { Extract }
 import ./quotas { Quotas, Totals, line_size }
+import ./rows { EntryRow, NodeRow, Rows, Writes }
 import ./scopes { Scope }
 import ./tree {
   Node, Nodes, choice, entry_count, is_kind, is_ordered, is_same, is_tidy, is_under, rank_of,
 }
 
-part proofs/whole
+part proofs/whole, proofs/whole_changes
+
+// What `storage.load` has to return: some of the nodes, with all of their entries, and among them
+// each that `scope` asks for.
+pub spec fn is_load_of(loaded: Rows, whole: Nodes, scope: Scope) -> Bool {
+  (every row in loaded.nodes { row.is_in(whole) })
+    and (every row: EntryRow {
+      loaded.entries.has(row) == (row.is_in(whole) and has_node(loaded, whole, row.node))
+    })
+    and every name, _ in whole {
+      if scope.names.has(name) or scope.has_in_subtree(whole, name) {
+        has_node(loaded, whole, name)
+      }
+    }
+}
+
+spec fn has_node(loaded: Rows, whole: Nodes, name: Text) -> Bool {
+  whole.get(name) is some(node)
+    and loaded.nodes.has(NodeRow { name, kind: node.kind, parent: node.parent })
+}
+
+// `nodes` is the whole catalog, once `writes` are saved.
+pub data Updated { outcome: Outcome, writes: Writes, nodes: Nodes }
+
+// Makes the calls that `storage.update` makes between its statements, on any catalog `whole`.
+pub fn update(
+  whole: Catalog,
+  loaded: Rows,
+  totals: Totals,
+  change: Change,
+  limits: Quotas,
+) -> Updated {
+  proved require is_load_of(loaded, whole.nodes, change.scope()) and totals.are_of(whole.nodes)
+
+  // The change is made just as it would be if the whole catalog had been loaded.
+  claim if succeeds {
+    change.is_valid(whole.nodes) and change.is_done(whole.nodes, result.nodes)
+  }
+
+  // Only a quota can stop a valid change.
+  claim if fails and change.is_valid(whole.nodes) {
+    fails Refusal { reason: :too_many_names | :too_many_entries | :too_many_inherited, .. }
+  }
+
+  // A reorganization changes nothing that any model ships with.
+  claim if succeeds and change is :reorganize(_) { plans.ships_the_same(whole.nodes, result.nodes) }
+
+  // No profile inherits from itself, and nothing keeps an override that changes nothing.
+  claim if succeeds { is_ordered(result.nodes) and is_tidy(result.nodes) }
+
+  // The totals that are saved and reported are the true ones.
+  claim if succeeds {
+    result.outcome.before.totals.are_of(whole.nodes)
+      and result.outcome.after.totals.are_of(result.nodes)
+  }
+
+  // A catalog that's within its quotas stays within them.
+  claim if succeeds and limits.allow(whole.nodes) { limits.allow(result.nodes) }
+
+  // The database then holds that catalog, and nothing else.
+  claim every stored: Rows {
+    every saved: Rows {
+      if succeeds and stored.stand_for(whole.nodes) and result.writes.turn(stored, saved) {
+        saved.stand_for(result.nodes)
+      }
+    }
+  }
+
+  spec scope = change.scope()
+  proof every_load_is_enough(loaded, whole.nodes, change)
+  outcome = change.outcome(loaded, totals, limits)
+  writes = outcome.writes()
+
+  (before, after) = (outcome.before.catalog, outcome.after.catalog)
+  nodes = merge(whole, before, after, change.scope())
+  proof change_is_done(nodes, whole.nodes, before.nodes, after.nodes, change)
+  prove if limits.allow(whole.nodes) { limits.allow(nodes) } by {
+    quotas_agree(nodes, whole.nodes, before.nodes, after.nodes, scope, totals, limits)
+  }
+
+  proof writes_agree(nodes, whole.nodes, before.nodes, after.nodes, scope, writes)
+  prove every stored: Rows {
+    every saved: Rows {
+      if stored.stand_for(whole.nodes) and writes.turn(stored, saved) { saved.stand_for(nodes) }
+    }
+  } by {
+    rows.saving_is_faithful(whole.nodes, nodes, writes, stored, saved)
+  }
+
+  Updated { outcome, writes, nodes }
+}
 
 // Each node of `piece` is as it is in `whole`.
 pub spec fn is_part(piece: Nodes, whole: Nodes) -> Bool {

@@ -1,0 +1,245 @@
+part of whole
+
+import ../majority
+
+// ## Loading and saving
+
+proof fn rows_are_loaded(loaded: Rows, piece: Nodes, whole: Nodes, scope: Scope) {
+  require is_load_of(loaded, whole, scope), loaded.stand_for(piece)
+  claim is_loaded(piece, whole, scope)
+
+  prove every name, node in piece { is_same(whole.get(name), node) } by {
+    prove loaded.nodes.has(NodeRow { name, kind: node.kind, parent: node.parent })
+    prove has_node(loaded, whole, name)
+    prove every item, value in node.overrides {
+      whole[name].overrides.get(item) == some(value)
+    } by {
+      prove loaded.entries.has(EntryRow {
+        node: name,
+        section: item.section,
+        item: item.name,
+        value,
+      })
+    }
+
+    prove every item, value in whole[name].overrides {
+      node.overrides.get(item) == some(value)
+    } by {
+      prove loaded.entries.has(EntryRow {
+        node: name,
+        section: item.section,
+        item: item.name,
+        value,
+      })
+    }
+  }
+}
+
+proof fn writes_agree(
+  changed: Nodes,
+  whole: Nodes,
+  before: Nodes,
+  after: Nodes,
+  scope: Scope,
+  writes: Writes,
+) {
+  require is_change(whole, before, after, scope), is_merged(changed, whole, before, after)
+  require writes.are_difference(before, after)
+  claim writes.are_difference(whole, changed)
+
+  rest_keeps_parents(whole, before, after, scope)
+  prove every name: Text {
+    rows.differs(whole, changed, name) == rows.differs(before, after, name)
+  }
+}
+
+// ## Whether a change is valid
+
+proof fn validity_agrees(piece: Nodes, whole: Nodes, change: Change) {
+  require is_ordered(piece), is_ordered(whole), is_loaded(piece, whole, change.scope())
+  claim change.is_valid(piece) == change.is_valid(whole)
+
+  ancestors_agree(piece, whole)
+}
+
+proof fn every_load_is_enough(loaded: Rows, whole: Nodes, change: Change) {
+  require is_ordered(whole), is_load_of(loaded, whole, change.scope())
+  claim every piece: Catalog {
+    if loaded.stand_for(piece.nodes) {
+      is_loaded(piece.nodes, whole, change.scope())
+        and change.is_valid(piece.nodes) == change.is_valid(whole)
+    }
+  } by {
+    rows_are_loaded(loaded, piece.nodes, whole, change.scope())
+    validity_agrees(piece.nodes, whole, change)
+  }
+}
+
+// ## What it does
+
+spec fn is_saved(changed: Nodes, whole: Nodes, before: Nodes, after: Nodes, scope: Scope) -> Bool {
+  is_change(whole, before, after, scope)
+    and is_merged(changed, whole, before, after)
+    and is_ordered(changed)
+}
+
+proof fn choices_are_carried(
+  changed: Nodes,
+  whole: Nodes,
+  before: Nodes,
+  after: Nodes,
+  scope: Scope,
+) {
+  require is_saved(changed, whole, before, after, scope)
+  claim every name: Text {
+    every item: Item {
+      if before.has(name) or after.has(name) {
+        choice(whole, name, item) == choice(before, name, item)
+          and choice(changed, name, item) == choice(after, name, item)
+      } else {
+        choice(changed, name, item) == choice(whole, name, item)
+      }
+    }
+  }
+
+  rest_keeps_parents(whole, before, after, scope)
+  choices_agree(before, whole)
+  choices_agree(after, changed)
+  rest_is_kept(changed, whole, before, after, scope)
+}
+
+proof fn nodes_are_carried(
+  changed: Nodes,
+  whole: Nodes,
+  before: Nodes,
+  after: Nodes,
+  scope: Scope,
+) {
+  require is_saved(changed, whole, before, after, scope)
+  claim every name: Text {
+    if before.has(name) or after.has(name) {
+      is_same(whole.get(name), before.get(name)) and is_same(after.get(name), changed.get(name))
+    } else {
+      is_same(whole.get(name), changed.get(name))
+    }
+  }
+}
+
+proof fn edit_is_done(
+  changed: Nodes,
+  whole: Nodes,
+  before: Nodes,
+  after: Nodes,
+  scope: Scope,
+  top: Text,
+  sent: choices.Overrides,
+) {
+  require is_saved(changed, whole, before, after, scope), scope.subtree == top, before.has(top)
+  require tree.is_edited(before, after, top, sent)
+  claim tree.is_edited(whole, changed, top, sent)
+
+  nodes_are_carried(changed, whole, before, after, scope)
+  choices_are_carried(changed, whole, before, after, scope)
+  prove every name: Text {
+    every item: Item {
+      tree.follows(whole, name, top, item) == tree.follows(before, name, top, item)
+    }
+  } by {
+    if before.has(name) { place_agrees(before, whole, name, top, item) }
+  }
+}
+
+proof fn lowest_common_agrees(piece: Nodes, whole: Nodes, models: [Text], place: Text?) {
+  require is_ordered(piece), is_ordered(whole), is_part(piece, whole)
+  require models.size > 0, every model in models { piece.has(model) }
+  require tree.is_lowest_common(piece, models, place)
+  claim tree.is_lowest_common(whole, models, place)
+
+  ancestors_agree(piece, whole)
+  prove every profile: Text {
+    if is_kind(whole, profile, :profile) and tree.is_common(whole, models, profile) {
+      is_under(whole, place, profile)
+    }
+  } by {
+    prove is_under(piece, models[0], profile)
+    ancestor_is_loaded(piece, models[0], profile)
+    prove tree.is_common(piece, models, profile)
+  }
+}
+
+proof fn ancestor_is_loaded(nodes: Nodes, name: Text, top: Text) {
+  require is_ordered(nodes), nodes.has(name), is_under(nodes, name, top)
+  claim nodes.has(top)
+  decreases rank_of(nodes, name)
+
+  if name != top and nodes[name].parent is some(parent) { ancestor_is_loaded(nodes, parent, top) }
+}
+
+proof fn majority_agrees(piece: Nodes, whole: Nodes, models: [Text]) {
+  require is_ordered(piece), is_ordered(whole), is_part(piece, whole)
+  require every model in models { piece.has(model) }
+  claim every item: Item {
+    every value: Text? {
+      majority.sharing(whole, models, item, value) == majority.sharing(piece, models, item, value)
+    }
+  }
+
+  choices_agree(piece, whole)
+}
+
+proof fn extract_is_done(
+  changed: Nodes,
+  whole: Nodes,
+  before: Nodes,
+  after: Nodes,
+  scope: Scope,
+  asked: Extract,
+) {
+  require is_saved(changed, whole, before, after, scope),
+    plans.can_extract(before, asked.profile, asked.models)
+  require plans.is_extracted(before, after, asked.profile, asked.models)
+  require plans.has_majority_choices(before, after, asked.profile, asked.models.keys())
+  claim plans.is_extracted(whole, changed, asked.profile, asked.models)
+  claim plans.has_majority_choices(whole, changed, asked.profile, asked.models.keys())
+
+  nodes_are_carried(changed, whole, before, after, scope)
+  choices_agree(after, changed)
+  lowest_common_agrees(before, whole, asked.models.keys(), after[asked.profile].parent)
+  majority_agrees(before, whole, asked.models.keys())
+}
+
+proof fn dissolve_is_done(
+  changed: Nodes,
+  whole: Nodes,
+  before: Nodes,
+  after: Nodes,
+  scope: Scope,
+  profile: Text,
+) {
+  require is_saved(changed, whole, before, after, scope), scope.subtree == profile
+  require plans.is_dissolved(before, after, profile)
+  claim plans.is_dissolved(whole, changed, profile)
+
+  nodes_are_carried(changed, whole, before, after, scope)
+  prove every name, node in whole {
+    if node.parent == profile { is_under(whole, name, profile) }
+  }
+}
+
+proof fn change_is_done(changed: Nodes, whole: Nodes, before: Nodes, after: Nodes, change: Change) {
+  require is_saved(changed, whole, before, after, change.scope())
+  require change.is_valid(before), change.is_done(before, after)
+  claim change.is_done(whole, changed)
+  claim if change is :reorganize(_) { plans.ships_the_same(whole, changed) }
+
+  scope = change.scope()
+  nodes_are_carried(changed, whole, before, after, scope)
+  choices_are_carried(changed, whole, before, after, scope)
+  match change {
+    :change_choices(_, name, sent) => edit_is_done(changed, whole, before, after, scope, name, sent)
+    :reorganize(:extract(asked)) => extract_is_done(changed, whole, before, after, scope, asked)
+    :reorganize(:dissolve(asked)) =>
+      dissolve_is_done(changed, whole, before, after, scope, asked.profile)
+    :add(_, _, _, _) | :remove_model(_) | :reorganize(:move(_)) => {}
+  }
+}
