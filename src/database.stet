@@ -1,5 +1,6 @@
 // The tables.
 import server/db
+import server/db_rules
 import server/idempotency_sql
 
 pub type Migrations {}
@@ -72,5 +73,47 @@ pub Migrations is db.Schema {
           set nodes = (select count(*) from node), entries = (select count(*) from entry)
         """,
     ),
+    db_rules.always(
+      "parent_is_profile",
+      "node",
+      """
+        parent is null
+          or exists (select 1 from node above where above.name = node.parent and above.kind = 'profile')
+        """,
+    ),
+
+    // There's no loop if every node can be reached from the top. As one of db_rules, this would
+    // either run at every change, or once for each row, which takes seconds on a long chain.
+    db.step(
+      "refuse_loops",
+      """
+        create function refuse_loop() returns trigger language plpgsql as $$
+        begin
+          -- Writers take turns, so that two can't each add half of a loop.
+          update catalog set nodes = nodes;
+          if not exists (select from written join node on node.parent = written.name) then
+            return null;
+          end if;
+
+          if (select count(*) from node) <> (
+            with recursive reached (name) as (
+              select name from node
+              where not exists (select from node above where above.name = node.parent)
+              union all
+              select unnest(array(select name from node where parent = reached.name)) from reached)
+            select count(*) from reached)
+          then
+            raise check_violation using message = 'a profile would inherit from itself';
+          end if;
+          return null;
+        end $$;
+        create trigger added_makes_no_loop after insert on node
+          referencing new table as written execute function refuse_loop();
+        create trigger changed_makes_no_loop after update on node
+          referencing new table as written execute function refuse_loop()
+        """,
+    ),
+    db_rules.on_update("report_is_never_changed", "reorganization", "false"),
+    db_rules.on_delete("report_is_never_deleted", "reorganization", "false"),
   ]
 }

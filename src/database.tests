@@ -1,0 +1,90 @@
+// What the database itself refuses, whoever sends it.
+import fake_net
+import sql
+import tasks
+import server/db { Schema }
+import server/test_db
+
+with fake_net.Network = test_db.network(),
+  Net = fake_net.FakeNet {},
+  test_db.TestDb = test_db.new(Migrations.steps)
+
+const check_violation: Str = "23514"
+
+// A rule can't check a truncate, so it refuses any, with this code.
+const cannot_truncate: Str = "55000"
+
+// The name of the rule that refuses `statement`, or else Postgres's code. It's none if it's
+// accepted.
+fn rule_against(statement: sql.Statement) -> Text? {
+  test_db.connect(
+    db.all_read_committed(),
+    connection => with db.Pool = db.new_pool(), db.Db = connection {
+      _ = db.execute(statement) catch e {
+        return some(copy "{e}".strip_prefix("it broke the rule ") else e.code)
+      }
+
+      none
+    },
+  )
+}
+
+fn send(statement: sql.Statement) { expect rule_against(statement) is none }
+
+// A chain of three profiles, with a model at the bottom.
+fn add_chain() {
+  send("""
+    insert into node values
+      ('a', 'profile', null), ('b', 'profile', 'a'), ('c', 'profile', 'b'), ('m', 'model', 'c')
+    """)
+}
+
+test "a loop is refused, however long it is" {
+  add_chain()
+  expect rule_against("update node set parent = {each("b", "c")} where name = 'a'")
+    == check_violation
+  expect rule_against("insert into node values ('x', 'profile', 'y'), ('y', 'profile', 'x')")
+    == check_violation
+  send("update node set parent = 'a' where name = 'c'")
+}
+
+test "two transactions can't each add half of a loop" {
+  send("insert into node values ('a', 'profile', null), ('b', 'profile', null)")
+  send("insert into node values ('under a', 'profile', 'a'), ('under b', 'profile', 'b')")
+  moves = [("a", "under b"), ("b", "under a")]
+  codes = test_db.connect(
+    db.all_read_committed(),
+    connection => with db.Pool = db.new_pool(), db.Db = connection {
+      tasks.map_index(2, at => {
+        db.transaction(tx => {
+          tx.execute("update node set parent = {moves[at].1} where name = {moves[at].0}")
+          _ = tx.one<Int>("select 1")  // This sends the update before either commits.
+        }) catch e {
+          return copy e.code
+        }
+
+        "saved"
+      })
+    },
+  )
+  expect codes.sorted() == [check_violation, "saved"]
+}
+
+test "a model can't be a parent" {
+  add_chain()
+  expect rule_against("insert into node values ('x', 'model', 'm')") == "parent_is_profile"
+  expect rule_against("update node set kind = 'model' where name = 'c'") == "parent_is_profile"
+}
+
+fn add_report() {
+  send(
+    "insert into reorganization (made_by, plan, entries_before, entries_after) values ('ann', '0', 2, 0)"
+  )
+}
+
+test "a report can't be changed or deleted" {
+  add_report()
+  expect rule_against("update reorganization set entries_before = 9") == "report_is_never_changed"
+  expect rule_against("delete from reorganization") == "report_is_never_deleted"
+  expect rule_against("truncate reorganization") == cannot_truncate
+}
