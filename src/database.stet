@@ -115,5 +115,51 @@ pub Migrations is db.Schema {
     ),
     db_rules.on_update("report_is_never_changed", "reorganization", "false"),
     db_rules.on_delete("report_is_never_deleted", "reorganization", "false"),
+
+    // The totals follow each insert and delete, and can't be set to anything else. A rule that
+    // counted the rows would say the same, but it made filling the catalog three times as slow.
+    db.step(
+      "count_rows_in_catalog",
+      """
+        lock table catalog, node, entry in exclusive mode;
+        update catalog
+          set nodes = (select count(*) from node), entries = (select count(*) from entry);
+
+        create function count_rows() returns trigger language plpgsql as $$
+        declare
+          change bigint := (select count(*) from counted) * case tg_op when 'INSERT' then 1 else -1 end;
+        begin
+          if change <> 0 and tg_table_name = 'node' then update catalog set nodes = nodes + change;
+          elsif change <> 0 then update catalog set entries = entries + change;
+          end if;
+          return null;
+        end $$;
+        create trigger count_added after insert on node
+          referencing new table as counted execute function count_rows();
+        create trigger count_deleted after delete on node
+          referencing old table as counted execute function count_rows();
+        create trigger count_added after insert on entry
+          referencing new table as counted execute function count_rows();
+        create trigger count_deleted after delete on entry
+          referencing old table as counted execute function count_rows();
+
+        create function refuse_miscount() returns trigger language plpgsql as $$
+        begin
+          raise check_violation using message = 'the totals would not be the numbers of rows';
+        end $$;
+        create trigger totals_are_counted before update on catalog for each row
+          when (pg_trigger_depth() = 0 and new is distinct from old)
+          execute function refuse_miscount();
+        create trigger has_one_row before insert or delete or truncate on catalog
+          execute function refuse_miscount();
+        create trigger is_never_truncated before truncate on entry
+          execute function refuse_miscount()
+        """,
+    ),
+    db_rules.on_insert(
+      "report_has_true_total",
+      "reorganization",
+      "new.entries_after = (select catalog.entries from catalog)",
+    ),
   ]
 }

@@ -88,3 +88,48 @@ test "a report can't be changed or deleted" {
   expect rule_against("delete from reorganization") == "report_is_never_deleted"
   expect rule_against("truncate reorganization") == cannot_truncate
 }
+
+test "a report has to give the true number of entries" {
+  expect rule_against(
+    "insert into reorganization (made_by, plan, entries_before, entries_after) values ('ann', '0', 2, 1)"
+  ) == "report_has_true_total"
+}
+
+fn add_entries() {
+  send(
+    "insert into entry values ('a', 'program', 'mail', '1'), ('m', 'program', 'mail', '2'), ('m', 'setting', 'lang', 'en')"
+  )
+}
+
+fn totals() -> List<Int> {
+  test_db.connect(
+    db.all_read_committed(),
+    connection => with db.Pool = db.new_pool(), db.Db = connection {
+      db.all<Int>("select unnest(array[nodes, entries]) from catalog")
+    },
+  )
+}
+
+test "the totals follow the rows, even those that go with their node" {
+  add_chain()
+  add_entries()
+  expect totals() == [4, 3]
+  send("delete from node where name = 'm'")
+  expect totals() == [3, 1]
+  send("delete from entry")
+  expect totals() == [3, 0]
+}
+
+test "the totals can't be made wrong" {
+  add_chain()
+  add_entries()
+  send("update catalog set nodes = 4, entries = 3")
+  expect rule_against("update catalog set entries = 2") == check_violation
+  expect rule_against("update catalog set nodes = 5") == check_violation
+  expect rule_against("insert into catalog values (4, 3)") == check_violation
+  expect rule_against("delete from catalog") == check_violation
+  expect rule_against("truncate catalog") == check_violation
+  expect rule_against("truncate entry") == check_violation
+  expect rule_against("truncate node cascade") == cannot_truncate
+  expect totals() == [4, 3]
+}

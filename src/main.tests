@@ -1,6 +1,7 @@
 // These tests run the real server beside an empty database, on a simulated network and clock.
 import json
 import keys { FakeKeys }
+import sql
 import tasks
 import server/db { Schema }
 import server/scenarios { Reply, TestClient, anonymous, as_user, becomes_true, kill, start, wait }
@@ -225,6 +226,18 @@ test "an approver can preview a reorganization, which changes nothing" {
     expect bo.get("/reorganizations").int_at("items.size") == 0
     expect counts_in(ann.post("/reorganizations", plan)) == (9, 7, 2)
     expect is_refused(bo.post("/reorganizations/preview", plan), 404, "unknown_profile", "base")
+  })
+}
+
+test "a database from before its rules were added keeps its catalog, and is counted again" {
+  old_rows: List<Sql> = [
+    "insert into node values ('base', 'profile', null), ('desk', 'model', 'base')",
+    "insert into entry values ('base', 'program', 'mail', '1')",
+  ]
+  test_db.run(main, database.Migrations.steps[..8], inserts: old_rows, () => {
+    report = admin().post("/reorganizations", `{"action":"dissolve","profile":"base"}`)
+    expect counts_in(report) == (1, 1, 0)
+    expect admin().get("/models/desk").json_at("final.programs") == `{"mail":"1"}`
   })
 }
 

@@ -90,5 +90,7 @@ fn save(edit tx: Tx, outcome: Outcome) {
   tx.execute("delete from {Nodes.rows()} where name = any({writes.deleted})")
   _ = tx.insert_all(Nodes.rows(), writes.inserted.nodes)
   _ = tx.insert_all(Entries.rows(), writes.inserted.entries)
+
+  // The database has counted those rows itself, and refuses totals that differ from its own.
   tx.execute("update {Whole.rows()} set nodes = {totals.nodes}, entries = {totals.entries}")
 }
