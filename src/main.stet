@@ -15,6 +15,15 @@ import ./nodes
 import ./quotas { Quotas }
 import ./refusals
 import ./reorganizations
+import ./storage
+
+// Only these functions write to the database, and the first two need an engineer.
+claim never uses Db.write except [
+  storage.update,
+  reorganizations.add_report,
+  accounts.add_account,
+  accounts.replace_token,
+]
 
 // The largest reorganizations compute for several seconds between two statements.
 const idle_transaction_timeout = 30s

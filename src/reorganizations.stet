@@ -43,13 +43,29 @@ data Report is Json, Row {
 Report is row_ids.Searchable { skip plan }
 
 fn reorganize(engineer: Engineer, edit tx: Tx, plan: Plan) -> Created<Report> {
-  counts = Counts.of(storage.update(edit tx, engineer, :reorganize(plan)))
+  // The report is of the plan that was carried out, and has that change's counts.
+  claim before add_report(_, _, reported, counts) {
+    last storage.update(_, _, change) returned outcome
+      and change is :reorganize(done)
+      and identical(done, plan)
+      and identical(reported, plan)
+      and counts.entries_before == outcome.before.totals.entries
+      and counts.entries_after == outcome.after.totals.entries
+  }
+
+  claim if succeeds { add_report returned _ }
+
+  outcome = storage.update(edit tx, engineer, :reorganize(plan))
+  Created(add_report(edit tx, engineer, plan, Counts.of(outcome)))
+}
+
+fn add_report(edit tx: Tx, engineer: Engineer, plan: Plan, counts: Counts) -> Report {
   made_by = access.name_of(edit tx, engineer)
-  Created(row.required(tx.execute_one<Report>("""
+  row.required(tx.execute_one<Report>("""
     insert into {Reports.rows()} (made_by, plan, entries_before, entries_after)
     values ({made_by}, {json.AsText(copy plan)}, {counts.entries_before}, {counts.entries_after})
     returning *
-    """)))
+    """))
 }
 
 fn preview(_: Reader, edit tx: Tx, plan: Plan) -> Counts {

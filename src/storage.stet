@@ -1,7 +1,7 @@
 // Keeps the catalog in the database. No other module can write to its tables.
 import settings
 import sql
-import server/db { Tx }
+import server/db { Db, Tx }
 import server/row
 import server/row_ids
 import server/tables
@@ -62,6 +62,21 @@ fn load(edit tx: Tx, scope: Scope) -> Rows {
 // Loads the part of the catalog that `change` needs, and saves the difference that it makes.
 // Changes take turns, so what one has loaded is still true when it commits.
 pub fn update(edit tx: Tx, _: Engineer, change: Change) -> Outcome {
+  // These tie it to `whole.update`, which takes the same steps with no database.
+  claim before load(_, scope) { lock returned _ and scope == change.scope() }
+  claim before Change.outcome(asked, loaded, totals, _) {
+    identical(asked, change)
+      and (last load returned found and identical(found, loaded))
+      and (last lock returned locked and locked == totals)
+  }
+
+  claim before save(_, outcome) {
+    last Change.outcome returned made and identical(made, outcome)
+  }
+
+  claim if succeeds { last save(_, saved) returned _ and identical(saved, result) }
+  claim never uses Db.write except [lock, save]
+
   totals = lock(edit tx)
   outcome = try_change(edit tx, totals, change)
   save(edit tx, outcome)
