@@ -3,6 +3,7 @@ import json
 import keys { FakeKeys }
 import sql
 import tasks
+import server/access_test { Customer }
 import server/db { Schema }
 import server/scenarios { Reply, TestClient, anonymous, as_user, becomes_true, kill, start, wait }
 import server/test_db
@@ -435,6 +436,40 @@ test "approvers can't change the catalog, and strangers can't read it" {
       expect anonymous().get(path).status() == 401
     }
   })
+}
+
+// Everyone shares the one catalog, so this is about roles. It covers routes that are added later.
+test "each route refuses the roles that may not use it" {
+  set_time_limit(5m)
+
+  // A new token signs out its account, which may be one of this test's people. The first test in
+  // this file covers that route.
+  exceptions: List<access_test.Exception> = [:shared("/*"), :untested("POST /accounts/:id/token")]
+  access_test.run(scene => with_sample(_ => scene()), add_team, exceptions, test_db.rows)
+}
+
+fn add_team(name: Str) -> Customer {
+  (engineer, approver) =
+    (add_account("{name} eng", :engineer), add_account("{name} app", :approver))
+  plan = json.object()
+    .text("action", "extract")
+    .text("profile", name)
+    .put("models", ["desk", "solo"])
+    .finish()
+  expect engineer.post("/reorganizations/preview", plan).status() == 200
+  expect engineer.post("/reorganizations", plan).status() == 201
+  Customer {
+    people: [copy engineer, copy approver],
+    staff: [admin()],
+    staff_only: ["/accounts/*"],
+    refused: [(copy approver, "POST PUT PATCH DELETE /* except /reorganizations/preview")],
+    never_changes: [
+      ([copy approver], "select * from node"),
+      ([copy approver], "select * from entry"),
+      ([copy approver], "select * from reorganization"),
+      ([copy engineer, copy approver], "select id, name, role, token_hash::text from account"),
+    ],
+  }
 }
 
 test "two profiles that are moved under each other at once don't make a loop" {
