@@ -164,12 +164,6 @@ fn add_entries(edit entries: List<EntryRow>, node: Text, overrides: Overrides) {
   }
 
   for item, value in overrides {
-    invariant every row: EntryRow {
-      is_done =
-        row.is_one_of(overrides) and not _rest.has(Item { section: row.section, name: row.item })
-      entries.has(row) == ((old entries).has(row) or (row.node == node and is_done))
-    }
-
     entries.push(EntryRow { node, section: item.section, item: item.name, value })
   }
 }

@@ -255,7 +255,6 @@ pub fn common_profile(nodes: Nodes, models: [Text]) -> Text? {
 
   var common = copy nodes[models[0]].parent
   for at, model in models {
-    invariant is_not_too_high(nodes, models, common)
     invariant if common is some(profile) { is_common(nodes, models[..at], profile) }
 
     while common is some(profile) and not leads_to(nodes, model, profile) {

@@ -95,16 +95,6 @@ pub proof fn edit_is_followed(before: Nodes, after: Nodes, top: Text, changes: O
   }
 }
 
-// A tidy node has an override just where it differs from its parent.
-proof fn overrides_are_implied(nodes: Nodes, name: Text) {
-  require is_ordered(nodes), is_tidy(nodes), nodes.has(name)
-  claim every item: Item {
-    own = choice(nodes, name, item)
-    nodes[name].overrides.get(item)
-      == if own == choice(nodes, nodes[name].parent, item) { none } else { some(own) }
-  }
-}
-
 pub proof fn rest_is_unedited(before: Nodes, after: Nodes, top: Text, changes: Overrides) {
   require is_ordered(before), is_tidy(before), is_ordered(after), is_tidy(after)
   require is_edited(before, after, top, changes)
@@ -115,13 +105,7 @@ pub proof fn rest_is_unedited(before: Nodes, after: Nodes, top: Text, changes: O
   prove every name, was in before {
     if not is_under(before, name, top) { after[name].overrides == was.overrides }
   } by {
-    overrides_are_implied(before, name)
-    overrides_are_implied(after, name)
-    prove not is_under(before, was.parent, top)
     prove every item: Item { choice(after, name, item) == choice(before, name, item) }
-    prove every item: Item {
-      choice(after, was.parent, item) == choice(before, was.parent, item)
-    }
 
     prove every item: Item { after[name].overrides.get(item) == was.overrides.get(item) }
   }

@@ -10,7 +10,6 @@ proof fn rows_are_loaded(loaded: Rows, piece: Nodes, whole: Nodes, scope: Scope)
 
   prove every name, node in piece { is_same(whole.get(name), node) } by {
     prove loaded.nodes.has(NodeRow { name, kind: node.kind, parent: node.parent })
-    prove has_node(loaded, whole, name)
     prove every item, value in node.overrides {
       whole[name].overrides.get(item) == some(value)
     } by {
@@ -102,7 +101,6 @@ proof fn choices_are_carried(
     }
   }
 
-  rest_keeps_parents(whole, before, after, scope)
   choices_agree(before, whole)
   choices_agree(after, changed)
   rest_is_kept(changed, whole, before, after, scope)
@@ -161,9 +159,7 @@ proof fn lowest_common_agrees(piece: Nodes, whole: Nodes, models: [Text], place:
       is_under(whole, place, profile)
     }
   } by {
-    prove is_under(piece, models[0], profile)
     ancestor_is_loaded(piece, models[0], profile)
-    prove tree.is_common(piece, models, profile)
   }
 }
 
