@@ -445,19 +445,30 @@ test "each route refuses the roles that may not use it" {
   // A new token signs out its account, which may be one of this test's people. The first test in
   // this file covers that route.
   exceptions: List<access_test.Exception> = [:shared("/*"), :untested("POST /accounts/:id/token")]
-  access_test.run(scene => with_sample(_ => scene()), add_team, exceptions, test_db.rows)
+  access_test.run(with_server, add_team, exceptions, test_db.rows)
 }
 
 fn add_team(name: Str) -> Customer {
   (engineer, approver) =
     (add_account("{name} eng", :engineer), add_account("{name} app", :approver))
-  plan = json.object()
-    .text("action", "extract")
-    .text("profile", name)
-    .put("models", ["desk", "solo"])
-    .finish()
-  expect engineer.post("/reorganizations/preview", plan).status() == 200
-  expect engineer.post("/reorganizations", plan).status() == 201
+  for (path, body) in [
+    ("/profiles", `{"name":"NAME-top"}`),
+    ("/profiles", `{"name":"NAME-office","parent":"NAME-top"}`),
+    ("/models", `{"name":"NAME-desk","parent":"NAME-office"}`),
+    ("/models", `{"name":"NAME-solo"}`),
+  ] {
+    expect engineer.post(path, body.replace("NAME", name)).status() == 201
+  }
+
+  for plan in [
+    `{"action":"move","name":"NAME-solo","parent":"NAME-top"}`,
+    `{"action":"extract","profile":"NAME-all","models":["NAME-desk","NAME-solo"]}`,
+    `{"action":"dissolve","profile":"NAME-office"}`,
+  ] {
+    expect engineer.post("/reorganizations/preview", plan.replace("NAME", name)).status() == 200
+    expect engineer.post("/reorganizations", plan.replace("NAME", name)).status() == 201
+  }
+
   Customer {
     people: [copy engineer, copy approver],
     staff: [admin()],
