@@ -8,6 +8,7 @@ import server/row_ids { Id }
 import server/verbs { Verbs }
 import ./access { Engineer, Reader }
 import ./catalog { Catalog }
+import ./choices { Item }
 import ./scopes { Scope }
 import ./storage
 import ./tree { Kind }
@@ -70,6 +71,16 @@ fn show(edit tx: Tx, kind: Kind, name: Text) -> View {
 }
 
 fn view_of(catalog: Catalog, name: Text) -> View {
+  claim result.parent == catalog.nodes[name].parent
+  claim every item: Item {
+    result.overrides.get(item) == catalog.nodes[name].overrides.get(item)
+  }
+
+  claim every item: Item {
+    ships = tree.choice(catalog.nodes, name, item)
+    result.final.get(item) == if ships is none { none } else { some(ships) }
+  }
+
   node = catalog.nodes[name]
   final = Listing.of_choices(catalog.choices_at(name))
   View {
