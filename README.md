@@ -9,7 +9,7 @@ Postgres 14 or later has to be installed. This builds the server, and runs it at
     export ADMIN_TOKEN=$(openssl rand -hex 16)
     stet run
 
-`stet release` builds one for production, which takes its database from DATABASE_URL, and also reads HOST, PORT and HOSTS. Reorganizing a full catalog takes a few seconds, and up to about 750 MB.
+`stet release` builds one for production, which takes its database from DATABASE_URL, and also reads HOST, PORT and HOSTS. Reorganizing a full catalog takes a few seconds. With the longest names and values, it takes about ten, and up to about 1.1 GB.
 
 In another shell that has the same ADMIN_TOKEN:
 
@@ -51,16 +51,41 @@ A list takes `limit` and `after`, which is the last page's `next`. A change that
 
 ## What's proved, and what's tested
 
-These are proved of the code that changes a catalog in memory, for every catalog and plan:
+### Proved
+
+A request loads only a part of the catalog. These are proved of the whole of it, for every catalog and every change, from the rows that are loaded to the rows that are written. `update` in src/whole.stet has the claims.
 - A reorganization adds or removes no model, and leaves each with exactly the same programs and settings.
-- A new parent's children are exactly the picked models. It has an entry only for a choice that more than half of them share, and it ends up with every such choice.
+- A new parent's children are exactly the picked models, and it goes under the lowest profile that they had in common. It has an entry only for a choice that more than half of them share, and it ends up with every such choice.
+- A dissolved profile is gone, and its children have its parent. What's moved has the parent that was asked for. No plan gives anything else another parent or other overrides.
+- A `PATCH` gives the choices that were sent to its profile or model, and to all that inherited those items from it. Every other choice stays as it was, and nothing moves.
+- A new profile or model ends up with what it inherits and what was sent. Adding one, or deleting a model, changes nothing else.
 - No profile inherits from itself, and no profile or model has an override that changes nothing, after any kind of change.
-- The number of entries saved is the number before, less the number after.
+- The rows that are written stand for exactly that catalog, and the totals before and after are its true ones.
+- A catalog that's within its quotas stays within them.
+- An invalid change is refused, and only a quota can stop a valid one.
 
-The rest is only tested:
-- Loading the right part of the catalog, saving it, the whole catalog's counts and the JSON. Generated requests are sent to the server, on Postgres, and compared with a plain catalog that shares none of its code.
-- What a `PATCH` changes, where a new parent or a dissolved profile's children are put, and that a valid plan isn't refused. The same comparison covers those.
-- Roles, requests that race, and a reorganization that meets a crash or a lost reply.
-- The quotas, which test/largest.py fills on the built server.
+These are proved too:
+- A catalog that's within its quotas refuses a change for its size only if the whole catalog would go past one. The exception is a plan that's stopped partway, once what it has moved has more entries than a whole catalog may. That such a plan couldn't have fitted is only tested.
+- Every write to the catalog comes from `storage.update`, which needs an engineer, asks for the lock before it loads, and saves what it worked out from that load.
+- A report is written from the plan that was carried out and its totals. A preview's saving is the total before, less the total after.
+- The choices in a request's or a reply's record are the ones that the catalog is given or gives.
 
-Rows are also checked as they're loaded, so a loop or an idle override that was written by hand gives a 500, and not a wrong answer.
+### Where the proofs stop
+
+They can't see what a statement does. They take for granted that `storage.load` returns the rows that it's asked for, that `storage.save` writes the rows that it's given, that the lock keeps other changes out, and that the stored totals are right. They say nothing about a request that panics or that the database fails, which saves nothing.
+
+### Checked at run time
+
+The database refuses these, whoever sends them, and src/database.tests tries each:
+- A loop of any length, or a model as a parent.
+- Totals that aren't the numbers of rows. It counts those itself, so a change that has miscounted is rolled back.
+- A report whose `entries_after` isn't that total, and any change to a report or deletion of one.
+
+It doesn't know the quotas, and accepts an override that changes nothing. Rows are checked as they're loaded, so such an override that was written by hand gives a 500, and not a wrong answer.
+
+### Only tested
+
+- The statements that load and save, on generated trees in Postgres.
+- That each route asks for the right change or shows the right node, the JSON, and that a valid request doesn't end in a 500. Generated requests are sent to the server, and compared with a plain catalog that shares none of its code. That's done with the real quotas, and again with ones that the catalog has almost reached.
+- Who may call each route, requests that race, and a reorganization that meets a crash or a lost reply.
+- The quotas' real sizes, which test/largest.py fills on the built server.
