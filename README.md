@@ -72,7 +72,7 @@ These are proved too:
 
 ### Where the proofs stop
 
-They can't see what a statement does. They take for granted that `storage.load` returns the rows that it's asked for, that `storage.save` writes the rows that it's given, that the lock keeps other changes out, and that the stored totals are right. They say nothing about a request that panics or that the database fails, which saves nothing.
+They can't see what a statement does. They take for granted that `storage.load` returns the rows that it's asked for, that `storage.save` writes the rows that it's given, that the lock keeps other changes out, and that the stored totals are right. They say nothing about a request that panics, or one that the database fails.
 
 ### Checked at run time
 

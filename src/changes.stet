@@ -83,7 +83,15 @@ pub data Outcome { before: Part, after: Part }
 
 // whole.stet proves what this and `writes` do to the whole catalog.
 pub fn Change.outcome(self, take loaded: Rows, totals: Totals, limits: Quotas) -> Outcome {
+  // It's only refused by these two, and they judge this change by the true quotas and totals.
   claim if fails { Change.apply failed _ or Quotas.totals_after failed _ }
+  claim before Change.apply(_, _, given) { given == limits }
+  claim before Quotas.totals_after(given, whole, was, now) {
+    given == limits
+      and whole == totals
+      and loaded.stand_for(was.nodes)
+      and @is_done(was.nodes, now.nodes)
+  }
 
   before = rows.assemble(loaded)
   var after = copy before
