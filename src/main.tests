@@ -5,7 +5,9 @@ import sql
 import tasks
 import server/access_test { Customer }
 import server/db { Schema }
-import server/scenarios { Reply, TestClient, anonymous, as_user, becomes_true, kill, start, wait }
+import server/scenarios {
+  Call, Reply, TestClient, anonymous, as_user, becomes_true, kill, start, wait,
+}
 import server/test_db
 import ./plain_catalog { PlainCatalog, Version, members_for }
 
@@ -481,6 +483,45 @@ fn add_team(name: Str) -> Customer {
       ([copy engineer, copy approver], "select id, name, role, token_hash::text from account"),
     ],
   }
+}
+
+// Sends `first` and then `second`, while another transaction holds the rows that `lock` reads.
+fn statuses_behind(lock: sql.Statement<Int>, first: Call, second: Call) -> (Int, Int) {
+  (_, one, other) = tasks.all(
+    () => with db.Pool = db.new_pool(), db.Db = test_db.of_scene() {
+      db.transaction_no_retry(tx => {
+        _ = tx.one<Int>(lock)
+        _ = tasks.sleep(2s)
+      })
+    },
+    () => status_after(500ms, first),
+    () => status_after(1s, second),
+  )
+  (one, other)
+}
+
+fn status_after(delay: Duration, call: Call) -> Int {
+  _ = tasks.sleep(delay)
+  call.send().status()
+}
+
+test "a change that's waiting for its turn is refused if its token is replaced meanwhile" {
+  with_sample(ann => {
+    shipped = what_ships(ann)
+    change = ann.new_request("PATCH", "/profiles/base", `{"programs":{"spy":"1"}}`)
+    end_token = admin().new_request("POST", "/accounts/2/token", "")
+    expect statuses_behind("select 1 from catalog for update", change, end_token) == (401, 201)
+    expect what_ships(admin()) == shipped
+  })
+}
+
+test "an admin can't outlast the end of their token by replacing it at the same time" {
+  with_server(() => {
+    renew = add_account("eve", :admin).new_request("POST", "/accounts/2/token", "")
+    end_token = admin().new_request("POST", "/accounts/2/token", "")
+    expect statuses_behind("select 1 from account where id = 2 for update", end_token, renew)
+      == (201, 401)
+  })
 }
 
 test "two profiles that are moved under each other at once don't make a loop" {
