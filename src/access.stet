@@ -1,5 +1,6 @@
 // Who is calling, and what their role lets them do.
 
+import error
 import json { Json }
 import keys
 import sql { Row }
@@ -15,9 +16,12 @@ pub type Role = approver | engineer | admin
 pub Role is Json
 pub Role is Row
 
-pub type Reader = SignedIn<Text>
-pub type Engineer = verbs.HasRole<Text, 1>  // An engineer or an admin.
-pub type Admin = Staff<Text>
+// `token_hash` is of the stored token that they signed in with. It's none for ADMIN_TOKEN.
+pub type Caller { account: Text, token_hash: [u8; 32]? }
+
+pub type Reader = SignedIn<Caller>
+pub type Engineer = verbs.HasRole<Caller, 1>  // An engineer or an admin.
+pub type Admin = Staff<Caller>
 
 // The first migration adds this account, which is an admin.
 const admin_id: Str = "1"
@@ -25,19 +29,32 @@ const admin_id: Str = "1"
 data TokenOwner is Row { id: Int, role: Role }
 
 // The admin's token is a setting. Every other is stored, as its hash.
-pub fn sign_in(request: http.SignInRequest, admin_token: keys.Key) -> auth.SignIn<Text> {
+pub fn sign_in(request: http.SignInRequest, admin_token: keys.Key) -> auth.SignIn<Caller> {
   proof = auth.verify_key("ADMIN_TOKEN", request.bearer(), admin_token) catch e {
     return auth.key_unavailable(e)
   }
 
   if proof is not none {
-    return auth.by_proof_lookup(proof, _ => :found(copy admin_id, Int(Role.admin)))
+    admin = Caller { account: admin_id, token_hash: none }
+    return auth.by_proof_lookup_with_id(proof, _ => :found(copy admin, Int(Role.admin)), account_of)
   }
 
-  auth.by_hash(request.bearer(), hash => {
+  auth.by_hash_with_id(request.bearer(), hash => {
     owner = Accounts.whole().find_by_token<TokenOwner>("token_hash", hash) else return :unknown
-    :found("{owner.id}", Int(owner.role))
-  })
+    :found(Caller { account: "{owner.id}", token_hash: hash }, Int(owner.role))
+  }, account_of)
+}
+
+fn account_of(caller: Caller) -> Text { caller.account }
+
+// A token may be replaced while a request that it signed in is waiting. This fails if it has been,
+// and otherwise keeps it from being replaced until the transaction ends.
+pub fn hold_token(edit tx: Tx, caller: SignedIn<Caller>) {
+  hash = caller.id.token_hash else return
+  own = Accounts.writable(caller.owner())
+  if tx.one<Int>("select id from {own} where token_hash = {hash} for update") is none {
+    fail error.new(401, code: "token_replaced")
+  }
 }
 
 pub type Accounts {}

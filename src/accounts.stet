@@ -6,9 +6,9 @@ import server/db { Tx }
 import server/http { Created }
 import server/row
 import server/verbs { Verbs }
-import ./access { Admin, Role }
+import ./access { Admin, Caller, Role }
 
-pub fn add_routes(edit router: http.Router<Text>) {
+pub fn add_routes(edit router: http.Router<Caller>) {
   router.change("POST /accounts", add_account)
 
   // A token is never stored, so a retry can't be sent the same one. It gets a new one.
@@ -21,6 +21,8 @@ data NewAccount is Json { name: Name, role: Role }
 data Added is Json, Row { id: Int }
 
 fn add_account(admin: Admin, edit tx: Tx, new: NewAccount) -> Created<Added> {
+  claim if succeeds { access.hold_token returned _ }
+
   Created(row.required(tx.execute_one<Added>("""
     insert into {access.accounts_for_admin(admin)} (name, role) values ({new.name}, {new.role})
     returning *
@@ -29,6 +31,8 @@ fn add_account(admin: Admin, edit tx: Tx, new: NewAccount) -> Created<Added> {
 
 // The account's last token stops working. `must_change` fails with 404 if no row matches.
 fn replace_token(admin: Admin, edit tx: Tx, id: Int) -> http.Response {
+  claim if succeeds { access.hold_token returned _ }
+
   token = auth.new_token()
   tx.must_change(
     "update {access.accounts_for_admin(admin)} set token_hash = {token.hash} where id = {id}"

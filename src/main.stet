@@ -8,7 +8,7 @@ import system
 import server/config
 import server/db { Db, Tx }
 import server/http
-import ./access { Role }
+import ./access { Caller, Role }
 import ./accounts
 import ./database
 import ./nodes
@@ -17,7 +17,8 @@ import ./refusals
 import ./reorganizations
 import ./storage
 
-// Only these functions write to the database, and the first two need an engineer.
+// Only these functions write to the database, and the first two need an engineer. Each claims that
+// it holds its caller's token, apart from add_report, which only follows storage.update.
 claim never uses Db.write except [
   storage.update,
   reorganizations.add_report,
@@ -28,7 +29,7 @@ claim never uses Db.write except [
 // The largest reorganizations compute for several seconds between two statements.
 const idle_transaction_timeout = 30s
 
-fn add_routes(edit router: http.Router<Text>) {
+fn add_routes(edit router: http.Router<Caller>) {
   accounts.add_routes(edit router)
 
   // These suit the largest catalog that quotas.stet allows.

@@ -6,7 +6,7 @@ import server/http { Created }
 import server/owned
 import server/row_ids { Id }
 import server/verbs { Verbs }
-import ./access { Engineer, Reader }
+import ./access { Caller, Engineer, Reader }
 import ./catalog { Catalog }
 import ./choices { Item }
 import ./scopes { Scope }
@@ -14,7 +14,7 @@ import ./storage
 import ./tree { Kind }
 import ./wire { Listing, Name, Values }
 
-pub fn add_routes(edit router: http.Router<Text>) {
+pub fn add_routes(edit router: http.Router<Caller>) {
   router.read("GET /profiles", list_profiles)
   router.query("GET /profiles/:name", show_profile)
   router.change("POST /profiles", add_profile)

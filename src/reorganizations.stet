@@ -9,12 +9,12 @@ import server/row
 import server/row_ids { Id }
 import server/tables
 import server/verbs { Verbs }
-import ./access { Engineer, Reader }
+import ./access { Caller, Engineer, Reader }
 import ./changes { Outcome }
 import ./plans { Plan }
 import ./storage
 
-pub fn add_routes(edit router: http.Router<Text>) {
+pub fn add_routes(edit router: http.Router<Caller>) {
   router.change("POST /reorganizations", reorganize)
   router.query("POST /reorganizations/preview", preview)
   router.read("GET /reorganizations", list_reports)

@@ -61,7 +61,7 @@ fn load(edit tx: Tx, scope: Scope) -> Rows {
 
 // Loads the part of the catalog that `change` needs, and saves the difference that it makes.
 // Changes take turns, so what one has loaded is still true when it commits.
-pub fn update(edit tx: Tx, _: Engineer, change: Change) -> Outcome {
+pub fn update(edit tx: Tx, engineer: Engineer, change: Change) -> Outcome {
   // These tie it to `whole.update`, which takes the same steps with no database.
   claim before load(_, scope) { lock returned _ and scope == change.scope() }
   claim before Change.outcome(asked, loaded, totals, _) {
@@ -76,6 +76,9 @@ pub fn update(edit tx: Tx, _: Engineer, change: Change) -> Outcome {
 
   claim if succeeds { last save(_, saved) returned _ and identical(saved, result) }
   claim never uses Db.write except [lock, save]
+
+  // Nothing is committed for someone whose token has been replaced.
+  claim if succeeds { access.hold_token(_, engineer.caller) returned _ }
 
   totals = lock(edit tx)
   outcome = try_change(edit tx, totals, change)
