@@ -12,6 +12,7 @@
 4. No profile or model keeps an override that changes nothing.
 5. The number of entries that approvers are told was saved is the number that really went away.
 6. Only engineers and admins change the catalog, and a change is saved whole or not at all.
+7. Once a token has been replaced, nothing more is saved for a request that used it, even one that had already begun. That request gets 401.
 
 ## Other rules
 - There's one catalog, which every account can read.

@@ -23,6 +23,7 @@ data Added is Json, Row { id: Int }
 fn add_account(admin: Admin, edit tx: Tx, new: NewAccount) -> Created<Added> {
   claim if succeeds { access.hold_token returned _ }
 
+  access.hold_token(edit tx, http.caller_of_staff(admin))
   Created(row.required(tx.execute_one<Added>("""
     insert into {access.accounts_for_admin(admin)} (name, role) values ({new.name}, {new.role})
     returning *
@@ -33,6 +34,7 @@ fn add_account(admin: Admin, edit tx: Tx, new: NewAccount) -> Created<Added> {
 fn replace_token(admin: Admin, edit tx: Tx, id: Int) -> http.Response {
   claim if succeeds { access.hold_token returned _ }
 
+  access.hold_token(edit tx, http.caller_of_staff(admin))
   token = auth.new_token()
   tx.must_change(
     "update {access.accounts_for_admin(admin)} set token_hash = {token.hash} where id = {id}"

@@ -83,6 +83,9 @@ pub fn update(edit tx: Tx, engineer: Engineer, change: Change) -> Outcome {
   totals = lock(edit tx)
   outcome = try_change(edit tx, totals, change)
   save(edit tx, outcome)
+
+  // This comes last, so that replacing a token never has to wait for a long change.
+  access.hold_token(edit tx, engineer.caller)
   outcome
 }
 
