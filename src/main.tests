@@ -127,6 +127,19 @@ test "a name is refused unless it can be used in a path" {
   })
 }
 
+test "nothing is given a name that a path would take for something else" {
+  with_sample(ann => {
+    for name in ["v1;.", "..;x", "\u{fffd}"] {
+      expect ann.post("/models", json.object().text("name", name).finish()).status() == 400
+      expect ann.post("/reorganizations", extract_solo_into(name)).status() == 400
+    }
+  })
+}
+
+fn extract_solo_into(name: Str) -> Text {
+  json.object().text("action", "extract").text("profile", name).put("models", ["solo"]).finish()
+}
+
 test "a profile's change reaches its models, and drops the overrides that now agree with it" {
   with_sample(ann => {
     changed = ann.patch("/profiles/base", `{"programs":{"browser":"2"},"settings":{"lang":null}}`)
