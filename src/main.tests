@@ -140,6 +140,28 @@ fn extract_solo_into(name: Str) -> Text {
   json.object().text("action", "extract").text("profile", name).put("models", ["solo"]).finish()
 }
 
+// The router is the judge here, so this also notices if the library's idea of a path changes.
+test "each way of naming something accepts exactly the names that a path can carry" {
+  pieces: List<Text> = [".", ";", "%", "%2e", "?", " ", "\u{fffd}"]
+  pairs = pieces.flat_map(first => pieces.map(second => first + second))
+  names = pieces + pairs + pairs.flat_map(pair => pieces.map(last => pair + last))
+  with_sample(ann => {
+    for name in names {
+      found = json.parse(ann.get("/models/{name.percent_encode()}").body)
+      is_carried = found.at("name").opt_text() == name
+
+      // Its parent doesn't exist, so nothing is added, and a 404 shows that the name was accepted.
+      body = json.object().text("name", name).text("parent", "missing").finish()
+      statuses = [
+        ann.post("/models", body).status(),
+        ann.post("/profiles", body).status(),
+        ann.post("/reorganizations/preview", extract_solo_into(name)).status(),
+      ]
+      expect (name, statuses) == (name, if is_carried { [404, 404, 200] } else { [400, 400, 400] })
+    }
+  })
+}
+
 test "a profile's change reaches its models, and drops the overrides that now agree with it" {
   with_sample(ann => {
     changed = ann.patch("/profiles/base", `{"programs":{"browser":"2"},"settings":{"lang":null}}`)
