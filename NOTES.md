@@ -16,7 +16,7 @@
 
 ## Other rules
 - There's one catalog, which every account can read.
-- Profiles and models share one set of names, in which case matters. A name has 1 to 100 characters, with no slash, backslash or control character, and isn't `.` or `..`. Nothing can be renamed.
+- Profiles and models share one set of names, in which case matters. A name has 1 to 100 characters, with no slash, backslash, control character, line or paragraph separator, or mark of text direction. It isn't `.` or `..`. A new name also can't be U+FFFD alone, or have `.` or `..` as a part that semicolons set off, as in `v1;.`, since no path could reach it. Nothing can be renamed.
 - Only a profile can be a parent, and only models can be picked for a new one. At least one has to be picked, and picking one twice is refused.
 - A new parent goes under the lowest profile that all of the picked models inherit from, or at the top. It inherits that profile's choices, whether or not they have a majority.
 - Lacking an item is a choice too. If more than half of the picked models lack an inherited program, the new parent leaves it out.

@@ -279,6 +279,18 @@ test "a database from before its rules were added keeps its catalog, and is coun
   })
 }
 
+test "a profile whose name is no longer allowed can be dissolved, and is shown in the history" {
+  old_rows: List<Sql> = [
+    "insert into node values ('v1;.', 'profile', null)",
+    `insert into reorganization (made_by, plan, entries_before, entries_after) values ('ann', '{"action":"extract","profile":"v1;.","models":["desk"]}', 0, 0)`,
+  ]
+  test_db.run(main, database.Migrations.steps, inserts: old_rows, () => {
+    expect admin().post("/reorganizations", `{"action":"dissolve","profile":"v1;."}`).status()
+      == 201
+    expect admin().get("/reorganizations").text_at("items.1.plan.profile") == "v1;."
+  })
+}
+
 // ## Against a plain catalog
 
 // A u8 picks one of the nodes that are there at the time.

@@ -12,7 +12,7 @@ import ./choices { Item }
 import ./scopes { Scope }
 import ./storage
 import ./tree { Kind }
-import ./wire { Listing, Name, Values }
+import ./wire { Listing, Name, NewName, Values }
 
 pub fn add_routes(edit router: http.Router<Caller>) {
   router.read("GET /profiles", list_profiles)
@@ -94,7 +94,7 @@ fn view_of(catalog: Catalog, name: Text) -> View {
 // ## Adding
 
 data NewNode is Json {
-  name: Name,
+  name: NewName,
   parent: Name? = none,
   programs: Values = Map(),
   settings: Values = Map(),

@@ -13,6 +13,7 @@ import ./access { Caller, Engineer, Reader }
 import ./changes { Outcome }
 import ./plans { Plan }
 import ./storage
+import ./wire { NewName }
 
 pub fn add_routes(edit router: http.Router<Caller>) {
   router.change("POST /reorganizations", reorganize)
@@ -55,6 +56,7 @@ fn reorganize(engineer: Engineer, edit tx: Tx, plan: Plan) -> Created<Report> {
 
   claim if succeeds { add_report returned _ }
 
+  check_new_name(plan)
   outcome = storage.update(edit tx, engineer, :reorganize(plan))
   Created(add_report(edit tx, engineer, plan, Counts.of(outcome)))
 }
@@ -69,7 +71,18 @@ fn add_report(edit tx: Tx, engineer: Engineer, plan: Plan, counts: Counts) -> Re
 }
 
 fn preview(_: Reader, edit tx: Tx, plan: Plan) -> Counts {
+  check_new_name(plan)
   Counts.of(storage.preview(edit tx, :reorganize(plan)))
+}
+
+// Plan's own type can't ask this, since the history's plans are read as that too.
+fn check_new_name(plan: Plan) {
+  :extract(asked) = plan else return
+  _ = error.check_field(
+    "profile",
+    NewName.of(asked.profile),
+    "would be taken for something else in a path",
+  )
 }
 
 // `entries_saved` is negative if the catalog has grown.

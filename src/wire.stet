@@ -10,6 +10,14 @@ fn is_name(text: Str) -> Bool {
   text.chars.all(c => c is not '/' | '\\' and not c.is_unsafe_to_print())
 }
 
+// A name for something new. Name stays wider, since stored profiles and reports may have any Name.
+pub type NewName = Name where fits_in_path(it), "would be taken for something else in a path"
+
+// The router refuses a dot segment beside a semicolon too, and takes U+FFFD for a bad escape.
+fn fits_in_path(text: Str) -> Bool {
+  text != "\u{fffd}" and text.split(';').all(piece => piece != "." and piece != "..")
+}
+
 type ItemName = Text where 1 <= it.size <= 200
 type Value = Text where it.size <= 500
 
