@@ -17,7 +17,7 @@ NAME_SIZE, VALUE_SIZE = (200, 500) if "--longest" in sys.argv else (10, 10)
 def call(method, path, body=None, status=200):
     request = urllib.request.Request(
         URL + path,
-        None if body is None else json.dumps(body).encode(),
+        None if body is None else json.dumps(body, separators=(",", ":")).encode(),
         {"Authorization": f"Bearer {TOKEN}", "Content-Type": "application/json"},
         method=method,
     )
@@ -88,6 +88,9 @@ def run():
     assert call("GET", "/models/m0")["final"]["settings"] == settings
     refusal = call("PATCH", "/profiles/p1", {"settings": {"one": "more"}}, 409)
     assert refusal["code"] == "too_many_inherited"
+
+    too_many = {"settings": dict.fromkeys(map(str, range(340_000)), "")}
+    assert call("PATCH", "/profiles/p0", too_many, 409)["code"] == "too_many_entries"
 
     # This computes for the longest, with its transaction open.
     plan["profile"] = "second"
