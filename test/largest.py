@@ -56,6 +56,25 @@ def check_models():
         assert call("GET", f"/models/m{model}")["final"]["programs"] == programs_of(model)
 
 
+def check_largest_bodies():
+    """Only the limit on a request's size bounds these, since no quota is checked beforehand."""
+    items = [f"{i:x}" for i in range(320_000)]
+    for value in (None, ""):
+        settings = {"settings": dict.fromkeys(items, value)}
+        for path in ("/profiles/p0", "/profiles/common", "/models/m0"):
+            if value is None:  # They aren't inherited, so leaving them out changes nothing.
+                assert call("PATCH", path, settings) == call("GET", path)
+            else:
+                assert call("PATCH", path, settings, 409)["code"] == "too_many_entries"
+        for path in ("/profiles", "/models"):
+            new = {"name": "extra", "parent": "common", **settings}
+            assert call("POST", path, new, 409)["code"] == "too_many_names"
+
+    plan = {"action": "extract", "profile": "extra", "models": items}
+    for path in ("/reorganizations", "/reorganizations/preview"):
+        assert call("POST", path, plan, 404)["code"] == "unknown_model"
+
+
 def run():
     names = [f"m{model}" for model in range(MODELS)]
     for model, name in enumerate(names):
@@ -89,8 +108,7 @@ def run():
     refusal = call("PATCH", "/profiles/p1", {"settings": {"one": "more"}}, 409)
     assert refusal["code"] == "too_many_inherited"
 
-    too_many = {"settings": dict.fromkeys(map(str, range(340_000)), "")}
-    assert call("PATCH", "/profiles/p0", too_many, 409)["code"] == "too_many_entries"
+    check_largest_bodies()
 
     # This computes for the longest, with its transaction open.
     plan["profile"] = "second"
