@@ -69,7 +69,7 @@ pub fn Catalog.add(edit self, kind: Kind, name: Text, parent: Text?, overrides: 
   if @nodes.has(name) { fail Refusal { reason: :name_taken, name } }
   if parent is some(profile) { @check_has(:profile, profile) }
 
-  kept = choices.effective(overrides, @choices_at(parent))
+  kept = choices.effective(overrides, tree.choices_among(@nodes, parent, overrides))
   rank = tree.rank_of(@nodes, parent) + 1
   @nodes[name] = Node { kind, parent, overrides: kept, rank }
   proof tree.choices_are_kept(old @nodes, @nodes)

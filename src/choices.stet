@@ -42,6 +42,22 @@ pub fn combine(take earlier: Overrides, later: Overrides) -> Overrides {
   both
 }
 
+// Returns those of `overrides` whose items `wanted` has too. It only goes through the smaller.
+pub fn among(overrides: Overrides, wanted: Overrides) -> Overrides {
+  claim every item: Item {
+    result.get(item) == if wanted.has(item) { overrides.get(item) } else { none }
+  }
+
+  if overrides.size <= wanted.size { return overrides.filter((item, _) => wanted.has(item)) }
+
+  var found = Overrides()
+  for item, _ in wanted {
+    if overrides.get(item) is some(choice) { found[item] = choice }
+  }
+
+  found
+}
+
 // Returns the fewest overrides that turn `inherited` into `wanted`.
 pub fn difference(inherited: Choices, wanted: Choices) -> Overrides {
   claim every item: Item {

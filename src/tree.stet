@@ -91,6 +91,24 @@ pub fn choices_at(nodes: Nodes, place: Text?) -> Choices {
   choices.apply(choices_at(nodes, node.parent), node.overrides)
 }
 
+// The choices at `place` for just the items in `wanted`. Where this is asked for each node, it
+// saves going through all that's above each of them.
+pub fn choices_among(nodes: Nodes, place: Text?, wanted: Overrides) -> Choices {
+  proved require is_ordered(nodes)
+  claim every item: Item {
+    result.get(item) == if wanted.has(item) { choice(nodes, place, item) } else { none }
+  }
+
+  claim terminates
+  decreases rank_of(nodes, place)
+
+  name = place else return Choices()
+  node = nodes[name]
+
+  // allow(deep-input): there's one call for each profile above, and the stack holds far more.
+  choices.apply(choices_among(nodes, node.parent, wanted), choices.among(node.overrides, wanted))
+}
+
 // Drops each override that changes nothing.
 pub fn tidied(nodes: Nodes) -> Nodes {
   proved require is_ordered(nodes)
@@ -108,7 +126,8 @@ pub fn tidied(nodes: Nodes) -> Nodes {
       }
     }
 
-    tidy[name].overrides = choices.effective(node.overrides, choices_at(nodes, node.parent))
+    inherited = choices_among(nodes, node.parent, node.overrides)
+    tidy[name].overrides = choices.effective(node.overrides, inherited)
   }
 
   proof choices_are_kept(nodes, tidy)
