@@ -1,5 +1,7 @@
 #!/usr/bin/env python3
 """Fills the built server to its quotas, and runs each route on that catalog."""
+import concurrent.futures
+import http.client
 import json
 import os
 import secrets
@@ -75,6 +77,36 @@ def check_largest_bodies():
         assert call("POST", path, plan, 404)["code"] == "unknown_model"
 
 
+def preview_among_readers(plan, status):
+    """Sends several long previews at once, and checks that other callers don't wait for them."""
+    # A connection stays on one core, so there are enough of these to have some on each.
+    readers = [http.client.HTTPConnection(URL.removeprefix("http://")) for _ in range(32)]
+
+    def preview():
+        return call("POST", "/reorganizations/preview", plan, status)
+
+    def time_to_read(reader):
+        began = time.monotonic()
+        reader.request("GET", "/profiles?limit=1", headers={"Authorization": f"Bearer {TOKEN}"})
+        assert json.load(reader.getresponse())["items"]
+        return time.monotonic() - began
+
+    began = time.monotonic()
+    reply = preview()
+    alone = time.monotonic() - began
+
+    longest = max(map(time_to_read, readers))
+    with concurrent.futures.ThreadPoolExecutor() as pool:
+        previews = [pool.submit(preview) for _ in range(4)]
+        while not all(each.done() for each in previews):
+            longest = max(longest, *map(time_to_read, readers))
+            time.sleep(0.05)
+
+    assert all(each.result() == reply for each in previews)
+    assert longest < alone / 2, f"a reader waited {longest:.1f} s, and a preview takes {alone:.1f} s"
+    return reply
+
+
 def run():
     names = [f"m{model}" for model in range(MODELS)]
     for model, name in enumerate(names):
@@ -110,9 +142,10 @@ def run():
 
     check_largest_bodies()
 
-    # This computes for the longest, with its transaction open.
+    # This computes for the longest, and when it's carried out, with its transaction open.
     plan["profile"] = "second"
-    assert call("POST", "/reorganizations/preview", plan, 409)["code"] == "too_many_names"
+    assert preview_among_readers(plan, 409)["code"] == "too_many_names"
+    assert reorganize(409, **plan)["code"] == "too_many_names"
 
     assert reorganize(action="move", name="common")["entries_saved"] == -len(settings)
     assert reorganize(409, action="dissolve", profile="common")["code"] == "too_many_entries"
