@@ -25,6 +25,7 @@
 - A profile that's left with no children or no entries stays until it's dissolved.
 - An override that's sent but would change nothing is dropped, and isn't refused.
 - A preview reserves nothing, so the counts may differ if the catalog changes before the plan is sent.
+- Each copy of the server works on one preview at a time. One that isn't finished within 30 s of being sent gets 504.
 - The history has only reorganizations, and not edits. Its reports are never changed or deleted.
 - The catalog holds up to 2,000 profiles and models, and 300,000 entries. One of them, together with the profiles above it, holds up to 5,000 entries. A change that would go past any of those gets 409.
 - If a profile or a model is already over 5,000, as earlier builds let a move leave it, then a change to it, or a `PATCH`, move or dissolve of a profile above it, gets 409 unless that brings it back within the limit.

@@ -3,6 +3,7 @@
 
 import cores
 import keys
+import semaphore { Semaphore }
 import settings
 import system
 import server/config
@@ -66,16 +67,18 @@ fn serve(limits: Quotas) {
 
   // Up to four cores serve requests. They share what's created above, and the database's
   // connections. Each has its own copy of anything that's created inside this call.
-  cores.each(config.core_count(port), _ => {
-    with Db = opened, settings.Given = settings.give(limits) {
-      http.serve(
-        host,
-        port,
-        http_config,
-        request => access.sign_in(request, admin_token),
-        refusals.respond,
-        add_routes,
-      )
-    }
-  })
+  with storage.Previews = Semaphore.new(1) {
+    cores.each(config.core_count(port), _ => {
+      with Db = opened, settings.Given = settings.give(limits) {
+        http.serve(
+          host,
+          port,
+          http_config,
+          request => access.sign_in(request, admin_token),
+          refusals.respond,
+          add_routes,
+        )
+      }
+    })
+  }
 }

@@ -17,7 +17,7 @@ import ./wire { NewName }
 
 pub fn add_routes(edit router: http.Router<Caller>) {
   router.change("POST /reorganizations", reorganize)
-  router.query("POST /reorganizations/preview", preview)
+  router.read("POST /reorganizations/preview", preview)
   router.read("GET /reorganizations", list_reports)
   router.read("GET /reorganizations/:id", show_report)
 }
@@ -70,9 +70,9 @@ fn add_report(edit tx: Tx, engineer: Engineer, plan: Plan, counts: Counts) -> Re
     """))
 }
 
-fn preview(_: Reader, edit tx: Tx, plan: Plan) -> Counts {
+fn preview(_: Reader, plan: Plan) -> Counts {
   check_new_name(plan)
-  Counts.of(storage.preview(edit tx, :reorganize(plan)))
+  storage.preview(:reorganize(plan), Counts.of)
 }
 
 // Plan's own type can't ask this, since the history's plans are read as that too.

@@ -1,6 +1,10 @@
 // Keeps the catalog in the database. No other module can write to its tables.
+import cores
+import error
+import semaphore { Semaphore }
 import settings
 import sql
+import tasks
 import server/db { Db, Tx }
 import server/row
 import server/row_ids
@@ -81,7 +85,8 @@ pub fn update(edit tx: Tx, engineer: Engineer, change: Change) -> Outcome {
   claim if succeeds { access.hold_token(_, engineer.caller) returned _ }
 
   totals = lock(edit tx)
-  outcome = try_change(edit tx, totals, change)
+  loaded = load(edit tx, change.scope())
+  outcome = try_change(change, loaded, totals, settings.Given<Quotas>.get())
   save(edit tx, outcome)
 
   // This comes last, so that replacing a token never has to wait for a long change.
@@ -89,21 +94,31 @@ pub fn update(edit tx: Tx, engineer: Engineer, change: Change) -> Outcome {
   outcome
 }
 
-// Returns what `update` would, or fails as it would, but saves nothing.
-pub fn preview(edit tx: Tx, change: Change) -> Outcome {
-  totals = row.required(tx.one<Totals>("select * from {Whole.rows()}"))
-  try_change(edit tx, totals, change)
+// A preview can take as much time and memory as a change, so previews take turns too.
+pub locked port Previews = Semaphore
+
+// Returns what `f` makes of the outcome that `update` would have, or fails as that would, but saves
+// nothing. It works that out on a helper thread, so that its core's other requests don't wait.
+pub fn preview<T: Copy + Owned>(change: Change, f: pure fn(Outcome) -> T) -> T {
+  limits = settings.Given<Quotas>.get()
+  semaphore.with_permit(Previews, () => {
+    (totals, loaded) = db.snapshot(tx => {
+      (row.required(tx.one<Totals>("select * from {Whole.rows()}")), load(edit tx, change.scope()))
+    })
+
+    shown = cores.compute(() => f(try_change(change, loaded, totals, limits)))
+    shown else fail error.unavailable(code: "busy")
+  }) catch tasks.CancelReason(_) {
+    fail error.unavailable(code: "busy")
+  }
 }
 
 fn lock(edit tx: Tx) -> Totals {
   row.required(tx.one<Totals>("select * from {Whole.rows()} for update"))
 }
 
-fn try_change(edit tx: Tx, totals: Totals, change: Change) -> Outcome {
-  loaded = load(edit tx, change.scope())
-  change.outcome(loaded, totals, settings.Given<Quotas>.get()) catch refusal {
-    fail refusals.to_error(refusal)
-  }
+fn try_change(change: Change, take loaded: Rows, totals: Totals, limits: Quotas) -> Outcome {
+  change.outcome(loaded, totals, limits) catch refusal { fail refusals.to_error(refusal) }
 }
 
 fn save(edit tx: Tx, outcome: Outcome) {
