@@ -9,7 +9,7 @@ Postgres 14 or later has to be installed. This builds the server, and runs it at
     export ADMIN_TOKEN=$(openssl rand -hex 16)
     stet run
 
-`stet release` builds one for production, which takes its database from DATABASE_URL, and also reads HOST, PORT and HOSTS. Reorganizing a full catalog takes a few seconds. With the longest names and values, it takes about ten, and up to about 1.1 GB.
+`stet release` builds one for production, which takes its database from DATABASE_URL, and also reads HOST, PORT and HOSTS. Reorganizing a full catalog takes a few seconds. With the longest names and values, it takes up to about 20 of the 30 seconds that a request may have. A change can then need 1.5 GB, and a preview beside it as much again. While a change computes for over a second, other requests on its core wait, and `GET /healthz` answers 503.
 
 In another shell that has the same ADMIN_TOKEN:
 
@@ -67,8 +67,9 @@ A request loads only a part of the catalog. These are proved of the whole of it,
 These are proved too:
 - A catalog that's within its quotas refuses a change for its size only if the whole catalog would go past one. The exception is a plan that's stopped partway, once what it has moved has more entries than a whole catalog may. That such a plan couldn't have fitted is only tested.
 - Every write to the catalog comes from `storage.update`, which needs an engineer, asks for the lock before it loads, and saves what it worked out from that load.
-- A report is written from the plan that was carried out and its totals. A preview's saving is the total before, less the total after.
-- The choices in a request's or a reply's record are the ones that the catalog is given or gives.
+- Every request that writes checks its caller's token again before it commits. That the check refuses a replaced token is only tested.
+- A report is written from the plan that was carried out and its totals.
+- No choice is lost or altered in turning a request's programs and settings into overrides, or a profile or a model into a reply. That a route hands over the ones that were sent is only tested.
 
 ### Where the proofs stop
 
@@ -81,11 +82,12 @@ The database refuses these, whoever sends them, and src/database.tests tries eac
 - Totals that aren't the numbers of rows. It counts those itself, so a change that has miscounted is rolled back.
 - A report whose `entries_after` isn't that total, and any change to a report or deletion of one.
 
-It doesn't know the quotas, and accepts an override that changes nothing. Rows are checked as they're loaded, so such an override that was written by hand gives a 500, and not a wrong answer.
+It doesn't know the quotas, and accepts an override that changes nothing. Rows are checked as they're loaded, so such an override that was written by hand gives a 500, and not a wrong answer. That goes for all that's below it too, until the row is deleted by hand.
 
 ### Only tested
 
 - The statements that load and save, on generated trees in Postgres.
-- That each route asks for the right change or shows the right node, the JSON, and that a valid request doesn't end in a 500. Generated requests are sent to the server, and compared with a plain catalog that shares none of its code. That's done with the real quotas, and again with ones that the catalog has almost reached.
+- That each route asks for the right change or shows the right node, which refusal it gives, that a preview has the plan's counts, the JSON, and that a valid request doesn't end in a 500. Generated requests are sent to the server, and compared with a plain catalog that shares none of its code. That's done with the real quotas, and again with ones that the catalog has almost reached.
 - Who may call each route, requests that race, and a reorganization that meets a crash or a lost reply.
-- The quotas' real sizes, which test/largest.py fills on the built server.
+- That a new name can be used in a path.
+- The quotas' real sizes, which test/largest.py fills on the built server. It also sends the largest requests, and reads during long previews.
