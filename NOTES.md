@@ -1,35 +1,40 @@
 # Notes
 
 ## Open questions
-- **What does a move push downward?** Here a moved profile keeps its children and everything that it ends up with. What it used to inherit is pushed down into it, as overrides. The other reading is that its own entries go to its children, which would add more repetition.
-- **Do approvers have to agree before a change is made?** SPEC.md only says that they're told what was saved. So an engineer's reorganization applies at once, and approvers read previews and the history.
-- **Should a model be able to pin a value?** No override may be kept if it changes nothing. So once a profile is edited to agree with a model's override, that override is dropped, and the model follows the profile's next edit. Undoing a mistaken edit therefore doesn't restore what shipped: if a profile goes from 1 to 2 and back, a model that had its own 2 ends up with 1, and edits have no history.
-- **Should accounts be listed, and have names of their own?** SPEC.md doesn't mention them. Today two may share a name, which is all that a report says of who sent it. Taking access away needs the account's id, which is only shown when it's added.
-- **May a very large change hold up other callers?** Near the quotas, one computes for up to 10 s, and /healthz answers 503 meanwhile. If 14 more changes queue behind it, they have all the database connections, and reads wait too. Lower quotas would shorten that, and refusing changes once a few are queued would keep reads going.
+None.
 
 ## Rules that must always hold
-1. Reorganizing profiles never changes the programs and settings that any model ships with.
-2. A choice moves into a new parent only when more than half of its children share it.
+1. No plan ever changes the programs and settings that any model ships with.
+2. A choice moves up into a profile, by an extract or a lift, only when more than half of its children share it.
 3. No profile inherits from itself.
 4. No profile or model keeps an override that changes nothing.
 5. The number of entries that approvers are told was saved is the number that really went away.
 6. Only engineers and admins change the catalog, and a change is saved whole or not at all.
 7. Once a token has been replaced, nothing more is saved for a request that used it, even one that had already begun. That request gets 401.
+8. A lift never adds to the total of entries, and the same lift again changes nothing.
+9. A suggestion that's sent to the unchanged catalog, with a free name if it needs one, is accepted and saves exactly what it said.
 
 ## Other rules
 - There's one catalog, which every account can read.
 - ADMIN_TOKEN signs in as account 1, and only ends when that setting is changed. A token that's handed out for account 1 works beside it, and outlasts such a change.
 - Profiles and models share one set of names, in which case matters. A name has 1 to 100 characters, with no slash, backslash, control character, line or paragraph separator, or mark of text direction. It isn't `.` or `..`. A new name also can't be U+FFFD alone, or have `.` or `..` as a part that semicolons set off, as in `v1;.`, since no path could reach it. Nothing can be renamed.
-- Only a profile can be a parent, and only models can be picked for a new one. At least one has to be picked, and picking one twice is refused.
-- A new parent goes under the lowest profile that all of the picked models inherit from, or at the top. It inherits that profile's choices, whether or not they have a majority.
-- Lacking an item is a choice too. If more than half of the picked models lack an inherited program, the new parent leaves it out.
+- Accounts can't be listed, and two may share a name, which is all that a report says of who sent it. An account's id is only shown when it's added.
+- An engineer's reorganization applies at once. Approvers read previews, suggestions and the history, and don't have to agree.
+- Only a profile can be a parent. Models and profiles can be picked for a new one. Picking nothing gets 400, and so does picking a name twice, even once in each list. Picking something together with a profile above it gets 409, with `nested_pick` and the lower one's name.
+- A picked profile counts as one child, by its final choices. It keeps those, and its own children, and so does a profile that's moved.
+- A new parent goes under the lowest profile that's above all that's picked, or at the top. It inherits that profile's choices, whether or not they have a majority.
+- A lift works on a profile and every profile below it, each after those below it. One with two or more direct children takes each choice that more than half of them end up with, and otherwise ends up as it did. The quotas only judge the final result.
+- Lacking an item is a choice too. If more than half of its children lack a program, a new parent or a lifted profile leaves it out.
+- Suggestions weigh a lift of each profile, and an extract of each group, which is all the children of one parent (or the top) that have the same override, if there are two or more. Each plan is weighed alone, so carrying out one may change what the others would save.
+- Only plans that save an entry, and that no quota would refuse, are suggested. The largest saving comes first. In a tie, lifts come first, by name, and then extracts, by the sorted list of all of their members' names. Names sort by their bytes.
 - Versions and values are compared as exact text, so `1.0` isn't `1.00`, and an empty value isn't a missing one.
-- A reorganization may add entries, as when the picked models had different parents. It's still carried out, and `entries_saved` is then negative.
+- A reorganization may add entries, as when those picked had different parents. It's still carried out, and `entries_saved` is then negative.
 - A profile that's left with no children or no entries stays until it's dissolved.
-- An override that's sent but would change nothing is dropped, and isn't refused.
+- An override that's sent but would change nothing is dropped, and isn't refused. A model can't pin a value either: once a profile is edited to agree with its override, that's dropped, and the model follows the profile's next edit. So if a profile goes from 1 to 2 and back, a model that had its own 2 ends up with 1.
 - A preview reserves nothing, so the counts may differ if the catalog changes before the plan is sent.
-- Each copy of the server works on one preview at a time. One that isn't finished within 30 s of being sent gets 504.
-- The history has only reorganizations, and not edits. Its reports are never changed or deleted.
+- Each copy of the server works on one preview at a time. One that isn't finished within 30 s of being sent gets 504. The same goes for suggestions, which take turns among themselves.
+- A very large change may hold up other callers. If 14 more changes queue behind it, they have all the database connections, and reads wait too.
+- The history has only reorganizations, and not edits. Its reports are never changed or deleted, and an extract's has just the lists that were sent.
 - The catalog holds up to 2,000 profiles and models, and 300,000 entries. One of them, together with the profiles above it, holds up to 5,000 entries. A change that would go past any of those gets 409.
-- If a profile or a model is already over 5,000, as earlier builds let a move leave it, then a change to it, or a `PATCH`, move or dissolve of a profile above it, gets 409 unless that brings it back within the limit.
+- If a profile or a model is already over 5,000, as earlier builds let a move leave it, then a change to it, or a `PATCH`, move, dissolve, lift or pick of a profile above it, gets 409 unless that brings it back within the limit.
 - A program's or a setting's name has 1 to 200 bytes, a version or a value up to 500, and a request up to 4 MiB.
