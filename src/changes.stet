@@ -16,15 +16,15 @@ pub type Change =
 pub fn Change.scope(self) -> Scope {
   match self {
     :add(_, name, parent, _) => Scope.of_child(name, parent)
-    :change_choices(_, name, _) => Scope { subtree: name }
+    :change_choices(_, name, _) => Scope { subtrees: [name] }
     :remove_model(name) => Scope { names: [name] }
     :reorganize(:extract(asked)) => Scope { names: asked.models.keys() + [copy asked.profile] }
-    :reorganize(:dissolve(asked)) => Scope { subtree: asked.profile }
+    :reorganize(:dissolve(asked)) => Scope { subtrees: [asked.profile] }
 
     // A move adds to the entries above all that it takes along, and those have a quota.
     :reorganize(:move(asked)) => Scope {
       ..Scope.of_child(asked.name, asked.parent),
-      subtree: asked.name,
+      subtrees: [asked.name],
     }
   }
 }

@@ -5,7 +5,7 @@ import ./tree { Nodes, is_kind, is_same, is_under }
 // catalog in its own right. A name that nothing has is ignored.
 pub data Scope {
   names: List<Text> = [],
-  subtree: Text? = none,  // This is loaded with all that's below it.
+  subtrees: List<Text> = [],  // Each of these is loaded with all that's below it.
 }
 
 pub fn Scope.of_child(name: Text, parent: Text?) -> Scope {
@@ -13,7 +13,7 @@ pub fn Scope.of_child(name: Text, parent: Text?) -> Scope {
 }
 
 pub spec fn Scope.has_in_subtree(self, nodes: Nodes, name: Text) -> Bool {
-  @subtree is some(top) and is_under(nodes, name, top)
+  any top in @subtrees { is_under(nodes, name, top) }
 }
 
 // A change from `before` to `after` can't reach anything that wasn't loaded. It only adds a name

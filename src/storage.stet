@@ -49,7 +49,7 @@ fn load(edit tx: Tx, scope: Scope) -> Rows {
   found = tx.all<NodeRow>("""
     with recursive
       below (name) as (
-        select {scope.subtree}::text
+        select unnest({scope.subtrees}::text[])
         union select node.name from {Nodes.rows()} join below on node.parent = below.name),
       needed (name) as (
         select unnest({scope.names}::text[]) union select name from below

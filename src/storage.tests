@@ -62,16 +62,16 @@ test "what's loaded is what was last saved, of just the nodes that a scope needs
   first: [u8; 6],
   second: [u8; 6],
   names: [Number?; 2],
-  subtree: Number?,
+  subtrees: [Number?; 2],
 ) {
   scope = Scope {
     names: names.filter_map(n => n.map(it => "{it}")),
-    subtree: subtree.map(n => "{n}"),
+    subtrees: subtrees.filter_map(n => n.map(it => "{it}")),
   }
 
   whole = catalog_of(second)
   asked = whole.nodes.keys().filter(name => {
-    scope.names.has(name) or (scope.subtree is some(top) and line_of(whole, name).has(top))
+    scope.names.has(name) or scope.subtrees.any(top => line_of(whole, name).has(top))
   })
 
   loaded = rows.assemble(save_and_load([catalog_of(first), copy whole], scope))

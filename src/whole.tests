@@ -10,7 +10,7 @@ fn only_solo() -> Catalog {
 test "a changed part takes its place in the whole catalog" {
   var after = only_solo()
   after.change_choices(:model, "solo", overrides_of("clock=1"))
-  changed = merge(sample(), only_solo(), after, Scope { subtree: "solo" })
+  changed = merge(sample(), only_solo(), after, Scope { subtrees: ["solo"] })
   expect changed.size == 5 and changed["solo"].overrides == overrides_of("browser=2 clock=1")
   expect tree.choices_at(changed, "tower") == sample().choices_at("tower")
 }

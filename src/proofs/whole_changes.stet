@@ -132,7 +132,7 @@ proof fn edit_is_done(
   top: Text,
   sent: choices.Overrides,
 ) {
-  require is_saved(changed, whole, before, after, scope), scope.subtree == top, before.has(top)
+  require is_saved(changed, whole, before, after, scope), scope.subtrees.has(top), before.has(top)
   require tree.is_edited(before, after, top, sent)
   claim tree.is_edited(whole, changed, top, sent)
 
@@ -212,7 +212,7 @@ proof fn dissolve_is_done(
   scope: Scope,
   profile: Text,
 ) {
-  require is_saved(changed, whole, before, after, scope), scope.subtree == profile
+  require is_saved(changed, whole, before, after, scope), scope.subtrees.has(profile)
   require plans.is_dissolved(before, after, profile)
   claim plans.is_dissolved(whole, changed, profile)
 
