@@ -133,7 +133,7 @@ pub fn Catalog.move(edit self, name: Text, parent: Text?) {
   if tree.leads_to(@nodes, parent, name) { fail Refusal { reason: :would_loop, name } }
 
   overrides = choices.difference(@choices_at(parent), @choices_at(name))
-  tree.rank_above(edit @nodes, name, tree.rank_of(@nodes, parent))
+  tree.rank_above(edit @nodes, name, parent)
   @nodes[name].parent = parent
   @nodes[name].overrides = overrides
   proof tree.choices_are_kept(old @nodes, @nodes)

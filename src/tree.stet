@@ -195,44 +195,43 @@ pub fn leads_to(nodes: Nodes, place: Text?, top: Text) -> Bool {
   false
 }
 
-fn names_under(nodes: Nodes, top: Text) -> Set<Text> {
+// `place` and the profiles above it.
+pub fn line_of(nodes: Nodes, place: Text?) -> Set<Text> {
   proved require is_ordered(nodes)
-  claim every name: Text {
-    result.has(name) == (nodes.has(name) and is_under(nodes, name, top))
+  claim every top: Text { result.has(top) == is_under(nodes, place, top) }
+
+  var line = Set<Text>(), at = place
+  while at is some(name) {
+    invariant every top: Text {
+      is_under(nodes, place, top) == (line.has(top) or is_under(nodes, at, top))
+    }
+
+    line.add(name)
+    at = nodes[name].parent
   }
 
-  var names = Set<Text>()
-  for name, _ in nodes {
-    if leads_to(nodes, name, top) { names.add(name) }
-  }
-
-  names
+  line
 }
 
-// Raises the ranks of `top` and all that's under it, so that it can be given a parent of `rank`.
-pub fn rank_above(edit nodes: Nodes, top: Text, rank: Int) {
-  proved require is_ordered(nodes) and nodes.has(top)
-  claim is_ordered(nodes) and nodes[top].rank > rank
+// Raises ranks, so that `top` can be given `parent`. It raises all but that parent's line, which is
+// quicker than finding what's under `top`, and also makes room for the rest of a plan's moves.
+pub fn rank_above(edit nodes: Nodes, top: Text, parent: Text?) {
+  proved require is_ordered(nodes) and nodes.has(top) and not is_under(nodes, parent, top)
+  claim is_ordered(nodes) and nodes[top].rank > rank_of(nodes, parent)
   claim every name: Text { nodes.has(name) == (old nodes).has(name) }
   claim every name, was in old nodes {
     identical(nodes[name], Node { ..was, rank: nodes[name].rank })
-      and (is_under(old nodes, name, top) or nodes[name].rank == was.rank)
   }
 
-  if nodes[top].rank > rank { return }
-  rise = rank + 1 - nodes[top].rank
+  rise = rank_of(nodes, parent) + 1 - nodes[top].rank
+  if rise <= 0 { return }
 
-  // Nothing is under a model, so there's no need to search.
-  if nodes[top].kind is :model {
-    nodes[top].rank += rise
-    return
-  }
-
-  raised = names_under(nodes, top)
+  line = line_of(nodes, parent)
+  raised = Set.of(nodes.keys()).difference(line)
   for name in raised {
     invariant every other: Text { nodes.has(other) == (old nodes).has(other) }
     invariant every other, was in old nodes {
-      is_raised = is_under(old nodes, other, top) and not _rest.has(other)
+      is_raised = not line.has(other) and not _rest.has(other)
       identical(nodes[other], Node { ..was, rank: nodes[other].rank })
         and nodes[other].rank == was.rank + if is_raised { rise } else { 0 }
     }
