@@ -19,6 +19,7 @@ pub type Reason =
   | unknown_profile
   | unknown_model
   | would_loop
+  | nested_pick
   | too_many_names
   | too_many_entries
   | too_many_inherited

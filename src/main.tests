@@ -9,6 +9,7 @@ import server/scenarios {
   Call, Reply, TestClient, anonymous, as_user, becomes_true, kill, start, wait,
 }
 import server/test_db
+import ./examples { overrides_of }
 import ./plain_catalog { PlainCatalog, Version, members_for }
 
 with scenarios
@@ -287,7 +288,102 @@ test "a profile whose name is no longer allowed can be dissolved, and is shown i
   test_db.run(main, database.Migrations.steps, inserts: old_rows, () => {
     expect admin().post("/reorganizations", `{"action":"dissolve","profile":"v1;."}`).status()
       == 201
-    expect admin().get("/reorganizations").text_at("items.1.plan.profile") == "v1;."
+    expect admin().get("/reorganizations").json_at("items.1.plan")
+      == `{"action":"extract","profile":"v1;.","models":["desk"]}`
+  })
+}
+
+// ## Picking profiles
+
+// Adds the node that a line such as "model a under base: mail=5 game=-" describes.
+fn add_node(line: Str) {
+  (head, own) = line.cut(':')
+  words = head.words().list()
+  programs =
+    Map.of_pairs(overrides_of(own else "").map((item, value) => (copy item.name, copy value)))
+  body = json.object().text("name", words[1]).put("parent", words.get(3)).put("programs", programs)
+  expect admin().post("/{words[0]}s", body.finish()).status() == 201
+}
+
+fn with_catalog(lines: [Str], scene: fn()) {
+  with_server(() => {
+    for line in lines { add_node(line) }
+    scene()
+  })
+}
+
+// The stored catalog as such lines, with its nodes and their items in order of name.
+fn stored_lines() -> List<Text> {
+  test_db.rows("""
+    select kind || ' ' || name || coalesce(' under ' || parent, '') || coalesce(': ' || (
+      select string_agg(item || '=' || coalesce(value, '-'), ' ' order by item)
+      from entry where entry.node = node.name), '')
+    from node order by name
+    """)
+    .map(row => copy row[0] else panic("no part of it is null"))
+}
+
+fn reorganize(plan: Str) -> Reply { admin().post("/reorganizations", plan) }
+
+const families: List<Str> = [
+  "profile air: mail=4 game=1",
+  "profile pro: mail=4 cad=2",
+  "model solo: mail=3 game=1",
+  "model a1 under air",
+  "model p1 under pro",
+]
+
+test "a picked profile counts as one child, and keeps its own children" {
+  with_catalog(families, () => {
+    plan = `{"action":"extract","profile":"all","models":["solo"],"profiles":["air","pro"]}`
+    report = reorganize(plan)
+    expect counts_in(report) == (6, 5, 1) and report.json_at("plan") == plan
+    expect stored_lines() == [
+      "model a1 under air",
+      "profile air under all",
+      "profile all: game=1 mail=4",
+      "model p1 under pro",
+      "profile pro under all: cad=2 game=-",
+      "model solo under all: mail=3",
+    ]
+  })
+}
+
+fn extract_all(picks: Str) -> Reply {
+  reorganize("\{\"action\":\"extract\",\"profile\":\"all\"{picks}}")
+}
+
+test "a wrong pick is refused, and changes nothing" {
+  with_catalog(families, () => {
+    before = stored_lines()
+    expect is_refused(extract_all(`,"profiles":["air"],"models":["a1"]`), 409, "nested_pick", "a1")
+    expect is_refused(extract_all(`,"profiles":["solo"]`), 404, "unknown_profile", "solo")
+    expect is_refused(extract_all(`,"profiles":["all"]`), 404, "unknown_profile", "all")
+    for picks in [
+      `,"profiles":["air","air"]`,
+      `,"profiles":["air"],"models":["air"]`,
+      `,"profiles":[],"models":[]`,
+      `,"profiles":[]`,
+      `,"profiles":["air"],"models":null`,
+      `,"profiles":["\u0000"]`,
+      "",
+    ] {
+      expect (picks, extract_all(picks).status()) == (picks, 400)
+    }
+
+    expect stored_lines() == before
+    expect admin().get("/reorganizations").int_at("items.size") == 0
+  })
+}
+
+// Distinct programs, for a line of `add_node`.
+fn programs(count: Size) -> Text { List.filled_by(count, at => "{at}=1").join(" ") }
+
+test "a profile can't be picked if a model below it would then be over its quota" {
+  full = "model full under air: {programs(5000)}"
+  with_catalog(["profile air", full, "model a: mail=4", "model b: mail=4"], () => {
+    reply = extract_all(`,"profiles":["air"],"models":["a","b"]`)
+    expect is_refused(reply, 409, "too_many_inherited", "full")
   })
 }
 
@@ -303,6 +399,7 @@ type Action =
   | delete(u8)
   | move(u8, u8)
   | extract(u8, u8)
+  | extract_any(u8, [u8?; 3])
 
 type Actions = List<Action> where it.size <= 10
 
@@ -387,6 +484,24 @@ fn Expected.act(edit self, action: Action, new_name: Text) -> Bool {
       @plain.extract(new_name, models)
       plan = json.object().text("action", "extract").text("profile", new_name).put("models", models)
       @reorganize(before, plan.finish())
+    }
+    :extract_any(first, others) => {
+      picked = Set.of(([first] + others.filter_map(n => n)).map(n => pick(@plain, n))).keys()
+      plan = json.object()
+        .text("action", "extract")
+        .text("profile", new_name)
+        .put("models", picked.filter(name => @plain.nodes[name].is_model))
+        .put("profiles", picked.filter(name => not @plain.nodes[name].is_model))
+        .finish()
+      nested = @plain.nested(picked)
+      if not nested.is_empty() {
+        reply = admin().post("/reorganizations", plan)
+        expect nested.any(name => is_refused(reply, 409, "nested_pick", name))
+        return false
+      }
+
+      @plain.extract(new_name, picked)
+      @reorganize(before, plan)
     }
   }
 }
@@ -503,6 +618,8 @@ fn add_team(name: Str) -> Customer {
   for (path, body) in [
     ("/profiles", `{"name":"NAME-top"}`),
     ("/profiles", `{"name":"NAME-office","parent":"NAME-top"}`),
+    ("/profiles", `{"name":"NAME-home"}`),
+    ("/profiles", `{"name":"NAME-work"}`),
     ("/models", `{"name":"NAME-desk","parent":"NAME-office"}`),
     ("/models", `{"name":"NAME-solo"}`),
   ] {
@@ -512,6 +629,7 @@ fn add_team(name: Str) -> Customer {
   for plan in [
     `{"action":"move","name":"NAME-solo","parent":"NAME-top"}`,
     `{"action":"extract","profile":"NAME-all","models":["NAME-desk","NAME-solo"]}`,
+    `{"action":"extract","profile":"NAME-both","profiles":["NAME-home","NAME-work"]}`,
     `{"action":"dissolve","profile":"NAME-office"}`,
   ] {
     expect engineer.post("/reorganizations/preview", plan.replace("NAME", name)).status() == 200

@@ -1,60 +1,60 @@
-// Finds the choices that most of some models share.
+// Finds the choices that most of some profiles and models share.
 import ./catalog { Catalog }
 import ./choices { Item, Overrides }
 import ./tree { Nodes, choice }
 
-// How many of `models` end up with `value` for `item`. A value of none counts those that lack it.
-pub spec fn sharing(nodes: Nodes, models: [Text], item: Item, value: Text?) -> Int {
-  models.count(model => choice(nodes, model, item) == value)
+// How many of `names` end up with `value` for `item`. A value of none counts those that lack it.
+pub spec fn sharing(nodes: Nodes, names: [Text], item: Item, value: Text?) -> Int {
+  names.count(name => choice(nodes, name, item) == value)
 }
 
-pub spec fn is_majority(nodes: Nodes, models: [Text], item: Item, value: Text?) -> Bool {
-  2 * sharing(nodes, models, item, value) > models.size
+pub spec fn is_majority(nodes: Nodes, names: [Text], item: Item, value: Text?) -> Bool {
+  2 * sharing(nodes, names, item, value) > names.size
 }
 
-proof fn has_one_majority(nodes: Nodes, models: [Text], item: Item, one: Text?, other: Text?) {
-  about is_majority(nodes, models, item, one), is_majority(nodes, models, item, other)
+proof fn has_one_majority(nodes: Nodes, names: [Text], item: Item, one: Text?, other: Text?) {
+  about is_majority(nodes, names, item, one), is_majority(nodes, names, item, other)
   claim one == other
-    or sharing(nodes, models, item, one) + sharing(nodes, models, item, other) <= models.size
+    or sharing(nodes, names, item, one) + sharing(nodes, names, item, other) <= names.size
 }
 
 // The overrides that a profile under `parent` needs, to have each choice that more than half of
-// `models` share.
-pub fn overrides_for(catalog: Catalog, models: [Text], parent: Text?) -> Overrides {
-  claim every item, value in result { is_majority(catalog.nodes, models, item, value) }
+// `names` share.
+pub fn overrides_for(catalog: Catalog, names: [Text], parent: Text?) -> Overrides {
+  claim every item, value in result { is_majority(catalog.nodes, names, item, value) }
   claim every item: Item {
     every value: Text? {
-      if is_majority(catalog.nodes, models, item, value)
+      if is_majority(catalog.nodes, names, item, value)
           and value != choice(catalog.nodes, parent, item) {
         result.get(item) == some(value)
       }
     }
   }
 
-  votes = count_votes(catalog, models, parent)
+  votes = count_votes(catalog, names, parent)
   var shared = Overrides()
   for (item, value), count in votes {
-    invariant every other, own in shared { is_majority(catalog.nodes, models, other, own) }
+    invariant every other, own in shared { is_majority(catalog.nodes, names, other, own) }
     invariant every vote, total in votes {
-      _rest.has(vote) or 2 * total <= models.size or shared.has(vote.0)
+      _rest.has(vote) or 2 * total <= names.size or shared.has(vote.0)
     }
 
-    if 2 * count > models.size { shared[item] = value }
+    if 2 * count > names.size { shared[item] = value }
   }
 
   shared
 }
 
-// Each model votes for the overrides that it would need under `parent`.
-fn count_votes(catalog: Catalog, models: [Text], parent: Text?) -> Map<(Item, Text?), Int> {
-  claim is_tally(result, catalog.nodes, models, parent)
+// Each of them votes for the overrides that it would need under `parent`.
+fn count_votes(catalog: Catalog, names: [Text], parent: Text?) -> Map<(Item, Text?), Int> {
+  claim is_tally(result, catalog.nodes, names, parent)
 
   inherited = catalog.choices_at(parent)
   var votes = Map<(Item, Text?), Int>()
-  for at, model in models {
-    invariant is_tally(votes, catalog.nodes, models[..at], parent)
+  for at, name in names {
+    invariant is_tally(votes, catalog.nodes, names[..at], parent)
 
-    add_votes(edit votes, choices.difference(inherited, catalog.choices_at(model)))
+    add_votes(edit votes, choices.difference(inherited, catalog.choices_at(name)))
   }
 
   votes
@@ -63,17 +63,13 @@ fn count_votes(catalog: Catalog, models: [Text], parent: Text?) -> Map<(Item, Te
 spec fn is_tally(
   votes: Map<(Item, Text?), Int>,
   nodes: Nodes,
-  models: [Text],
+  names: [Text],
   parent: Text?,
 ) -> Bool {
   every item: Item {
     every value: Text? {
       (votes.get((item, value)) else 0)
-        == if value == choice(nodes, parent, item) {
-          0
-        } else {
-          sharing(nodes, models, item, value)
-        }
+        == if value == choice(nodes, parent, item) { 0 } else { sharing(nodes, names, item, value) }
     }
   }
 }

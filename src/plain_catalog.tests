@@ -65,19 +65,24 @@ pub fn PlainCatalog.delete(edit self, name: Text) {
   }
 }
 
-pub fn PlainCatalog.extract(edit self, name: Text, models: [Text]) {
-  common = @ancestors(models[0]).filter(above => models.all(model => @ancestors(model).has(above)))
+// Those of `picked` that are below another.
+pub fn PlainCatalog.nested(self, picked: [Text]) -> List<Text> {
+  picked.filter(name => @ancestors(name).any(above => picked.has(above)))
+}
+
+pub fn PlainCatalog.extract(edit self, name: Text, picked: [Text]) {
+  common = @ancestors(picked[0]).filter(above => picked.all(one => @ancestors(one).has(above)))
   parent = copy common.first()
   var final = @final_at(parent)
   for item in 0..3 {
     for version in Version.all {
-      sharing = models.count(model => @nodes[model].final[item] == version)
-      if sharing > models.size - sharing { final[item] = version }
+      sharing = picked.count(one => @nodes[one].final[item] == version)
+      if sharing > picked.size - sharing { final[item] = version }
     }
   }
 
   @nodes[name] = PlainNode { is_model: false, parent, final }
-  for model in models { @nodes[model].parent = name }
+  for one in picked { @nodes[one].parent = name }
 }
 
 // ## Quotas

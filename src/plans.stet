@@ -4,7 +4,7 @@ import ./catalog { Catalog, Refusal }
 import ./choices { Item }
 import ./majority { is_majority }
 import ./quotas { Quotas }
-import ./tree { Node, Nodes, choice, is_kind, is_same, keeps_choices, only_moves }
+import ./tree { Kind, Node, Nodes, choice, is_kind, is_same, keeps_choices, only_moves }
 import ./wire { Name }
 
 part proofs/plans
@@ -16,9 +16,28 @@ pub Plan is Json {
   is_saved = true
 }
 
-// `profile` is the name for the new parent.
-pub data Extract { profile: Name, models: Picked }
-pub type Picked = Set<Text> where not it.is_empty(), "needs at least one model"
+// `profile` is the name for the new parent. A list that's missing stays so, in order that a report
+// shows its plan as it was sent.
+pub data Extract { profile: Name, models: Set<Text>? = none, profiles: Set<Text>? = none }
+  where has_some(models) or has_some(profiles), "needs at least one model or profile",
+    are_apart(models, profiles), "can't pick a name twice"
+
+pub Extract is Json { null_is_none = false }
+
+fn has_some(names: Set<Text>?) -> Bool { names is some(set) and not set.is_empty() }
+
+fn are_apart(models: Set<Text>?, profiles: Set<Text>?) -> Bool {
+  not (models is some(one) and profiles is some(other) and one.has_any(other))
+}
+
+pub fn Extract.names_of(self, kind: Kind) -> List<Text> {
+  match kind {
+    :model => @models?.keys() else []
+    :profile => @profiles?.keys() else []
+  }
+}
+
+pub fn Extract.picked(self) -> List<Text> { @names_of(:model) + @names_of(:profile) }
 
 pub data Dissolve { profile: Name }
 
@@ -36,7 +55,7 @@ pub spec fn ships_the_same(before: Nodes, after: Nodes) -> Bool {
 
 pub spec fn Plan.is_valid(self, nodes: Nodes) -> Bool {
   match self {
-    :extract(asked) => can_extract(nodes, asked.profile, asked.models)
+    :extract(asked) => can_extract(nodes, asked)
     :dissolve(asked) => is_kind(nodes, asked.profile, :profile)
     :move(asked) => nodes.has(asked.name)
       and tree.can_be_parent(nodes, asked.parent)
@@ -44,15 +63,24 @@ pub spec fn Plan.is_valid(self, nodes: Nodes) -> Bool {
   }
 }
 
-pub spec fn can_extract(nodes: Nodes, profile: Text, picked: Set<Text>) -> Bool {
-  not nodes.has(profile) and every model in picked { is_kind(nodes, model, :model) }
+pub spec fn can_extract(nodes: Nodes, asked: Extract) -> Bool {
+  not nodes.has(asked.profile) and can_pick(nodes, asked)
+}
+
+// Each is of the kind that it was picked as, and none is below another.
+pub spec fn can_pick(nodes: Nodes, asked: Extract) -> Bool {
+  (every model in asked.names_of(:model) { is_kind(nodes, model, :model) })
+    and every profile in asked.names_of(:profile) {
+      is_kind(nodes, profile, :profile)
+        and every name in asked.picked() { not tree.is_below(nodes, name, profile) }
+    }
 }
 
 // All that a plan does. No node keeps an idle override, so this settles their overrides too.
 pub spec fn Plan.is_done(self, before: Nodes, after: Nodes) -> Bool {
   keeps_choices(before, after) and match self {
-    :extract(asked) => is_extracted(before, after, asked.profile, asked.models)
-      and has_majority_choices(before, after, asked.profile, asked.models.keys())
+    :extract(asked) => is_extracted(before, after, asked.profile, asked.picked())
+      and has_majority_choices(before, after, asked.profile, asked.picked())
     :dissolve(asked) => is_dissolved(before, after, asked.profile)
     :move(asked) => every name: Text {
       if name == asked.name {
@@ -69,9 +97,9 @@ pub spec fn is_moved(before: Node?, after: Node?, parent: Text?) -> Bool {
 }
 
 // `profile` is the parent of `picked`, and is under the lowest profile that they had in common.
-pub spec fn is_extracted(before: Nodes, after: Nodes, profile: Text, picked: Set<Text>) -> Bool {
+pub spec fn is_extracted(before: Nodes, after: Nodes, profile: Text, picked: [Text]) -> Bool {
   is_kind(after, profile, :profile)
-    and tree.is_lowest_common(before, picked.keys(), after[profile].parent)
+    and tree.is_lowest_common(before, picked, after[profile].parent)
     and every name: Text {
       if picked.has(name) {
         is_moved(before.get(name), after.get(name), profile)
@@ -81,19 +109,19 @@ pub spec fn is_extracted(before: Nodes, after: Nodes, profile: Text, picked: Set
     }
 }
 
-// `profile` has an entry only for a choice that more than half of `models` shared, and it ends up
+// `profile` has an entry only for a choice that more than half of `picked` shared, and it ends up
 // with every such choice.
 pub spec fn has_majority_choices(
   before: Nodes,
   after: Nodes,
   profile: Text,
-  models: [Text],
+  picked: [Text],
 ) -> Bool {
   after.has(profile)
-    and (every item, value in after[profile].overrides { is_majority(before, models, item, value) })
+    and (every item, value in after[profile].overrides { is_majority(before, picked, item, value) })
     and every item: Item {
       every value: Text? {
-        if is_majority(before, models, item, value) { choice(after, profile, item) == value }
+        if is_majority(before, picked, item, value) { choice(after, profile, item) == value }
       }
     }
 }
@@ -142,42 +170,57 @@ pub fn carry_out(edit catalog: Catalog, plan: Plan, limits: Quotas) {
   }
 
   match plan {
-    :extract(asked) => extract(edit catalog, asked.profile, asked.models, limits)
+    :extract(asked) => extract(edit catalog, asked, limits)
     :dissolve(asked) => dissolve(edit catalog, asked.profile, limits)
     :move(asked) => catalog.move(asked.name, asked.parent)
   }
 }
 
-// Gives `picked` a new parent, which has their majority choices. It goes under the lowest profile
-// that they have in common, so they go on inheriting from that.
-fn extract(edit catalog: Catalog, profile: Text, picked: Picked, limits: Quotas) {
+// Gives all that's picked a new parent, which has their majority choices. It goes under the lowest
+// profile that they have in common, so they go on inheriting from that.
+fn extract(edit catalog: Catalog, asked: Extract, limits: Quotas) {
   spec before = (old catalog).nodes
   claim ships_the_same(before, catalog.nodes) and keeps_choices(before, catalog.nodes)
   claim if succeeds {
-    can_extract(before, profile, picked) and is_extracted(before, catalog.nodes, profile, picked)
+    can_extract(before, asked)
+      and is_extracted(before, catalog.nodes, asked.profile, asked.picked())
   }
 
   claim if succeeds {
-    has_majority_choices(before, catalog.nodes, profile, picked.keys())
+    has_majority_choices(before, catalog.nodes, asked.profile, asked.picked())
   }
 
-  claim if fails and can_extract(before, profile, picked) {
+  claim if fails and can_extract(before, asked) {
     fails Refusal { reason: :too_many_entries, .. } and is_overfull(before, catalog.nodes, limits)
   }
 
-  // The new profile's children are the picked models, and nothing else.
+  // The new profile's children are those that were picked, and nothing else.
   claim if succeeds {
-    is_kind(catalog.nodes, profile, :profile) and every name: Text {
-      picked.has(name) == (catalog.nodes.get(name) is some(node) and node.parent == profile)
+    is_kind(catalog.nodes, asked.profile, :profile) and every name: Text {
+      asked.picked().has(name)
+        == (catalog.nodes.get(name) is some(node) and node.parent == asked.profile)
     }
   }
 
-  models = picked.keys()
-  for model in models { catalog.check_has(:model, model) }
+  check_picks(catalog, asked)
+  picked = asked.picked()
+  parent = tree.common_profile(catalog.nodes, picked)
+  catalog.add(:profile, asked.profile, parent, majority.overrides_for(catalog, picked, parent))
+  move_all(edit catalog, picked, asked.profile, limits)
+}
 
-  parent = tree.common_profile(catalog.nodes, models)
-  catalog.add(:profile, profile, parent, majority.overrides_for(catalog, models, parent))
-  move_all(edit catalog, models, profile, limits)
+fn check_picks(catalog: Catalog, asked: Extract) {
+  claim succeeds == can_pick(catalog.nodes, asked)
+
+  for model in asked.names_of(:model) { catalog.check_has(:model, model) }
+
+  profiles = asked.profiles else return
+  for profile in profiles { catalog.check_has(:profile, profile) }
+  for name in asked.picked() {
+    if tree.line_of(catalog.nodes, catalog.nodes[name].parent).has_any(profiles) {
+      fail Refusal { reason: :nested_pick, name }
+    }
+  }
 }
 
 // Deletes a profile. Its children take over its overrides, and inherit from its parent instead.

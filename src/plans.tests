@@ -31,8 +31,8 @@ test "only a profile can be dissolved" {
   }
 }
 
-fn extracting(profile: Name, models: [Text]) -> Plan {
-  :extract(Extract { profile, models: Set.of(models) })
+fn extracting(profile: Name, models: [Text], profiles: [Text] = []) -> Plan {
+  :extract(Extract { profile, models: Set.of(models), profiles: Set.of(profiles) })
 }
 
 test "a new parent takes the majority's choices, and the rest keep exceptions" {
@@ -61,7 +61,7 @@ test "models with no profile in common bring along what they inherited" {
   expect has_node(catalog, "tower", "mixed", "browser=1 game=1 mail=1")
 }
 
-test "a new parent needs a free name, and only models can be picked" {
+test "a new parent needs a free name, and only models can be picked as models" {
   var catalog = sample()
   expect saved_by(edit catalog, extracting(each("base", "desk"), ["desk"])) fails Refusal {
     reason: :name_taken,
@@ -71,6 +71,27 @@ test "a new parent needs a free name, and only models can be picked" {
   expect saved_by(edit catalog, extracting("new", ["desk", each("office", "new")])) fails Refusal {
     reason: :unknown_model,
     ..,
+  }
+}
+
+test "a profile that's picked alone gets a new parent under its old one" {
+  var catalog = sample()
+  expect saved_by(edit catalog, extracting("work", [], ["office"])) == 0
+  expect has_node(catalog, "work", "base", "game=- mail=1")
+  expect has_node(catalog, "office", "work", "")
+    and has_node(catalog, "desk", "office", "browser=2")
+}
+
+test "nothing can be picked with a profile that's above it, however far" {
+  var catalog = sample()
+  expect saved_by(edit catalog, extracting("new", ["solo", "desk"], ["base"])) fails Refusal {
+    reason: :nested_pick,
+    name: "desk",
+  }
+
+  expect saved_by(edit catalog, extracting("new", [], ["base", "office"])) fails Refusal {
+    reason: :nested_pick,
+    name: "office",
   }
 }
 

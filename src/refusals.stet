@@ -10,6 +10,7 @@ table answer_to(reason: Reason) -> (u16, Literal) {
   :unknown_profile    => (404, "There's no profile of that name.")
   :unknown_model      => (404, "There's no model of that name.")
   :would_loop         => (409, "That profile would inherit from itself.")
+  :nested_pick        => (409, "That was picked together with a profile above it.")
   :too_many_names     => (409, "The catalog has no room for another profile or model.")
   :too_many_entries   => (409, "The catalog has no room for that many entries.")
   :too_many_inherited => (409, "It and the profiles above it would have too many entries.")

@@ -250,36 +250,41 @@ pub spec fn only_moves(before: Nodes, after: Nodes, moved: [Text]) -> Bool {
   }
 }
 
-// All of `models` inherit from `place`, and from no profile in common but it and those above it.
-pub spec fn is_lowest_common(nodes: Nodes, models: [Text], place: Text?) -> Bool {
+// Whether `name` inherits from `top`.
+pub spec fn is_below(nodes: Nodes, name: Text, top: Text) -> Bool {
+  nodes.get(name) is some(node) and is_under(nodes, node.parent, top)
+}
+
+// All of `names` inherit from `place`, and from no profile in common but it and those above it.
+pub spec fn is_lowest_common(nodes: Nodes, names: [Text], place: Text?) -> Bool {
   can_be_parent(nodes, place)
-    and (if place is some(lowest) { is_common(nodes, models, lowest) } else { true })
+    and (if place is some(lowest) { is_common(nodes, names, lowest) } else { true })
     and every profile: Text {
-      if is_kind(nodes, profile, :profile) and is_common(nodes, models, profile) {
+      if is_kind(nodes, profile, :profile) and is_common(nodes, names, profile) {
         is_under(nodes, place, profile)
       }
     }
 }
 
-pub spec fn is_common(nodes: Nodes, models: [Text], profile: Text) -> Bool {
-  every model in models { is_under(nodes, model, profile) }
+pub spec fn is_common(nodes: Nodes, names: [Text], profile: Text) -> Bool {
+  every name in names { is_below(nodes, name, profile) }
 }
 
-// The lowest profile that all of `models` inherit from, or none if they have none in common.
-pub fn common_profile(nodes: Nodes, models: [Text]) -> Text? {
-  proved require is_ordered(nodes) and models.size > 0
-  proved require every model in models { is_kind(nodes, model, :model) }
-  claim is_lowest_common(nodes, models, result)
+// The lowest profile that all of `names` inherit from, or none if they have none in common.
+pub fn common_profile(nodes: Nodes, names: [Text]) -> Text? {
+  proved require is_ordered(nodes) and names.size > 0
+  proved require every name in names { nodes.has(name) }
+  claim is_lowest_common(nodes, names, result)
 
-  var common = copy nodes[models[0]].parent
-  for at, model in models {
-    invariant if common is some(profile) { is_common(nodes, models[..at], profile) }
+  var common = copy nodes[names[0]].parent
+  for at, name in names {
+    invariant if common is some(profile) { is_common(nodes, names[..at], profile) }
 
-    while common is some(profile) and not leads_to(nodes, model, profile) {
-      invariant is_not_too_high(nodes, models, common)
-      invariant if common is some(lowest) { is_common(nodes, models[..at], lowest) }
+    while common is some(profile) and not leads_to(nodes, nodes[name].parent, profile) {
+      invariant is_not_too_high(nodes, names, common)
+      invariant if common is some(lowest) { is_common(nodes, names[..at], lowest) }
 
-      proof parent_is_common(nodes, models[..at], profile)
+      proof parent_is_common(nodes, names[..at], profile)
       common = nodes[profile].parent
     }
   }

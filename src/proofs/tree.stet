@@ -111,9 +111,9 @@ pub proof fn rest_is_unedited(before: Nodes, after: Nodes, top: Text, changes: O
   }
 }
 
-spec fn is_not_too_high(nodes: Nodes, models: [Text], place: Text?) -> Bool {
+spec fn is_not_too_high(nodes: Nodes, names: [Text], place: Text?) -> Bool {
   can_be_parent(nodes, place) and every profile: Text {
-    if is_kind(nodes, profile, :profile) and is_common(nodes, models, profile) {
+    if is_kind(nodes, profile, :profile) and is_common(nodes, names, profile) {
       is_under(nodes, place, profile)
     }
   }
@@ -130,13 +130,13 @@ proof fn is_under_parent(nodes: Nodes, name: Text, profile: Text, parent: Text) 
   }
 }
 
-proof fn parent_is_common(nodes: Nodes, models: [Text], profile: Text) {
-  require is_ordered(nodes), nodes.has(profile), is_common(nodes, models, profile)
-  claim if nodes[profile].parent is some(parent) { is_common(nodes, models, parent) }
+proof fn parent_is_common(nodes: Nodes, names: [Text], profile: Text) {
+  require is_ordered(nodes), nodes.has(profile), is_common(nodes, names, profile)
+  claim if nodes[profile].parent is some(parent) { is_common(nodes, names, parent) }
 
   if nodes[profile].parent is some(parent) {
-    prove every model in models { is_under(nodes, model, parent) } by {
-      is_under_parent(nodes, model, profile, parent)
+    prove every name in names { is_below(nodes, name, parent) } by {
+      if nodes[name].parent is some(above) { is_under_parent(nodes, above, profile, parent) }
     }
   }
 }

@@ -147,19 +147,19 @@ proof fn edit_is_done(
   }
 }
 
-proof fn lowest_common_agrees(piece: Nodes, whole: Nodes, models: [Text], place: Text?) {
+proof fn lowest_common_agrees(piece: Nodes, whole: Nodes, names: [Text], place: Text?) {
   require is_ordered(piece), is_ordered(whole), is_part(piece, whole)
-  require models.size > 0, every model in models { piece.has(model) }
-  require tree.is_lowest_common(piece, models, place)
-  claim tree.is_lowest_common(whole, models, place)
+  require names.size > 0, every name in names { piece.has(name) }
+  require tree.is_lowest_common(piece, names, place)
+  claim tree.is_lowest_common(whole, names, place)
 
   ancestors_agree(piece, whole)
   prove every profile: Text {
-    if is_kind(whole, profile, :profile) and tree.is_common(whole, models, profile) {
+    if is_kind(whole, profile, :profile) and tree.is_common(whole, names, profile) {
       is_under(whole, place, profile)
     }
   } by {
-    ancestor_is_loaded(piece, models[0], profile)
+    if piece[names[0]].parent is some(parent) { ancestor_is_loaded(piece, parent, profile) }
   }
 }
 
@@ -171,12 +171,12 @@ proof fn ancestor_is_loaded(nodes: Nodes, name: Text, top: Text) {
   if name != top and nodes[name].parent is some(parent) { ancestor_is_loaded(nodes, parent, top) }
 }
 
-proof fn majority_agrees(piece: Nodes, whole: Nodes, models: [Text]) {
+proof fn majority_agrees(piece: Nodes, whole: Nodes, names: [Text]) {
   require is_ordered(piece), is_ordered(whole), is_part(piece, whole)
-  require every model in models { piece.has(model) }
+  require every name in names { piece.has(name) }
   claim every item: Item {
     every value: Text? {
-      majority.sharing(whole, models, item, value) == majority.sharing(piece, models, item, value)
+      majority.sharing(whole, names, item, value) == majority.sharing(piece, names, item, value)
     }
   }
 
@@ -191,17 +191,16 @@ proof fn extract_is_done(
   scope: Scope,
   asked: Extract,
 ) {
-  require is_saved(changed, whole, before, after, scope),
-    plans.can_extract(before, asked.profile, asked.models)
-  require plans.is_extracted(before, after, asked.profile, asked.models)
-  require plans.has_majority_choices(before, after, asked.profile, asked.models.keys())
-  claim plans.is_extracted(whole, changed, asked.profile, asked.models)
-  claim plans.has_majority_choices(whole, changed, asked.profile, asked.models.keys())
+  require is_saved(changed, whole, before, after, scope), plans.can_extract(before, asked)
+  require plans.is_extracted(before, after, asked.profile, asked.picked())
+  require plans.has_majority_choices(before, after, asked.profile, asked.picked())
+  claim plans.is_extracted(whole, changed, asked.profile, asked.picked())
+  claim plans.has_majority_choices(whole, changed, asked.profile, asked.picked())
 
   nodes_are_carried(changed, whole, before, after, scope)
   choices_agree(after, changed)
-  lowest_common_agrees(before, whole, asked.models.keys(), after[asked.profile].parent)
-  majority_agrees(before, whole, asked.models.keys())
+  lowest_common_agrees(before, whole, asked.picked(), after[asked.profile].parent)
+  majority_agrees(before, whole, asked.picked())
 }
 
 proof fn dissolve_is_done(
