@@ -139,3 +139,22 @@ pub fn Catalog.move(edit self, name: Text, parent: Text?) {
   @nodes[name].overrides = overrides
   proof tree.choices_are_kept(old @nodes, @nodes)
 }
+
+// Has `profile` end up with `value` for `item`. Its children gain and lose overrides, so all else
+// ends up as it did. The caller finds `children` and `inherited`, since it has many items to
+// change.
+pub fn Catalog.change_alone(
+  edit self,
+  profile: Text,
+  children: [Text],
+  item: Item,
+  value: Text?,
+  inherited: Text?,
+) {
+  was = copy @nodes[profile].overrides.get(item) else inherited
+  choices.choose(edit @nodes[profile].overrides, item, value, inherited)
+  for child in children {
+    edit own = @nodes[child].overrides
+    choices.choose(edit own, item, copy own.get(item) else was, value)
+  }
+}

@@ -19,6 +19,7 @@ pub fn Change.scope(self) -> Scope {
     :change_choices(_, name, _) => Scope { subtrees: [name] }
     :remove_model(name) => Scope { names: [name] }
     :reorganize(:dissolve(asked)) => Scope { subtrees: [asked.profile] }
+    :reorganize(:lift(asked)) => Scope { subtrees: [asked.profile] }
 
     // These add to the entries above all that they take along, and those have a quota.
     :reorganize(:extract(asked)) => Scope {

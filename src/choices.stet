@@ -103,3 +103,8 @@ pub fn effective(overrides: Overrides, inherited: Choices) -> Overrides {
 
   overrides.filter((item, choice) => choice != inherited.get(item))
 }
+
+// Has `item` end up as `wanted`, with an override only if it wouldn't inherit that.
+pub fn choose(edit overrides: Overrides, item: Item, wanted: Text?, inherited: Text?) {
+  if wanted == inherited { overrides.swap_remove(item) } else { overrides[item] = wanted }
+}

@@ -387,6 +387,162 @@ test "a profile can't be picked if a model below it would then be over its quota
   })
 }
 
+// ## Lifting
+
+fn lift_of(profile: Str) -> Text {
+  json.object().text("action", "lift").text("profile", profile).finish()
+}
+
+test "only a profile can be lifted, and an approver can only preview that" {
+  with_catalog(families, () => {
+    (before, bo) = (stored_lines(), add_account("bo", :approver))
+    for name in ["solo", "nothing"] {
+      expect is_refused(reorganize(lift_of(name)), 404, "unknown_profile", name)
+    }
+
+    expect counts_in(bo.post("/reorganizations/preview", lift_of("air"))) == (6, 6, 0)
+    expect bo.post("/reorganizations", lift_of("air")).status() == 403
+    expect stored_lines() == before
+  })
+}
+
+const mostly_updated: List<Str> = [
+  "profile base: mail=4 game=1",
+  "model a under base: mail=5 game=-",
+  "model b under base: mail=5 game=-",
+  "model c under base: mail=5",
+  "model d under base",
+]
+
+test "a lift takes what more than half of the children share, and the same lift again saves nothing" {
+  with_catalog(mostly_updated, () => {
+    for counts in [(7, 5, 2), (5, 5, 0)] {
+      report = reorganize(lift_of("base"))
+      expect report.status() == 201 and counts_in(report) == counts
+      expect stored_lines() == [
+        "model a under base: game=-",
+        "model b under base: game=-",
+        "profile base: game=1 mail=5",
+        "model c under base",
+        "model d under base: mail=4",
+      ]
+    }
+
+    history = admin().get("/reorganizations")
+    expect history.int_at("items.size") == 2 and history.json_at("items.1.plan") == lift_of("base")
+  })
+}
+
+test "a lift that's sent again with its key gets its first report" {
+  with_catalog(mostly_updated, () => {
+    once = admin().with_header("idempotency-key", "k")
+    for _ in 0..2 {
+      expect counts_in(once.post("/reorganizations", lift_of("base"))) == (7, 5, 2)
+    }
+
+    expect admin().get("/reorganizations").int_at("items.size") == 1
+  })
+}
+
+const two_levels: List<Str> = [
+  "profile root: game=1 mail=4",
+  "model r under root",
+  "profile x under root",
+  "model x1 under x: game=- mail=5",
+  "model x2 under x: game=- mail=5",
+  "profile y under root",
+  "model y1 under y: game=- mail=5",
+  "model y2 under y: game=- mail=5",
+]
+
+test "a child profile votes as it stands after its own lift" {
+  with_catalog(two_levels, () => {
+    expect counts_in(reorganize(lift_of("root"))) == (10, 3, 7)
+    expect stored_lines().filter(line => line.contains(":"))
+      == ["model r under root: game=1 mail=4", "profile root: mail=5"]
+  })
+}
+
+test "a lift changes nothing outside its branch" {
+  with_catalog(two_levels, () => {
+    expect counts_in(reorganize(lift_of("x"))) == (10, 8, 2)
+    expect stored_lines() == [
+      "model r under root",
+      "profile root: game=1 mail=4",
+      "profile x under root: game=- mail=5",
+      "model x1 under x",
+      "model x2 under x",
+      "profile y under root",
+      "model y1 under y: game=- mail=5",
+      "model y2 under y: game=- mail=5",
+    ]
+  })
+}
+
+const only_child: List<Str> = ["profile p: mail=4", "model m under p: mail=5"]
+
+test "nothing is lifted from an only child" {
+  with_catalog(only_child, () => {
+    expect counts_in(reorganize(lift_of("p"))) == (2, 2, 0)
+    expect stored_lines() == ["model m under p: mail=5", "profile p: mail=4"]
+  })
+}
+
+fn with_nearly_full_profile(scene: fn()) {
+  full = "profile p: {programs(4999)}"
+  with_catalog(
+    [
+      full,
+      "model a under p: mail=4",
+      "model b under p: mail=4",
+      "model c under p: mail=4",
+      "model d under p: cad=2",
+    ],
+    scene,
+  )
+}
+
+test "a lift is refused if a model would then be over its quota" {
+  with_nearly_full_profile(() => {
+    before = stored_lines()
+    expect is_refused(reorganize(lift_of("p")), 409, "too_many_inherited", "d")
+    expect stored_lines() == before
+  })
+}
+
+test "the quotas judge only a lift's final result" {
+  // Once x is lifted, full's line has 5,002 entries. Lifting root then takes it back to 5,000.
+  full = "model full under x: {programs(4999)}"
+  with_catalog(
+    [
+      "profile root: mail=4",
+      "profile x under root",
+      full,
+      "model x1 under x: mail=-",
+      "model x2 under x: mail=-",
+      "model r under root: mail=-",
+    ],
+    () => {
+      expect is_refused(reorganize(lift_of("x")), 409, "too_many_inherited", "full")
+      expect counts_in(reorganize(lift_of("root"))) == (5003, 5000, 3)
+    },
+  )
+}
+
+test "lifts and an edit at once lose nothing, and readers never see a lift half done" {
+  with_catalog(two_levels, () => {
+    (x1, names) = (admin().get("/models/x1").json_at("final"), ["root", "x", "root"])
+    _ = tasks.map_index(5, at => match at {
+      0..=2 => expect reorganize(lift_of(names[at])).status() == 201
+      3 => expect admin().patch("/models/r", `{"programs":{"cad":"2"}}`).status() == 200
+      else => for _ in 0..20 { expect admin().get("/models/x1").json_at("final") == x1 }
+    })
+
+    expect stored_lines().filter(line => line.contains(":"))
+      == ["model r under root: cad=2 game=1 mail=4", "profile root: mail=5"]
+  })
+}
+
 // ## Against a plain catalog
 
 // A u8 picks one of the nodes that are there at the time.
@@ -400,6 +556,7 @@ type Action =
   | move(u8, u8)
   | extract(u8, u8)
   | extract_any(u8, [u8?; 3])
+  | lift(u8)
 
 type Actions = List<Action> where it.size <= 10
 
@@ -502,6 +659,11 @@ fn Expected.act(edit self, action: Action, new_name: Text) -> Bool {
 
       @plain.extract(new_name, picked)
       @reorganize(before, plan)
+    }
+    :lift(n) => {
+      name = pick_parent(@plain, n) else return true
+      @plain.lift(name)
+      @reorganize(before, lift_of(name))
     }
   }
 }
@@ -630,6 +792,7 @@ fn add_team(name: Str) -> Customer {
     `{"action":"move","name":"NAME-solo","parent":"NAME-top"}`,
     `{"action":"extract","profile":"NAME-all","models":["NAME-desk","NAME-solo"]}`,
     `{"action":"extract","profile":"NAME-both","profiles":["NAME-home","NAME-work"]}`,
+    `{"action":"lift","profile":"NAME-top"}`,
     `{"action":"dissolve","profile":"NAME-office"}`,
   ] {
     expect engineer.post("/reorganizations/preview", plan.replace("NAME", name)).status() == 200

@@ -54,7 +54,12 @@ fn count_votes(catalog: Catalog, names: [Text], parent: Text?) -> Map<(Item, Tex
   for at, name in names {
     invariant is_tally(votes, catalog.nodes, names[..at], parent)
 
-    add_votes(edit votes, choices.difference(inherited, catalog.choices_at(name)))
+    // A child already has just those. This keeps a lift from going through all that each inherits.
+    if catalog.nodes.get(name) is some(node) and node.parent == parent {
+      add_votes(edit votes, node.overrides)
+    } else {
+      add_votes(edit votes, choices.difference(inherited, catalog.choices_at(name)))
+    }
   }
 
   votes

@@ -73,16 +73,29 @@ pub fn PlainCatalog.nested(self, picked: [Text]) -> List<Text> {
 pub fn PlainCatalog.extract(edit self, name: Text, picked: [Text]) {
   common = @ancestors(picked[0]).filter(above => picked.all(one => @ancestors(one).has(above)))
   parent = copy common.first()
-  var final = @final_at(parent)
+  @nodes[name] = PlainNode { is_model: false, parent, final: @final_at(parent) }
+  for one in picked { @nodes[one].parent = name }
+  @take_majority(name)
+}
+
+fn PlainCatalog.children(self, parent: Text?) -> List<Text> {
+  @nodes.keys().filter(name => @nodes[name].parent == parent)
+}
+
+fn PlainCatalog.take_majority(edit self, name: Text) {
+  children = @children(name)
   for item in 0..3 {
     for version in Version.all {
-      sharing = picked.count(one => @nodes[one].final[item] == version)
-      if sharing > picked.size - sharing { final[item] = version }
+      sharing = children.count(child => @nodes[child].final[item] == version)
+      if sharing > children.size - sharing { @nodes[name].final[item] = version }
     }
   }
+}
 
-  @nodes[name] = PlainNode { is_model: false, parent, final }
-  for one in picked { @nodes[one].parent = name }
+pub fn PlainCatalog.lift(edit self, name: Text) {
+  children = @children(name)
+  for child in children { @lift(child) }
+  if children.size >= 2 { @take_majority(name) }
 }
 
 // ## Quotas

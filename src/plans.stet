@@ -2,6 +2,7 @@
 import json { Json }
 import ./catalog { Catalog, Refusal }
 import ./choices { Item }
+import ./lifts
 import ./majority { is_majority }
 import ./quotas { Quotas }
 import ./tree { Kind, Node, Nodes, choice, is_kind, is_same, keeps_choices, only_moves }
@@ -9,7 +10,7 @@ import ./wire { Name }
 
 part proofs/plans
 
-pub type Plan = extract(Extract) | dissolve(Dissolve) | move(Move)
+pub type Plan = extract(Extract) | dissolve(Dissolve) | move(Move) | lift(Lift)
 
 pub Plan is Json {
   tag = :member("action")
@@ -44,6 +45,8 @@ pub data Dissolve { profile: Name }
 // Without a parent, it moves to the top.
 pub data Move { name: Name, parent: Name? = none }
 
+pub data Lift { profile: Name }
+
 // Both trees have the same models, and each ships with the same programs and settings in both.
 pub spec fn ships_the_same(before: Nodes, after: Nodes) -> Bool {
   every name: Text {
@@ -60,6 +63,7 @@ pub spec fn Plan.is_valid(self, nodes: Nodes) -> Bool {
     :move(asked) => nodes.has(asked.name)
       and tree.can_be_parent(nodes, asked.parent)
       and not tree.is_under(nodes, asked.parent, asked.name)
+    :lift(asked) => is_kind(nodes, asked.profile, :profile)
   }
 }
 
@@ -78,7 +82,8 @@ pub spec fn can_pick(nodes: Nodes, asked: Extract) -> Bool {
 
 // All that a plan does. No node keeps an idle override, so this settles their overrides too.
 pub spec fn Plan.is_done(self, before: Nodes, after: Nodes) -> Bool {
-  keeps_choices(before, after) and match self {
+  // Only a lift changes what a profile ends up with.
+  (self is :lift(_) or keeps_choices(before, after)) and match self {
     :extract(asked) => is_extracted(before, after, asked.profile, asked.picked())
       and has_majority_choices(before, after, asked.profile, asked.picked())
     :dissolve(asked) => is_dissolved(before, after, asked.profile)
@@ -89,6 +94,8 @@ pub spec fn Plan.is_done(self, before: Nodes, after: Nodes) -> Bool {
         is_same(before.get(name), after.get(name))
       }
     }
+    :lift(asked) => lifts.is_lifted(before, after, asked.profile)
+      and tree.entry_count(after) <= tree.entry_count(before)
   }
 }
 
@@ -173,6 +180,7 @@ pub fn carry_out(edit catalog: Catalog, plan: Plan, limits: Quotas) {
     :extract(asked) => extract(edit catalog, asked, limits)
     :dissolve(asked) => dissolve(edit catalog, asked.profile, limits)
     :move(asked) => catalog.move(asked.name, asked.parent)
+    :lift(asked) => lifts.lift(edit catalog, asked.profile)
   }
 }
 

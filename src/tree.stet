@@ -147,6 +147,17 @@ pub fn children_of(nodes: Nodes, profile: Text) -> Set<Text> {
   children
 }
 
+pub spec fn child_list(nodes: Nodes, profile: Text) -> [Text] {
+  nodes.keys().filter(name => nodes.get(name) is some(node) and node.parent == profile)
+}
+
+// All the profiles, each after those below it.
+pub fn profiles_upward(nodes: Nodes) -> List<Text> {
+  nodes.keys()
+    .filter(name => is_kind(nodes, name, :profile))
+    .sorted_by(name => -rank_of(nodes, name))
+}
+
 // Whether `place` is `top`, or inherits from it.
 pub spec fn is_under(nodes: Nodes, place: Text?, top: Text) -> Bool {
   claim if result and nodes.has(top) { rank_of(nodes, top) <= rank_of(nodes, place) }

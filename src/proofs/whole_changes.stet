@@ -235,6 +235,6 @@ proof fn change_is_done(changed: Nodes, whole: Nodes, before: Nodes, after: Node
     :reorganize(:extract(asked)) => extract_is_done(changed, whole, before, after, scope, asked)
     :reorganize(:dissolve(asked)) =>
       dissolve_is_done(changed, whole, before, after, scope, asked.profile)
-    :add(_, _, _, _) | :remove_model(_) | :reorganize(:move(_)) => {}
+    :add(_, _, _, _) | :remove_model(_) | :reorganize(:move(_) | :lift(_)) => {}
   }
 }

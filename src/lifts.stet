@@ -1,0 +1,60 @@
+// Moves the choices that most of a profile's children share up into that profile.
+import ./catalog { Catalog }
+import ./choices { Item }
+import ./majority { is_majority }
+import ./tree { Nodes, choice, entry_count, is_kind, is_same, is_under, keeps_places }
+
+// `top` and each profile below it has followed its children. Nothing is added, removed or moved,
+// and nothing outside that branch changes.
+pub spec fn is_lifted(before: Nodes, after: Nodes, top: Text) -> Bool {
+  keeps_places(before, after) and every name, was in before {
+    if was.kind is :profile and is_under(before, name, top) {
+      has_followed(before, after, name, tree.child_list(before, name))
+    } else {
+      (every item: Item { choice(after, name, item) == choice(before, name, item) })
+        and (is_under(before, name, top) or is_same(was, after.get(name)))
+    }
+  }
+}
+
+// If it has two or more children, `profile` ends up with each choice that more than half of them
+// end up with. Its other choices stay as they were.
+pub spec fn has_followed(before: Nodes, after: Nodes, profile: Text, children: [Text]) -> Bool {
+  every item: Item {
+    now = choice(after, profile, item)
+    (now == choice(before, profile, item)
+        or (children.size >= 2 and is_majority(after, children, item, now)))
+      and every value: Text? {
+        if children.size >= 2 and is_majority(after, children, item, value) { now == value }
+      }
+  }
+}
+
+pub fn lift(edit catalog: Catalog, top: Text) {
+  spec before = (old catalog).nodes
+  claim succeeds == is_kind(before, top, :profile)
+  claim if succeeds {
+    is_lifted(before, catalog.nodes, top)
+  } else {
+    identical(catalog.nodes, before)
+  }
+
+  claim entry_count(catalog.nodes) <= entry_count(before)
+
+  catalog.check_has(:profile, top)
+  branch =
+    tree.profiles_upward(catalog.nodes).filter(name => tree.leads_to(catalog.nodes, name, top))
+  for profile in branch { follow_children(edit catalog, profile) }
+}
+
+// One step of a lift. It only changes the overrides of `profile` and of its children.
+pub fn follow_children(edit catalog: Catalog, profile: Text) {
+  children = tree.children_of(catalog.nodes, profile).keys()
+  if children.size < 2 { return }
+
+  shared = majority.overrides_for(catalog, children, profile)
+  inherited = tree.choices_among(catalog.nodes, catalog.nodes[profile].parent, shared)
+  for item, value in shared {
+    catalog.change_alone(profile, children, item, value, copy inherited.get(item))
+  }
+}
