@@ -543,6 +543,73 @@ test "lifts and an edit at once lose nothing, and readers never see a lift half 
   })
 }
 
+// ## Suggestions
+
+fn suggested(query: Str = "") -> Text { admin().get("/suggestions{query}").body }
+
+fn answer_with(plans: [(Text, Int)]) -> Text {
+  items = plans.map(((plan, saved)) => "\{\"plan\":{plan},\"entries_saved\":{saved}}")
+  "\{\"items\":[{items.join(",")}],\"complete\":true}"
+}
+
+test "the largest saving is suggested first, and nothing once the catalog is tidy" {
+  with_catalog(two_levels, () => {
+    all: List<(Text, Int)> = [(lift_of("root"), 7), (lift_of("x"), 2), (lift_of("y"), 2)]
+    expect suggested() == answer_with(all)
+    expect suggested("?limit=2") == answer_with(all[..2])
+    expect reorganize(lift_of("root")).status() == 201
+    expect suggested() == answer_with([])
+  })
+}
+
+test "a plan that saves nothing isn't suggested" {
+  with_catalog(only_child, () => expect suggested() == `{"items":[],"complete":true}`)
+}
+
+test "an approver can ask for 1 to 100 suggestions, which changes nothing" {
+  with_catalog(families, () => {
+    (before, bo) = (stored_lines(), add_account("bo", :approver))
+    for limit in ["1", "100"] { expect bo.get("/suggestions?limit={limit}").status() == 200 }
+    for limit in ["0", "101", "-1", "1.5", "ten", ""] {
+      expect bo.get("/suggestions?limit={limit}").status() == 400
+    }
+
+    expect stored_lines() == before
+  })
+}
+
+test "a lift that a quota would refuse isn't suggested" {
+  with_nearly_full_profile(() => expect suggested() == answer_with([]))
+}
+
+test "suggestions don't wait for a change that has the lock" {
+  with_catalog(two_levels, () => {
+    _ = tasks.all(
+      () => with db.Pool = db.new_pool(), db.Db = test_db.of_scene() {
+        db.transaction_no_retry(tx => {
+          _ = tx.one<Int>("select 1 from catalog for update")
+          _ = tasks.sleep(2s)
+        })
+      },
+      () => {
+        began = Clock.monotonic()
+        expect status_after(500ms, admin().new_request("GET", "/suggestions", "")) == 200
+        expect Clock.monotonic() - began < 2s
+      },
+    )
+  })
+}
+
+test "suggestions that are asked for during a lift are of the catalog before it, or after it" {
+  with_catalog(two_levels, () => {
+    before = suggested()
+    _ = tasks.map_index(3, at => match at {
+      0 => expect reorganize(lift_of("root")).status() == 201
+      else => for _ in 0..10 { expect [copy before, answer_with([])].has(suggested()) }
+    })
+  })
+}
+
 // ## Against a plain catalog
 
 // A u8 picks one of the nodes that are there at the time.
@@ -758,6 +825,7 @@ test "approvers can't change the catalog, and strangers can't read it" {
     expect anonymous().post("/reorganizations/preview", plan).status() == 401
     for path in [
       "/models", "/models/desk", "/profiles/base", "/reorganizations", "/reorganizations/1",
+      "/suggestions",
     ] {
       expect anonymous().get(path).status() == 401
     }

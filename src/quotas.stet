@@ -72,7 +72,12 @@ pub fn Quotas.check_entries(self, count: Int) {
   if count > @entries { fail Refusal { reason: :too_many_entries } }
 }
 
-fn entries_in_line(nodes: Nodes, name: Text) -> Int {
+// Whether a change would be allowed, given the totals and the longest line that it would leave.
+pub fn Quotas.have_room(self, totals: Totals, longest_line: Int) -> Bool {
+  totals.nodes <= @nodes and totals.entries <= @entries and longest_line <= @entries_in_line
+}
+
+pub fn entries_in_line(nodes: Nodes, name: Text) -> Int {
   proved require tree.is_ordered(nodes)
   claim result == line_size(nodes, name)
 

@@ -1,6 +1,7 @@
-// The routes that reorganize the catalog, and the history that tells approvers what each saved.
+// The routes that suggest and carry out reorganizations, and the history of what each saved.
 import error
 import json { Json }
+import settings
 import sql { Row }
 import server/db { Page, Tx }
 import server/http { Created }
@@ -12,7 +13,9 @@ import server/verbs { Verbs }
 import ./access { Caller, Engineer, Reader }
 import ./changes { Outcome }
 import ./plans { Plan }
+import ./quotas { Quotas }
 import ./storage
+import ./suggestions { Suggestion }
 import ./wire { NewName }
 
 pub fn add_routes(edit router: http.Router<Caller>) {
@@ -20,6 +23,7 @@ pub fn add_routes(edit router: http.Router<Caller>) {
   router.read("POST /reorganizations/preview", preview)
   router.read("GET /reorganizations", list_reports)
   router.read("GET /reorganizations/:id", show_report)
+  router.read("GET /suggestions", suggest)
 }
 
 type Reports {}
@@ -105,4 +109,16 @@ fn list_reports(_: Reader, paging: Paging) -> Page<Report> {
 
 fn show_report(_: Reader, id: Id<Reports>) -> Report {
   error.found(db.find<Report>(Reports.rows(), id))
+}
+
+type Limit = Int where 1 <= it <= 100
+data Wanted is http.Query { limit: Limit = 20 }
+
+// `complete` says that every plan was weighed, even if the limit has left some out.
+data Suggestions is Json { items: List<Suggestion>, complete: Bool }
+
+fn suggest(_: Reader, wanted: Wanted) -> Suggestions {
+  limits = settings.Given<Quotas>.get()
+  items = storage.survey(catalog => suggestions.best(catalog, limits, wanted.limit))
+  Suggestions { items, complete: true }
 }

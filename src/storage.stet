@@ -61,6 +61,25 @@ fn load(edit tx: Tx, scope: Scope) -> Rows {
   Rows { nodes: found, entries }
 }
 
+// Surveys take turns, to bound their memory. They have their own queue, so no preview waits for
+// one.
+pub locked port Surveys = Semaphore
+
+// Returns what `f` makes of the whole catalog at one moment. It takes no lock, and works that out
+// on a helper thread after its transaction has ended, so other requests don't wait.
+pub fn survey<T: Copy + Owned>(f: pure fn(take Catalog) -> T) -> T {
+  semaphore.with_permit(Surveys, () => {
+    loaded = db.snapshot(tx => Rows {
+      nodes: tx.all<NodeRow>("select name, kind, parent from {Nodes.rows()}"),
+      entries: tx.all<EntryRow>("select * from {Entries.rows()}"),
+    })
+
+    cores.compute(() => f(rows.assemble(loaded))) else fail error.unavailable(code: "busy")
+  }) catch tasks.CancelReason(_) {
+    fail error.unavailable(code: "busy")
+  }
+}
+
 // ## Changing
 
 // Loads the part of the catalog that `change` needs, and saves the difference that it makes.
