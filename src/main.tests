@@ -552,9 +552,19 @@ fn answer_with(plans: [(Text, Int)]) -> Text {
   "\{\"items\":[{items.join(",")}],\"complete\":true}"
 }
 
+fn extract_of(models: [Text], profiles: [Text] = []) -> Text {
+  json.object().text("action", "extract").put("models", models).put("profiles", profiles).finish()
+}
+
 test "the largest saving is suggested first, and nothing once the catalog is tidy" {
   with_catalog(two_levels, () => {
-    all: List<(Text, Int)> = [(lift_of("root"), 7), (lift_of("x"), 2), (lift_of("y"), 2)]
+    all: List<(Text, Int)> = [
+      (lift_of("root"), 7),
+      (lift_of("x"), 2),
+      (lift_of("y"), 2),
+      (extract_of(["x1", "x2"]), 2),
+      (extract_of(["y1", "y2"]), 2),
+    ]
     expect suggested() == answer_with(all)
     expect suggested("?limit=2") == answer_with(all[..2])
     expect reorganize(lift_of("root")).status() == 201
@@ -579,7 +589,52 @@ test "an approver can ask for 1 to 100 suggestions, which changes nothing" {
 }
 
 test "a lift that a quota would refuse isn't suggested" {
-  with_nearly_full_profile(() => expect suggested() == answer_with([]))
+  with_nearly_full_profile(
+    () => expect suggested() == answer_with([(extract_of(["a", "b", "c"]), 2)])
+  )
+}
+
+test "a group may have both models and profiles" {
+  with_catalog(families, () => {
+    expect suggested()
+      == answer_with([(extract_of([], ["air", "pro"]), 1), (extract_of(["solo"], ["air"]), 1)])
+  })
+}
+
+test "the same members are suggested once, and no extract is once the names are used up" {
+  with_catalog(
+    [
+      "model air: mail=4 game=1 chat=2",
+      "model go: mail=4 game=1 chat=2",
+      "model pro: mail=4 chat=2",
+    ],
+    () => {
+      both = answer_with([(extract_of(["air", "go", "pro"]), 4), (extract_of(["air", "go"]), 3)])
+      expect suggested() == both
+      with db.Pool = db.new_pool(), db.Db = test_db.of_scene() {
+        db.transaction(tx => {
+          tx.execute("insert into node select 'm' || n, 'model' from generate_series(1, 1996) n")
+        })
+      }
+
+      expect suggested() == both
+      add_node("model last")
+      expect suggested() == answer_with([])
+    },
+  )
+}
+
+test "there are 20 suggestions unless a limit is given, and names sort by their bytes" {
+  names: List<Text> = ["Z", "a", "a10", "a2", "é"] + List.filled_by(16, at => "ü{at + 10}")
+  with_server(() => {
+    for at, name in reverse names {
+      for line in ["model {name}: {at}=1", "model 𝄞{at}: {at}=1"] { add_node(line) }
+    }
+
+    all = List.filled_by(21, at => (extract_of([copy names[at], "𝄞{at}"]), 1))
+    expect suggested() == answer_with(all[..20])
+    expect suggested("?limit=100") == answer_with(all)
+  })
 }
 
 test "suggestions don't wait for a change that has the lock" {
