@@ -702,6 +702,12 @@ fn Expected.is_refused_by(self, reply: Reply) -> Bool {
   true
 }
 
+fn Expected.suggestions(self) -> List<(Text, Int)> {
+  @plain.suggestions(
+    after => after.excesses(@limits.nodes, @limits.entries, @limits.entries_in_line).is_empty()
+  )
+}
+
 // This and the functions below return false if the request was rightly refused.
 fn Expected.add(edit self, name: Text, is_model: Bool, parent: Text?, changes: Changes) -> Bool {
   body = "\{\"name\":\"{name}\",\"parent\":{json.encode(parent)},{members_for(changes)}}"
@@ -827,6 +833,7 @@ fn compare_with_plain(start_with: [Changes; 11], actions: Actions, limits: Quota
           expect admin().get(plain.path(name)).body == plain.view(name)
         }
 
+        expect suggested("?limit=100") == answer_with(expected.suggestions())
         expect test_db.rows("select count(*) from entry") == [["{plain.entries()}"]]
         expect test_db.rows("select count(*) from node") == [["{plain.nodes.size}"]]
         expect test_db.rows("select nodes, entries from catalog")

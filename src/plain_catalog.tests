@@ -117,6 +117,48 @@ pub fn PlainCatalog.excesses(self, nodes: Int, entries: Int, in_line: Int) -> Li
   found
 }
 
+// ## Suggestions
+
+// Tries each lift and each group. Returns the plans as JSON, with what each saves, best first.
+pub fn PlainCatalog.suggestions(self, fits: fn(PlainCatalog) -> Bool) -> List<(Text, Int)> {
+  var tried = List<(Text, PlainCatalog)>()
+  for name in @nodes.keys().sorted() {
+    if @nodes[name].is_model { continue }
+    var after = copy self
+    after.lift(name)
+    tried.push((json.object().text("action", "lift").text("profile", name).finish(), after))
+  }
+
+  for members in @groups().keys().sorted() {
+    var after = copy self
+    after.extract("a free name", members)
+    plan = json.object()
+      .text("action", "extract")
+      .put("models", members.filter(name => @nodes[name].is_model))
+      .put("profiles", members.filter(name => not @nodes[name].is_model))
+    tried.push((plan.finish(), after))
+  }
+
+  tried
+    .filter(((_, after)) => after.entries() < @entries() and fits(after))
+    .map(((plan, after)) => (copy plan, @entries() - after.entries()))
+    .sorted_by(((_, saved)) => -saved)
+}
+
+fn PlainCatalog.groups(self) -> Set<List<Text>> {
+  var found = Set<List<Text>>()
+  for _, node in @nodes {
+    for item in 0..3 {
+      for version in Version.all {
+        members = @children(node.parent).filter(child => @overrides(child)[item] == version)
+        if members.size >= 2 { found.add(members.sorted()) }
+      }
+    }
+  }
+
+  found
+}
+
 // ## As JSON
 
 pub fn PlainCatalog.path(self, name: Text) -> Text {
