@@ -26,8 +26,11 @@ data Vote { item: u32, choice: u32 }
 type Election {
   ballots: List<List<Vote>>,  // For each sibling.
   votes: List<u32>,           // For each choice.
-  winners: List<u32?>,        // For each item.
+  winners: List<u32>,         // For each item.
 }
+
+// With an optional in its place, the inner loop has a branch that can't be predicted.
+const no_winner = u32.max_value()
 
 fn Election.new(siblings: [Overrides]) -> Election {
   var items = Map<Item, ()>(), numbers = Map<(u32, Text?), ()>()
@@ -39,7 +42,7 @@ fn Election.new(siblings: [Overrides]) -> Election {
   Election {
     ballots,
     votes: List.filled(numbers.size, u32(0)),
-    winners: List<u32?>.filled(items.size, none),
+    winners: List.filled(items.size, no_winner),
   }
 }
 
@@ -64,12 +67,12 @@ fn Election.hold(edit self, members: [Size]) -> Group {
     for vote in @ballots[member] {
       @votes[vote.choice] = 0
       winner = @winners[vote.item]
-      size += Int(winner is none) - Int(winner == vote.choice)
+      size += Int(winner == no_winner) - Int(winner == vote.choice)
     }
 
     kept.push(size)
   }
 
-  for vote in won { @winners[vote.item] = none }
+  for vote in won { @winners[vote.item] = no_winner }
   Group { members, shared: won.size, kept }
 }
