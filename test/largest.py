@@ -1,56 +1,13 @@
 #!/usr/bin/env python3
 """Fills the built server to its quotas, and runs each route on that catalog."""
-import concurrent.futures
-import http.client
-import json
-import os
-import secrets
-import subprocess
-import sys
-import time
-import urllib.error
-import urllib.request
+from harness import NAME_SIZE, VALUE_SIZE, among_readers, call, reorganize, with_server
 
-URL, TOKEN = os.environ["URL"], secrets.token_hex(16)
 MODELS, ITEMS, LEVELS = 999, 300, 1000
-NAME_SIZE, VALUE_SIZE = (200, 500) if "--longest" in sys.argv else (10, 10)
-
-
-def call(method, path, body=None, status=200):
-    request = urllib.request.Request(
-        URL + path,
-        None if body is None else json.dumps(body, separators=(",", ":")).encode(),
-        {"Authorization": f"Bearer {TOKEN}", "Content-Type": "application/json"},
-        method=method,
-    )
-    began = time.monotonic()
-    try:
-        reply = urllib.request.urlopen(request, timeout=120)
-    except urllib.error.HTTPError as refusal:
-        reply = refusal
-    text = reply.read()
-    if time.monotonic() - began > 0.5:
-        print(f"{time.monotonic() - began:.1f} s: {method} {path} {str(body)[:60]}", flush=True)
-    assert reply.status == status, (method, path, reply.status, text[:300])
-    return json.loads(text) if text else None
-
-
-def wait_until_up():
-    for _ in range(300):
-        try:
-            return urllib.request.urlopen(URL + "/healthz", timeout=5)
-        except OSError:
-            time.sleep(0.1)
-    raise SystemExit("the server didn't start")
 
 
 def programs_of(model):
     """Each model has its own version of one program, and the usual one of the rest."""
     return {f"program-{i}": "beta" if i == model % ITEMS else "1.0" for i in range(ITEMS)}
-
-
-def reorganize(status=201, **plan):
-    return call("POST", "/reorganizations", plan, status)
 
 
 def check_models():
@@ -76,35 +33,9 @@ def check_largest_bodies():
     for path in ("/reorganizations", "/reorganizations/preview"):
         assert call("POST", path, plan, 404)["code"] == "unknown_model"
 
-
-def preview_among_readers(plan, status):
-    """Sends several long previews at once, and checks that other callers don't wait for them."""
-    # A connection stays on one core, so there are enough of these to have some on each.
-    readers = [http.client.HTTPConnection(URL.removeprefix("http://")) for _ in range(32)]
-
-    def preview():
-        return call("POST", "/reorganizations/preview", plan, status)
-
-    def time_to_read(reader):
-        began = time.monotonic()
-        reader.request("GET", "/profiles?limit=1", headers={"Authorization": f"Bearer {TOKEN}"})
-        assert json.load(reader.getresponse())["items"]
-        return time.monotonic() - began
-
-    began = time.monotonic()
-    reply = preview()
-    alone = time.monotonic() - began
-
-    longest = max(map(time_to_read, readers))
-    with concurrent.futures.ThreadPoolExecutor() as pool:
-        previews = [pool.submit(preview) for _ in range(4)]
-        while not all(each.done() for each in previews):
-            longest = max(longest, *map(time_to_read, readers))
-            time.sleep(0.05)
-
-    assert all(each.result() == reply for each in previews)
-    assert longest < alone / 2, f"a reader waited {longest:.1f} s, and a preview takes {alone:.1f} s"
-    return reply
+    plan = {"action": "extract", "profile": "extra", "profiles": ["p0"] + items}
+    for path in ("/reorganizations", "/reorganizations/preview"):
+        assert call("POST", path, plan, 404)["code"] == "unknown_profile"
 
 
 def run():
@@ -142,9 +73,14 @@ def run():
 
     check_largest_bodies()
 
+    # The models already follow their parent, and no name is left for an extract.
+    assert call("GET", "/suggestions") == {"items": [], "complete": True}
+    assert reorganize(action="lift", profile="p0")["entries_saved"] == 0
+
     # This computes for the longest, and when it's carried out, with its transaction open.
     plan["profile"] = "second"
-    assert preview_among_readers(plan, 409)["code"] == "too_many_names"
+    refusal = among_readers(lambda: call("POST", "/reorganizations/preview", plan, 409), 4)
+    assert refusal["code"] == "too_many_names"
     assert reorganize(409, **plan)["code"] == "too_many_names"
 
     assert reorganize(action="move", name="common")["entries_saved"] == -len(settings)
@@ -156,10 +92,4 @@ def run():
     check_models()
 
 
-server = subprocess.Popen([os.environ["PROGRAM"]], env={**os.environ, "ADMIN_TOKEN": TOKEN})
-try:
-    wait_until_up()
-    run()
-finally:
-    server.terminate()
-    server.wait()
+with_server(run)
