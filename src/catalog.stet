@@ -133,11 +133,31 @@ pub fn Catalog.move(edit self, name: Text, parent: Text?) {
   if parent is some(profile) { @check_has(:profile, profile) }
   if tree.leads_to(@nodes, parent, name) { fail Refusal { reason: :would_loop, name } }
 
-  overrides = choices.difference(@choices_at(parent), @choices_at(name))
+  overrides = @overrides_under(parent, name)
   tree.rank_above(edit @nodes, name, parent)
   @nodes[name].parent = parent
   @nodes[name].overrides = overrides
   proof tree.choices_are_kept(old @nodes, @nodes)
+}
+
+// The overrides that `name` would need under `parent`, to end up as it does now.
+fn Catalog.overrides_under(self, parent: Text?, name: Text) -> Overrides {
+  claim every item: Item {
+    wanted = choice(@nodes, name, item)
+    result.get(item) == if wanted == choice(@nodes, parent, item) { none } else { some(wanted) }
+  }
+
+  // Siblings can only differ in their overrides, however much they inherit. Every move of a
+  // suggested extract is like this, so that stays well within a request's time.
+  if parent is some(profile) and @nodes[profile].parent == @nodes[name].parent {
+    either = choices.combine(@nodes[profile].overrides, @nodes[name].overrides)
+    return choices.difference(
+      tree.choices_among(@nodes, parent, either),
+      tree.choices_among(@nodes, name, either),
+    )
+  }
+
+  choices.difference(@choices_at(parent), @choices_at(name))
 }
 
 // Has `profile` end up with `value` for `item`. Its children gain and lose overrides, so all else

@@ -77,11 +77,14 @@ def run():
     assert call("GET", "/suggestions") == {"items": [], "complete": True}
     assert reorganize(action="lift", profile="p0")["entries_saved"] == 0
 
-    # This computes for the longest, and when it's carried out, with its transaction open.
+    # This computes for the longest, and when it's carried out, with its transaction open. One
+    # model is moved away, since siblings are much quicker to extract.
     plan["profile"] = "second"
+    reorganize(action="move", name="m0", parent=f"p{LEVELS - 1}")
     refusal = among_readers(lambda: call("POST", "/reorganizations/preview", plan, 409), 4)
     assert refusal["code"] == "too_many_names"
     assert reorganize(409, **plan)["code"] == "too_many_names"
+    reorganize(action="move", name="m0", parent="common")
 
     assert reorganize(action="move", name="common")["entries_saved"] == -len(settings)
     assert reorganize(409, action="dissolve", profile="common")["code"] == "too_many_entries"
