@@ -171,10 +171,49 @@ pub fn Catalog.change_alone(
   value: Text?,
   inherited: Text?,
 ) {
+  proved require @nodes.has(profile) and tree.are_children(@nodes, profile, children)
+  proved require inherited == choice(@nodes, @nodes[profile].parent, item)
+  spec before = old @nodes
+  claim tree.only_touches_family(before, @nodes, profile)
+  claim every name: Text {
+    every other: Item {
+      choice(@nodes, name, other)
+        == if name == profile and other == item { value } else { choice(before, name, other) }
+    }
+  }
+
+  // Each child that has `value` does without an entry, and each that had the old choice needs one.
+  claim tree.entry_count(@nodes)
+    == tree.entry_count(before)
+      + Int(value != inherited)
+      - Int(choice(before, profile, item) != inherited)
+      + children.count(child => choice(before, child, item) == choice(before, profile, item))
+      - children.count(child => choice(before, child, item) == value)
+
   was = copy @nodes[profile].overrides.get(item) else inherited
   choices.choose(edit @nodes[profile].overrides, item, value, inherited)
-  for child in children {
+  for at, child in children {
+    invariant every name: Text { @nodes.has(name) == before.has(name) }
+    invariant every name, node in before {
+      if name == profile {
+        tree.has_chosen(node, @nodes[name], item, value, inherited)
+      } else if children[..at].has(name) {
+        tree.has_chosen(node, @nodes[name], item, choice(before, name, item), value)
+      } else {
+        identical(@nodes[name], node)
+      }
+    }
+
+    invariant tree.entry_count(@nodes)
+      == tree.entry_count(before)
+        + Int(value != inherited)
+        - Int(was != inherited)
+        + children[..at].count(name => choice(before, name, item) == was)
+        - children[..at].count(name => choice(before, name, item) == value)
+
     edit own = @nodes[child].overrides
     choices.choose(edit own, item, copy own.get(item) else was, value)
   }
+
+  proof tree.only_profile_changes(before, @nodes, profile, item, value)
 }

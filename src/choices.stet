@@ -106,5 +106,13 @@ pub fn effective(overrides: Overrides, inherited: Choices) -> Overrides {
 
 // Has `item` end up as `wanted`, with an override only if it wouldn't inherit that.
 pub fn choose(edit overrides: Overrides, item: Item, wanted: Text?, inherited: Text?) {
+  claim overrides.get(item) == if wanted == inherited { none } else { some(wanted) }
+  claim every other: Item {
+    other == item or overrides.get(other) == (old overrides).get(other)
+  }
+
+  claim overrides.size
+    == (old overrides).size - Int((old overrides).has(item)) + Int(wanted != inherited)
+
   if wanted == inherited { overrides.swap_remove(item) } else { overrides[item] = wanted }
 }

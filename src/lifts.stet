@@ -4,6 +4,8 @@ import ./choices { Item }
 import ./majority { is_majority }
 import ./tree { Nodes, choice, entry_count, is_kind, is_same, is_under, keeps_places }
 
+part proofs/lifts
+
 // `top` and each profile below it has followed its children. Nothing is added, removed or moved,
 // and nothing outside that branch changes.
 pub spec fn is_lifted(before: Nodes, after: Nodes, top: Text) -> Bool {
@@ -22,11 +24,11 @@ pub spec fn is_lifted(before: Nodes, after: Nodes, top: Text) -> Bool {
 pub spec fn has_followed(before: Nodes, after: Nodes, profile: Text, children: [Text]) -> Bool {
   every item: Item {
     now = choice(after, profile, item)
-    (now == choice(before, profile, item)
-        or (children.size >= 2 and is_majority(after, children, item, now)))
-      and every value: Text? {
-        if children.size >= 2 and is_majority(after, children, item, value) { now == value }
-      }
+    (every value: Text? {
+      if children.size >= 2 and is_majority(after, children, item, value) { now == value }
+    })
+      and (now == choice(before, profile, item)
+        or (children.size >= 2 and any value: Text? { is_majority(after, children, item, value) }))
   }
 }
 
@@ -42,19 +44,46 @@ pub fn lift(edit catalog: Catalog, top: Text) {
   claim entry_count(catalog.nodes) <= entry_count(before)
 
   catalog.check_has(:profile, top)
-  branch =
-    tree.profiles_upward(catalog.nodes).filter(name => tree.leads_to(catalog.nodes, name, top))
-  for profile in branch { follow_children(edit catalog, profile) }
+  branch = tree.profiles_upward(catalog.nodes, top)
+  for at, profile in branch {
+    invariant is_lifted_so_far(before, catalog.nodes, top, branch[..at])
+    invariant entry_count(catalog.nodes) <= entry_count(before)
+
+    spec was = catalog.nodes
+    follow_children(edit catalog, profile)
+    proof step_is_next(before, was, catalog.nodes, top, branch[..at], profile)
+  }
 }
 
 // One step of a lift. It only changes the overrides of `profile` and of its children.
 pub fn follow_children(edit catalog: Catalog, profile: Text) {
+  proved require catalog.nodes.has(profile)
+  claim is_step((old catalog).nodes, catalog.nodes, profile)
+  claim entry_count(catalog.nodes) <= entry_count((old catalog).nodes)
+
+  spec before = catalog.nodes
   children = tree.children_of(catalog.nodes, profile).keys()
-  if children.size < 2 { return }
+  if children.size < 2 {
+    proof votes_agree(before, before, children, tree.child_list(before, profile))
+    return
+  }
 
   shared = majority.overrides_for(catalog, children, profile)
   inherited = tree.choices_among(catalog.nodes, catalog.nodes[profile].parent, shared)
   for item, value in shared {
+    invariant tree.only_touches_family(before, catalog.nodes, profile)
+    invariant entry_count(catalog.nodes) <= entry_count(before)
+    invariant every name: Text {
+      every other: Item {
+        is_taken = name == profile and shared.has(other) and not _rest.has(other)
+        choice(catalog.nodes, name, other)
+          == if is_taken { shared[other] } else { choice(before, name, other) }
+      }
+    }
+
+    proof majority_outweighs(before, catalog.nodes, profile, children, item, value)
     catalog.change_alone(profile, children, item, value, copy inherited.get(item))
   }
+
+  proof step_is_done(before, catalog.nodes, profile, children, shared)
 }

@@ -38,7 +38,13 @@ pub fn Extract.names_of(self, kind: Kind) -> List<Text> {
   }
 }
 
-pub fn Extract.picked(self) -> List<Text> { @names_of(:model) + @names_of(:profile) }
+pub fn Extract.picked(self) -> List<Text> {
+  claim every name: Text {
+    result.has(name) == (@models?.has(name) == true or @profiles?.has(name) == true)
+  }
+
+  @names_of(:model) + @names_of(:profile)
+}
 
 pub data Dissolve { profile: Name }
 
@@ -87,15 +93,19 @@ pub spec fn Plan.is_done(self, before: Nodes, after: Nodes) -> Bool {
     :extract(asked) => is_extracted(before, after, asked.profile, asked.picked())
       and has_majority_choices(before, after, asked.profile, asked.picked())
     :dissolve(asked) => is_dissolved(before, after, asked.profile)
-    :move(asked) => every name: Text {
-      if name == asked.name {
-        is_moved(before.get(name), after.get(name), asked.parent)
-      } else {
-        is_same(before.get(name), after.get(name))
-      }
-    }
+    :move(asked) => is_only_moved(before, after, asked)
     :lift(asked) => lifts.is_lifted(before, after, asked.profile)
       and tree.entry_count(after) <= tree.entry_count(before)
+  }
+}
+
+pub spec fn is_only_moved(before: Nodes, after: Nodes, asked: Move) -> Bool {
+  every name: Text {
+    if name == asked.name {
+      is_moved(before.get(name), after.get(name), asked.parent)
+    } else {
+      is_same(before.get(name), after.get(name))
+    }
   }
 }
 

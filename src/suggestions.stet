@@ -33,7 +33,7 @@ pub fn best(take catalog: Catalog, limits: Quotas, count: Size) -> List<Suggesti
 fn lifts_of(take catalog: Catalog, totals: Totals, limits: Quotas) -> List<Suggestion> {
   var lifted = catalog, saved_in = zeros_for(lifted.nodes), below = zeros_for(lifted.nodes)
   var found = List<(Text, Int)>()
-  for profile in tree.profiles_upward(lifted.nodes) {
+  for profile in tree.profiles_upward(lifted.nodes, none) {
     children = tree.children_of(lifted.nodes, profile).keys()
     family = children + [copy profile]
     before = entries_of(lifted.nodes, family)
@@ -53,8 +53,10 @@ fn lifts_of(take catalog: Catalog, totals: Totals, limits: Quotas) -> List<Sugge
 }
 
 fn extracts_of(nodes: Nodes, totals: Totals, limits: Quotas) -> List<Suggestion> {
+  proved require tree.is_ordered(nodes)
+
   var below = zeros_for(nodes)
-  for profile in tree.profiles_upward(nodes) {
+  for profile in tree.profiles_upward(nodes, none) {
     below[profile] = longest_from(nodes, tree.children_of(nodes, profile).keys(), below)
   }
 

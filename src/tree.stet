@@ -147,15 +147,56 @@ pub fn children_of(nodes: Nodes, profile: Text) -> Set<Text> {
   children
 }
 
+// `names` has each of the profile's children once, and nothing else.
+pub spec fn are_children(nodes: Nodes, profile: Text, names: [Text]) -> Bool {
+  names.all_distinct(name => name) and every name: Text {
+    names.has(name) == (nodes.get(name) is some(node) and node.parent == profile)
+  }
+}
+
 pub spec fn child_list(nodes: Nodes, profile: Text) -> [Text] {
+  claim are_children(nodes, profile, result)
+
   nodes.keys().filter(name => nodes.get(name) is some(node) and node.parent == profile)
 }
 
-// All the profiles, each after those below it.
-pub fn profiles_upward(nodes: Nodes) -> List<Text> {
-  nodes.keys()
-    .filter(name => is_kind(nodes, name, :profile))
-    .sorted_by(name => -rank_of(nodes, name))
+pub spec fn is_upward(nodes: Nodes, names: [Text]) -> Bool {
+  every j in 0..names.size {
+    every i in 0..j {
+      names[i] != names[j] and rank_of(nodes, names[i]) >= rank_of(nodes, names[j])
+    }
+  }
+}
+
+// `after` differs from `before` only in the overrides of `profile` and of its children.
+pub spec fn only_touches_family(before: Nodes, after: Nodes, profile: Text) -> Bool {
+  keeps_places(before, after) and every name, was in before {
+    name == profile or was.parent == profile or identical(after[name], was)
+  }
+}
+
+pub spec fn is_profile_under(nodes: Nodes, name: Text, place: Text?) -> Bool {
+  is_kind(nodes, name, :profile)
+    and if place is some(top) { is_under(nodes, name, top) } else { true }
+}
+
+// The profiles at or under `place`, each after those below it.
+pub fn profiles_upward(nodes: Nodes, place: Text?) -> List<Text> {
+  proved require is_ordered(nodes)
+  claim every name: Text { result.has(name) == is_profile_under(nodes, name, place) }
+  claim is_upward(nodes, result)
+
+  var profiles = Set<Text>()
+  for name, node in nodes {
+    invariant every other: Text {
+      profiles.has(other) == (is_profile_under(nodes, other, place) and not _rest.has(other))
+    }
+
+    if place is some(top) and not leads_to(nodes, name, top) { continue }
+    if node.kind is :profile { profiles.add(name) }
+  }
+
+  profiles.keys().sorted_by(name => -rank_of(nodes, name))
 }
 
 // Whether `place` is `top`, or inherits from it.
@@ -248,6 +289,16 @@ pub fn rank_above(edit nodes: Nodes, top: Text, parent: Text?) {
     }
 
     nodes[name].rank += rise
+  }
+
+  proof line_is_closed(old nodes, parent)
+  prove every name, node in nodes { 0 <= rank_of(nodes, node.parent) < node.rank } by {
+    prove (old nodes)[name].parent == node.parent
+    if node.parent is some(above) {
+      prove (old nodes).has(above) and 0 <= (old nodes)[above].rank < (old nodes)[name].rank
+      prove line.has(above) or not line.has(name)
+      prove nodes[above].rank == (old nodes)[above].rank + if line.has(above) { 0 } else { rise }
+    }
   }
 }
 

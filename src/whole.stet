@@ -58,6 +58,11 @@ pub fn update(
   // A reorganization changes nothing that any model ships with.
   claim if succeeds and change is :reorganize(_) { plans.ships_the_same(whole.nodes, result.nodes) }
 
+  // A lift never adds to the total of entries.
+  claim if succeeds and change is :reorganize(:lift(_)) {
+    entry_count(result.nodes) <= entry_count(whole.nodes)
+  }
+
   // No profile inherits from itself, and nothing keeps an override that changes nothing.
   claim if succeeds { is_ordered(result.nodes) and is_tidy(result.nodes) }
 

@@ -111,6 +111,100 @@ pub proof fn rest_is_unedited(before: Nodes, after: Nodes, top: Text, changes: O
   }
 }
 
+// With no idle overrides, there's only one way to have the same choices in the same places.
+pub proof fn choices_settle_overrides(before: Nodes, after: Nodes) {
+  require is_ordered(before), is_tidy(before), is_ordered(after), is_tidy(after)
+  require keeps_places(before, after), keeps_choices(before, after)
+  claim every name: Text { is_same(before.get(name), after.get(name)) }
+
+  prove every name, was in before { after[name].overrides == was.overrides } by {
+    prove every item: Item { after[name].overrides.get(item) == was.overrides.get(item) } by {
+      prove choice(after, was.parent, item) == choice(before, was.parent, item)
+      prove choice(after, name, item) == choice(before, name, item)
+      prove was.overrides.get(item) != some(choice(before, was.parent, item))
+      prove after[name].overrides.get(item) != some(choice(after, was.parent, item))
+    }
+  }
+}
+
+// `now` is `was`, with just the override for `item` that turns `inherited` into `wanted`.
+pub spec fn has_chosen(was: Node, now: Node, item: Item, wanted: Text?, inherited: Text?) -> Bool {
+  now.kind == was.kind
+    and now.parent == was.parent
+    and now.rank == was.rank
+    and now.overrides.get(item) == (if wanted == inherited { none } else { some(wanted) })
+    and every other: Item {
+      other == item or now.overrides.get(other) == was.overrides.get(other)
+    }
+}
+
+// `profile` has chosen `value`, and each of its children has chosen what it had.
+pub spec fn family_has_chosen(
+  before: Nodes,
+  after: Nodes,
+  profile: Text,
+  item: Item,
+  value: Text?,
+) -> Bool {
+  (every name: Text { after.has(name) == before.has(name) }) and every name, was in before {
+    if name == profile {
+      has_chosen(was, after[name], item, value, choice(before, was.parent, item))
+    } else if was.parent == profile {
+      has_chosen(was, after[name], item, choice(before, name, item), value)
+    } else {
+      identical(after[name], was)
+    }
+  }
+}
+
+proof fn item_is_chosen(
+  before: Nodes,
+  after: Nodes,
+  profile: Text,
+  item: Item,
+  value: Text?,
+  name: Text,
+  other: Item,
+) {
+  require is_ordered(before), is_ordered(after), before.has(profile)
+  require family_has_chosen(before, after, profile, item, value)
+  claim choice(after, name, other)
+    == if name == profile and other == item { value } else { choice(before, name, other) }
+  decreases rank_of(before, name)
+
+  if before.get(name) is some(node) and node.parent is some(parent) {
+    item_is_chosen(before, after, profile, item, value, parent, other)
+  }
+}
+
+pub proof fn only_profile_changes(
+  before: Nodes,
+  after: Nodes,
+  profile: Text,
+  item: Item,
+  value: Text?,
+) {
+  require is_ordered(before), is_tidy(before), before.has(profile)
+  require family_has_chosen(before, after, profile, item, value)
+  claim is_ordered(after) and is_tidy(after) and only_touches_family(before, after, profile)
+  claim every name: Text {
+    every other: Item {
+      choice(after, name, other)
+        == if name == profile and other == item { value } else { choice(before, name, other) }
+    }
+  }
+
+  prove is_ordered(after)
+  prove every name: Text {
+    every other: Item {
+      choice(after, name, other)
+        == if name == profile and other == item { value } else { choice(before, name, other) }
+    }
+  } by {
+    item_is_chosen(before, after, profile, item, value, name, other)
+  }
+}
+
 spec fn is_not_too_high(nodes: Nodes, names: [Text], place: Text?) -> Bool {
   can_be_parent(nodes, place) and every profile: Text {
     if is_kind(nodes, profile, :profile) and is_common(nodes, names, profile) {
@@ -127,6 +221,19 @@ proof fn is_under_parent(nodes: Nodes, name: Text, profile: Text, parent: Text) 
 
   if name != profile and nodes[name].parent is some(above) {
     is_under_parent(nodes, above, profile, parent)
+  }
+}
+
+proof fn line_is_closed(nodes: Nodes, place: Text?) {
+  require is_ordered(nodes)
+  claim every name, node in nodes {
+    if is_under(nodes, place, name) and node.parent is some(parent) {
+      is_under(nodes, place, parent)
+    }
+  } by {
+    if place is some(lowest) and node.parent is some(above) {
+      is_under_parent(nodes, lowest, name, above)
+    }
   }
 }
 

@@ -1,5 +1,6 @@
 part of whole
 
+import ../lifts
 import ../majority
 
 // ## Loading and saving
@@ -221,20 +222,138 @@ proof fn dissolve_is_done(
   }
 }
 
+proof fn lift_is_done(
+  changed: Nodes,
+  whole: Nodes,
+  before: Nodes,
+  after: Nodes,
+  scope: Scope,
+  top: Text,
+) {
+  require is_saved(changed, whole, before, after, scope), scope.subtrees.has(top)
+  require lifts.is_lifted(before, after, top)
+  claim lifts.is_lifted(whole, changed, top)
+
+  nodes_are_carried(changed, whole, before, after, scope)
+  choices_are_carried(changed, whole, before, after, scope)
+  ancestors_agree(before, whole)
+  prove tree.keeps_places(whole, changed)
+  prove every name, was in whole {
+    if was.kind is :profile and is_under(whole, name, top) {
+      lifts.has_followed(whole, changed, name, tree.child_list(whole, name))
+    }
+  } by {
+    prove every child, node in whole {
+      if node.parent == name { is_under(whole, child, top) }
+    }
+
+    lifts.following_agrees(
+      before,
+      after,
+      whole,
+      changed,
+      name,
+      tree.child_list(before, name),
+      tree.child_list(whole, name),
+    )
+  }
+}
+
+proof fn move_is_done(
+  changed: Nodes,
+  whole: Nodes,
+  before: Nodes,
+  after: Nodes,
+  scope: Scope,
+  asked: plans.Move,
+) {
+  require is_saved(changed, whole, before, after, scope), plans.is_only_moved(before, after, asked)
+  claim plans.is_only_moved(whole, changed, asked)
+
+  nodes_are_carried(changed, whole, before, after, scope)
+}
+
+proof fn kept_choices_are_carried(
+  changed: Nodes,
+  whole: Nodes,
+  before: Nodes,
+  after: Nodes,
+  scope: Scope,
+) {
+  require is_saved(changed, whole, before, after, scope), tree.keeps_choices(before, after)
+  claim tree.keeps_choices(whole, changed)
+
+  nodes_are_carried(changed, whole, before, after, scope)
+  choices_are_carried(changed, whole, before, after, scope)
+}
+
+proof fn plan_is_done(
+  changed: Nodes,
+  whole: Nodes,
+  before: Nodes,
+  after: Nodes,
+  scope: Scope,
+  plan: plans.Plan,
+) {
+  require is_saved(changed, whole, before, after, scope), adds_up(changed, whole, before, after)
+  require scope == Change.reorganize(plan).scope(),
+    plan.is_valid(before),
+    plan.is_done(before, after)
+  claim plan.is_done(whole, changed)
+
+  if plan is not :lift(_) {
+    kept_choices_are_carried(changed, whole, before, after, scope)
+  }
+
+  match plan {
+    :extract(asked) => extract_is_done(changed, whole, before, after, scope, asked)
+    :dissolve(asked) => dissolve_is_done(changed, whole, before, after, scope, asked.profile)
+    :move(asked) => move_is_done(changed, whole, before, after, scope, asked)
+    :lift(asked) => lift_is_done(changed, whole, before, after, scope, asked.profile)
+  }
+}
+
+proof fn plan_ships_the_same(before: Nodes, after: Nodes, plan: plans.Plan) {
+  require plan.is_valid(before), plan.is_done(before, after)
+  claim plans.ships_the_same(before, after)
+}
+
+proof fn rest_is_carried(
+  changed: Nodes,
+  whole: Nodes,
+  before: Nodes,
+  after: Nodes,
+  scope: Scope,
+  name: Text,
+) {
+  require is_saved(changed, whole, before, after, scope),
+    changes.keeps_the_rest(before, after, name)
+  claim changes.keeps_the_rest(whole, changed, name)
+
+  nodes_are_carried(changed, whole, before, after, scope)
+  kept_choices_are_carried(changed, whole, before, after, scope)
+}
+
 proof fn change_is_done(changed: Nodes, whole: Nodes, before: Nodes, after: Nodes, change: Change) {
   require is_saved(changed, whole, before, after, change.scope())
-  require change.is_valid(before), change.is_done(before, after)
+  require change.is_valid(before),
+    change.is_done(before, after),
+    adds_up(changed, whole, before, after)
   claim change.is_done(whole, changed)
   claim if change is :reorganize(_) { plans.ships_the_same(whole, changed) }
 
   scope = change.scope()
-  nodes_are_carried(changed, whole, before, after, scope)
-  choices_are_carried(changed, whole, before, after, scope)
   match change {
+    :add(_, name, _, _) | :remove_model(name) => {
+      nodes_are_carried(changed, whole, before, after, scope)
+      choices_are_carried(changed, whole, before, after, scope)
+      rest_is_carried(changed, whole, before, after, scope, name)
+    }
     :change_choices(_, name, sent) => edit_is_done(changed, whole, before, after, scope, name, sent)
-    :reorganize(:extract(asked)) => extract_is_done(changed, whole, before, after, scope, asked)
-    :reorganize(:dissolve(asked)) =>
-      dissolve_is_done(changed, whole, before, after, scope, asked.profile)
-    :add(_, _, _, _) | :remove_model(_) | :reorganize(:move(_) | :lift(_)) => {}
+    :reorganize(plan) => {
+      validity_agrees(before, whole, change)
+      plan_is_done(changed, whole, before, after, scope, plan)
+      plan_ships_the_same(whole, changed, plan)
+    }
   }
 }
