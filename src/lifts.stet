@@ -47,7 +47,6 @@ pub fn lift(edit catalog: Catalog, top: Text) {
   branch = tree.profiles_upward(catalog.nodes, top)
   for at, profile in branch {
     invariant is_lifted_so_far(before, catalog.nodes, top, branch[..at])
-    invariant entry_count(catalog.nodes) <= entry_count(before)
 
     spec was = catalog.nodes
     follow_children(edit catalog, profile)

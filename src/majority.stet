@@ -12,7 +12,7 @@ pub spec fn is_majority(nodes: Nodes, names: [Text], item: Item, value: Text?) -
   2 * sharing(nodes, names, item, value) > names.size
 }
 
-pub proof fn has_one_majority(nodes: Nodes, names: [Text], item: Item, one: Text?, other: Text?) {
+proof fn has_one_majority(nodes: Nodes, names: [Text], item: Item, one: Text?, other: Text?) {
   about is_majority(nodes, names, item, one), is_majority(nodes, names, item, other)
   claim one == other
     or sharing(nodes, names, item, one) + sharing(nodes, names, item, other) <= names.size

@@ -54,12 +54,6 @@ pub proof fn following_agrees(
   claim has_followed(other_before, other_after, profile, other_children)
 
   votes_agree(after, other_after, children, other_children)
-  prove every item: Item {
-    every value: Text? {
-      is_majority(after, children, item, value)
-        == is_majority(other_after, other_children, item, value)
-    }
-  }
 }
 
 // ## From steps to a lift
@@ -90,9 +84,6 @@ proof fn majority_outweighs(
   claim own == value
     or children.count(child => choice(now, child, item) == own)
       < children.count(child => choice(now, child, item) == value)
-
-  prove is_majority(now, children, item, value)
-  majority.has_one_majority(now, children, item, value, own)
 }
 
 proof fn step_is_done(
@@ -128,21 +119,7 @@ proof fn step_is_done(
   claim has_followed(before, after, profile, tree.child_list(before, profile))
 
   votes_agree(before, after, children, children)
-  prove every item: Item {
-    every value: Text? {
-      is_majority(after, children, item, value) == is_majority(before, children, item, value)
-    }
-  }
 
-  prove every item: Item {
-    every value: Text? {
-      if is_majority(before, children, item, value) { choice(after, profile, item) == value }
-    }
-  } by {
-    majority.has_one_majority(before, children, item, value, choice(after, profile, item))
-  }
-
-  prove has_followed(before, after, profile, children)
   following_agrees(
     before,
     after,
@@ -203,9 +180,6 @@ proof fn step_is_next(
 
   prove every name, node in before {
     if not is_under(before, name, top) and not done.has(name) { identical(now[name], node) }
-  } by {
-    prove name != profile and node.parent != profile
-    prove identical(was[name], node)
   }
 }
 
@@ -249,13 +223,6 @@ proof fn profile_stays(first: Nodes, second: Nodes, third: Nodes, profile: Text,
   claim every item: Item {
     choice(third, profile, item) == choice(second, profile, item)
   }
-
-  votes_agree(second, third, children, children)
-  prove every item: Item {
-    every value: Text? {
-      is_majority(second, children, item, value) == is_majority(third, children, item, value)
-    }
-  }
 }
 
 proof fn branch_stays(before: Nodes, after: Nodes, top: Text, name: Text) {
@@ -294,6 +261,5 @@ pub proof fn lifting_again_changes_nothing(
     choice_stays(first.nodes, second.nodes, third.nodes, top, highest, name)
   }
 
-  prove keeps_places(second.nodes, third.nodes) and keeps_places(first.nodes, second.nodes)
   tree.choices_settle_overrides(second.nodes, third.nodes)
 }

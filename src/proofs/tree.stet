@@ -105,8 +105,6 @@ pub proof fn rest_is_unedited(before: Nodes, after: Nodes, top: Text, changes: O
   prove every name, was in before {
     if not is_under(before, name, top) { after[name].overrides == was.overrides }
   } by {
-    prove every item: Item { choice(after, name, item) == choice(before, name, item) }
-
     prove every item: Item { after[name].overrides.get(item) == was.overrides.get(item) }
   }
 }
@@ -118,12 +116,7 @@ pub proof fn choices_settle_overrides(before: Nodes, after: Nodes) {
   claim every name: Text { is_same(before.get(name), after.get(name)) }
 
   prove every name, was in before { after[name].overrides == was.overrides } by {
-    prove every item: Item { after[name].overrides.get(item) == was.overrides.get(item) } by {
-      prove choice(after, was.parent, item) == choice(before, was.parent, item)
-      prove choice(after, name, item) == choice(before, name, item)
-      prove was.overrides.get(item) != some(choice(before, was.parent, item))
-      prove after[name].overrides.get(item) != some(choice(after, was.parent, item))
-    }
+    prove every item: Item { after[name].overrides.get(item) == was.overrides.get(item) }
   }
 }
 
@@ -229,10 +222,6 @@ proof fn line_is_closed(nodes: Nodes, place: Text?) {
   claim every name, node in nodes {
     if is_under(nodes, place, name) and node.parent is some(parent) {
       is_under(nodes, place, parent)
-    }
-  } by {
-    if place is some(lowest) and node.parent is some(above) {
-      is_under_parent(nodes, lowest, name, above)
     }
   }
 }

@@ -283,7 +283,6 @@ proof fn kept_choices_are_carried(
   require is_saved(changed, whole, before, after, scope), tree.keeps_choices(before, after)
   claim tree.keeps_choices(whole, changed)
 
-  nodes_are_carried(changed, whole, before, after, scope)
   choices_are_carried(changed, whole, before, after, scope)
 }
 
@@ -345,7 +344,6 @@ proof fn change_is_done(changed: Nodes, whole: Nodes, before: Nodes, after: Node
   scope = change.scope()
   match change {
     :add(_, name, _, _) | :remove_model(name) => {
-      nodes_are_carried(changed, whole, before, after, scope)
       choices_are_carried(changed, whole, before, after, scope)
       rest_is_carried(changed, whole, before, after, scope, name)
     }
