@@ -1,6 +1,6 @@
 # Tidying Preinstall Profiles
 
-An HTTP service on Postgres that holds the programs and settings that each computer model ships with. Models inherit those from a tree of profiles, and override what differs. Release engineers lift repeated choices into a shared profile, or dissolve or move a profile, without changing what any model ships with. Approvers see how many entries each of those saved.
+An HTTP service on Postgres that holds the programs and settings that each computer model ships with. Models inherit those from a tree of profiles, and override what differs. Release engineers lift repeated choices into a new or an existing profile, or dissolve or move a profile, without changing what any model ships with. The service suggests what to tidy, and approvers see how many entries each change saved.
 
 ## Running it
 
@@ -9,7 +9,7 @@ Postgres 14 or later has to be installed. This builds the server, and runs it at
     export ADMIN_TOKEN=$(openssl rand -hex 16)
     stet run
 
-`stet release` builds one for production, which takes its database from DATABASE_URL, and also reads HOST, PORT and HOSTS. Reorganizing a full catalog takes a few seconds. With the longest names and values, it takes up to about 20 of the 30 seconds that a request may have. A change can then need 1.5 GB, and a preview beside it as much again. While a change computes for over a second, other requests on its core wait, and `GET /healthz` answers 503.
+`stet release` builds one for production, which takes its database from DATABASE_URL, and also reads HOST, PORT and HOSTS. Reorganizing a full catalog takes a few seconds. With the longest names and values, it takes up to about 20 of the 30 seconds that a request may have. A change can then need 1.5 GB, and a preview and a request for suggestions beside it each as much again. While a change computes for over a second, other requests on its core wait, and `GET /healthz` answers 503.
 
 In another shell that has the same ADMIN_TOKEN:
 
@@ -37,17 +37,29 @@ A *choice* is a program's version or a setting's value, as text, or null to leav
 | `DELETE /models/:name` | engineer | Deletes a model. To delete a profile, dissolve it |
 | `POST /reorganizations` | engineer | Carries out a plan, and reports `entries_before`, `entries_after` and `entries_saved` |
 | `POST /reorganizations/preview` | approver | Gives those counts for a plan, and changes nothing |
+| `GET /suggestions` | approver | Lists the plans that would save the most entries, and changes nothing |
 | `GET /reorganizations`, `GET /reorganizations/:id` | approver | Shows the reports, newest first, with each plan, who sent it and when |
 | `POST /accounts` | admin | Adds an account, from a `name` and a `role` |
 | `POST /accounts/:id/token` | admin | Returns a bearer token for it, and ends its last one |
 
 | Plan | What it does |
 |-|-|
-| `{"action": "extract", "profile": NEW, "models": […]}` | Gives the models a new parent, which has their majority choices |
+| `{"action": "extract", "profile": NEW, "models": […], "profiles": […]}` | Gives those models and profiles a new parent, which has their majority choices. One list may be missing or empty. Nothing can be picked together with a profile above it |
+| `{"action": "lift", "profile": NAME}` | Works up through a profile's branch, from the bottom. Each profile with two or more children takes the choices that more than half of them end up with |
 | `{"action": "dissolve", "profile": NAME}` | Deletes a profile, and pushes its entries down to its children |
 | `{"action": "move", "name": NAME, "parent": PROFILE}` | Gives a profile or a model another parent, or none, and pushes what it used to inherit down into it |
 
 A list takes `limit` and `after`, which is the last page's `next`. A change that's sent again with the same `Idempotency-Key` header isn't made twice. A refusal has an `error` in words, and one from the catalog also has a `code`, and the `name` that's at fault if there's one.
+
+### Suggestions
+
+Before the extract above, `api /suggestions` answers:
+
+    {"items":[{"plan":{"action":"extract","models":["air","go","pro"],"profiles":[]},"entries_saved":4},{"plan":{"action":"extract","models":["air","go"],"profiles":[]},"entries_saved":3}],"complete":true}
+
+It weighs a lift of each profile, and an extract of each group of two or more siblings that are all those with some override. It lists the plans that save an entry and fit the quotas, with the largest saving first. `limit` is 1 to 100, or 20 if it's missing, and there are no further pages. To follow a suggested extract, add a `profile` with a free name. Each plan is weighed alone, so ask again after carrying one out.
+
+Every plan is weighed, however large the catalog is, so `complete` is always true. For 500 profiles and models of 200 entries each, that takes a second at most. A full catalog takes up to about 4 s, or about 13 s if it has 60 siblings of 5,000 entries that all partly agree. Reads, previews and changes go on meanwhile.
 
 ## What's proved, and what's tested
 
@@ -55,8 +67,10 @@ A list takes `limit` and `after`, which is the last page's `next`. A change that
 
 A request loads only a part of the catalog. These are proved of the whole of it, for every catalog and every change, from the rows that are loaded to the rows that are written. `update` in src/whole.stet has the claims.
 - A reorganization adds or removes no model, and leaves each with exactly the same programs and settings.
-- A new parent's children are exactly the picked models, and it goes under the lowest profile that they had in common. It has an entry only for a choice that more than half of them share, and it ends up with every such choice.
-- A dissolved profile is gone, and its children have its parent. What's moved has the parent that was asked for. No plan gives anything else another parent or other overrides.
+- A new parent's children are exactly the picked models and profiles, none of which was below another, and it goes under the lowest profile that was above them all. Each keeps its final choices. It has an entry only for a choice that more than half of them share, and it ends up with every such choice.
+- A dissolved profile is gone, and its children have its parent. What's moved has the parent that was asked for. An extract, a dissolve or a move gives nothing else another parent or other overrides.
+- After a lift, each profile in the branch that has two or more children ends up with every choice that more than half of them end up with. Every other choice is as it was. Nothing is added, deleted or moved, and nothing outside the branch changes.
+- A lift never adds to the total of entries, and the same lift again changes nothing. `lifting_again_changes_nothing` in src/proofs/lifts.stet has the second.
 - A `PATCH` gives the choices that were sent to its profile or model, and to all that inherited those items from it. Every other choice stays as it was, and nothing moves.
 - A new profile or model ends up with what it inherits and what was sent. Adding one, or deleting a model, changes nothing else.
 - No profile inherits from itself, and no profile or model has an override that changes nothing, after any kind of change.
@@ -65,7 +79,7 @@ A request loads only a part of the catalog. These are proved of the whole of it,
 - An invalid change is refused, and only a quota can stop a valid one.
 
 These are proved too:
-- A catalog that's within its quotas refuses a change for its size only if the whole catalog would go past one. The exception is a plan that's stopped partway, once what it has moved has more entries than a whole catalog may. That such a plan couldn't have fitted is only tested.
+- A catalog that's within its quotas refuses a change for its size only if the whole catalog would go past one. The exception is an extract or a dissolve that's stopped partway, once what it has moved has more entries than a whole catalog may. That such a plan couldn't have fitted is only tested.
 - Every write to the catalog comes from `storage.update`, which needs an engineer, asks for the lock before it loads, and saves what it worked out from that load.
 - Every request that writes checks its caller's token again before it commits. That the check refuses a replaced token is only tested.
 - A report is written from the plan that was carried out and its totals.
@@ -82,12 +96,13 @@ The database refuses these, whoever sends them, and src/database.tests tries eac
 - Totals that aren't the numbers of rows. It counts those itself, so a change that has miscounted is rolled back.
 - A report whose `entries_after` isn't that total, and any change to a report or deletion of one.
 
-It doesn't know the quotas, and accepts an override that changes nothing. Rows are checked as they're loaded, so such an override that was written by hand gives a 500, and not a wrong answer. That goes for all that's below it too, until the row is deleted by hand.
+It doesn't know the quotas, and accepts an override that changes nothing. Rows are checked as they're loaded, so such an override that was written by hand gives a 500, and not a wrong answer. That goes for all that's below it too, and for suggestions, until the row is deleted by hand.
 
 ### Only tested
 
 - The statements that load and save, on generated trees in Postgres.
 - That each route asks for the right change or shows the right node, which refusal it gives, that a preview has the plan's counts, the JSON, and that a valid request doesn't end in a 500. Generated requests are sent to the server, and compared with a plain catalog that shares none of its code. That's done with the real quotas, and again with ones that the catalog has almost reached.
+- Suggestions: which are listed, their order, and that each is accepted and saves what it said. On generated catalogs, they're compared with the plain catalog's, and with the outcome of every real plan, under quotas that are loose, tight or already exceeded.
 - Who may call each route, requests that race, and a reorganization that meets a crash or a lost reply.
 - That a new name can be used in a path.
-- The quotas' real sizes, which test/largest.py fills on the built server. It also sends the largest requests, and reads during long previews.
+- The quotas' real sizes, which test/largest.py fills on the built server. It also sends the largest requests, and reads during long previews. test/tidying.py times suggestions, and reads, previews and changes during them. slow/ has both with the longest names and values, and the catalogs that cost suggestions and lifts the most.
