@@ -63,6 +63,9 @@ def among_readers(request, times, others=()):
 
     alone, reply = timed(request)
     longest = longest_wait()
+
+    # They take turns, and rightly get 504 after 30 s, so only send as many as can finish.
+    times = max(1, min(times, int(24 // alone)))
     with concurrent.futures.ThreadPoolExecutor() as pool:
         sent = [pool.submit(request) for _ in range(times)]
         while not all(each.done() for each in sent):
