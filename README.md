@@ -59,7 +59,7 @@ Before the extract above, `api /suggestions` answers:
 
 It weighs a lift of each profile, and an extract of each group of two or more siblings that are all those with some override. It lists the plans that save an entry and fit the quotas, with the largest saving first. `limit` is 1 to 100, or 20 if it's missing, and there are no further pages. To follow a suggested extract, add a `profile` with a free name. Each plan is weighed alone, so ask again after carrying one out.
 
-Every plan is weighed, however large the catalog is, so `complete` is always true. For 500 profiles and models of 200 entries each, that takes a second at most. A full catalog takes up to about 4 s, or about 13 s if it has 60 siblings of 5,000 entries that all partly agree. Reads, previews and changes go on meanwhile.
+Every plan is weighed, however large the catalog is, so `complete` is always true. For 500 profiles and models of 200 entries each, that takes about a second. A full catalog takes a few seconds, or about 13 s if it has 60 siblings of 5,000 entries that all partly agree. Reads, previews and changes go on meanwhile.
 
 ## What's proved, and what's tested
 
