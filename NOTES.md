@@ -1,7 +1,7 @@
 # Notes
 
 ## Open questions
-None.
+- Should a profile be able to dissolve into one that's below it? The ticket lets `into` be at another level, but there a child would come to inherit from itself, against rule 3. So it's refused. To get that effect, move the lower profile out first.
 
 ## Rules that must always hold
 1. No plan ever changes the programs and settings that any model ships with.
@@ -23,6 +23,9 @@ None.
 - Only a profile can be a parent. Models and profiles can be picked for a new one. Picking nothing gets 400, and so does picking a name twice, even once in each list. Picking something together with a profile above it gets 409, with `nested_pick` and the lower one's name.
 - A picked profile counts as one child, by its final choices. It keeps those, and its own children, and so does a profile that's moved.
 - A new parent goes under the lowest profile that's above all that's picked, or at the top. It inherits that profile's choices, whether or not they have a majority.
+- A dissolve with `into` hands the direct children to that profile, which stays as it was. Each child keeps its final choices and its own children. The quotas only judge the final result.
+- Dissolving a profile into itself, or into one below it, gets 409, with `would_loop` and the name of the profile to be dissolved, even if it has no children.
+- An `into` that's no profile gets 404, even if it's text that couldn't be a name, but a NUL in it gets 400. If `profile` is no profile either, the 404 names `profile`.
 - A lift works on a profile and every profile below it, each after those below it. One with two or more direct children takes each choice that more than half of them end up with, and otherwise ends up as it did. The quotas only judge the final result.
 - Lacking an item is a choice too. If more than half of its children lack a program, a new parent or a lifted profile leaves it out.
 - Suggestions weigh a lift of each profile, and an extract of each group, which is all the children of one parent (or the top) that have the same override, if there are two or more. Each plan is weighed alone, so carrying out one may change what the others would save.
@@ -34,7 +37,7 @@ None.
 - A preview reserves nothing, so the counts may differ if the catalog changes before the plan is sent.
 - Each copy of the server works on one preview at a time. One that isn't finished within 30 s of being sent gets 504. The same goes for suggestions, which take turns among themselves.
 - A very large change may hold up other callers. If 14 more changes queue behind it, they have all the database connections, and reads wait too.
-- The history has only reorganizations, and not edits. Its reports are never changed or deleted, and an extract's has just the lists that were sent.
+- The history has only reorganizations, and not edits. Its reports are never changed or deleted. An extract's has just the lists that were sent, and a dissolve's has `into` only if that was sent.
 - The catalog holds up to 2,000 profiles and models, and 300,000 entries. One of them, together with the profiles above it, holds up to 5,000 entries. A change that would go past any of those gets 409.
-- If a profile or a model is already over 5,000, as earlier builds let a move leave it, then a change to it, or a `PATCH`, move, dissolve, lift or pick of a profile above it, gets 409 unless that brings it back within the limit.
+- If a profile or a model is already over 5,000, as earlier builds let a move leave it, then a change to it, or a `PATCH`, move, dissolve, lift or pick of a profile above it, gets 409 unless that brings it back within the limit. So does a dissolve into it.
 - A program's or a setting's name has 1 to 200 bytes, a version or a value up to 500, and a request up to 4 MiB.
