@@ -18,13 +18,16 @@ pub fn Change.scope(self) -> Scope {
     :add(_, name, parent, _) => Scope.of_child(name, parent)
     :change_choices(_, name, _) => Scope { subtrees: [name] }
     :remove_model(name) => Scope { names: [name] }
-    :reorganize(:dissolve(asked)) => Scope { subtrees: [asked.profile] }
     :reorganize(:lift(asked)) => Scope { subtrees: [asked.profile] }
 
     // These add to the entries above all that they take along, and those have a quota.
     :reorganize(:extract(asked)) => Scope {
       names: asked.names_of(:model) + [copy asked.profile],
       subtrees: asked.names_of(:profile),
+    }
+    :reorganize(:dissolve(asked)) => Scope {
+      ..Scope.of_child(asked.profile, asked.into),
+      subtrees: [asked.profile],
     }
     :reorganize(:move(asked)) => Scope {
       ..Scope.of_child(asked.name, asked.parent),

@@ -46,7 +46,9 @@ pub fn Extract.picked(self) -> List<Text> {
   @names_of(:model) + @names_of(:profile)
 }
 
-pub data Dissolve { profile: Name }
+// The children go to `into`, or without that to the profile's parent.
+pub data Dissolve { profile: Name, into: Text? = none }
+pub Dissolve is Json { null_is_none = false }
 
 // Without a parent, it moves to the top.
 pub data Move { name: Name, parent: Name? = none }
@@ -65,7 +67,7 @@ pub spec fn ships_the_same(before: Nodes, after: Nodes) -> Bool {
 pub spec fn Plan.is_valid(self, nodes: Nodes) -> Bool {
   match self {
     :extract(asked) => can_extract(nodes, asked)
-    :dissolve(asked) => is_kind(nodes, asked.profile, :profile)
+    :dissolve(asked) => can_dissolve(nodes, asked)
     :move(asked) => nodes.has(asked.name)
       and tree.can_be_parent(nodes, asked.parent)
       and not tree.is_under(nodes, asked.parent, asked.name)
@@ -86,13 +88,19 @@ pub spec fn can_pick(nodes: Nodes, asked: Extract) -> Bool {
     }
 }
 
+pub spec fn can_dissolve(nodes: Nodes, asked: Dissolve) -> Bool {
+  is_kind(nodes, asked.profile, :profile)
+    and tree.can_be_parent(nodes, asked.into)
+    and not tree.is_under(nodes, asked.into, asked.profile)
+}
+
 // All that a plan does. No node keeps an idle override, so this settles their overrides too.
 pub spec fn Plan.is_done(self, before: Nodes, after: Nodes) -> Bool {
   // Only a lift changes what a profile ends up with.
   (self is :lift(_) or keeps_choices(before, after)) and match self {
     :extract(asked) => is_extracted(before, after, asked.profile, asked.picked())
       and has_majority_choices(before, after, asked.profile, asked.picked())
-    :dissolve(asked) => is_dissolved(before, after, asked.profile)
+    :dissolve(asked) => is_dissolved(before, after, asked)
     :move(asked) => is_only_moved(before, after, asked)
     :lift(asked) => lifts.is_lifted(before, after, asked.profile)
       and tree.entry_count(after) <= tree.entry_count(before)
@@ -143,13 +151,13 @@ pub spec fn has_majority_choices(
     }
 }
 
-// `profile` is gone, and its children have its parent.
-pub spec fn is_dissolved(before: Nodes, after: Nodes, profile: Text) -> Bool {
-  before.has(profile) and not after.has(profile) and every name: Text {
-    if before.get(name) is some(was) and was.parent == profile {
-      is_moved(before.get(name), after.get(name), before[profile].parent)
+// The profile is gone, and its children are under `into`, or without that under its parent.
+pub spec fn is_dissolved(before: Nodes, after: Nodes, asked: Dissolve) -> Bool {
+  before.has(asked.profile) and not after.has(asked.profile) and every name: Text {
+    if before.get(name) is some(was) and was.parent == asked.profile {
+      is_moved(before.get(name), after.get(name), asked.into else before[asked.profile].parent)
     } else {
-      name == profile or is_same(before.get(name), after.get(name))
+      name == asked.profile or is_same(before.get(name), after.get(name))
     }
   }
 }
@@ -188,7 +196,7 @@ pub fn carry_out(edit catalog: Catalog, plan: Plan, limits: Quotas) {
 
   match plan {
     :extract(asked) => extract(edit catalog, asked, limits)
-    :dissolve(asked) => dissolve(edit catalog, asked.profile, limits)
+    :dissolve(asked) => dissolve(edit catalog, asked, limits)
     :move(asked) => catalog.move(asked.name, asked.parent)
     :lift(asked) => lifts.lift(edit catalog, asked.profile)
   }
@@ -242,18 +250,22 @@ fn check_picks(catalog: Catalog, asked: Extract) {
 }
 
 // Deletes a profile. Its children take over its overrides, and inherit from its parent instead.
-fn dissolve(edit catalog: Catalog, profile: Text, limits: Quotas) {
+// With `into`, it's first moved under that, which is refused if it would make a loop.
+fn dissolve(edit catalog: Catalog, asked: Dissolve, limits: Quotas) {
   spec before = (old catalog).nodes
   claim ships_the_same(before, catalog.nodes) and keeps_choices(before, catalog.nodes)
   claim if succeeds {
-    is_kind(before, profile, :profile) and is_dissolved(before, catalog.nodes, profile)
+    can_dissolve(before, asked) and is_dissolved(before, catalog.nodes, asked)
   }
 
-  claim if fails and is_kind(before, profile, :profile) {
+  claim if fails and can_dissolve(before, asked) {
     fails Refusal { reason: :too_many_entries, .. } and is_overfull(before, catalog.nodes, limits)
   }
 
+  profile = asked.profile
   catalog.check_has(:profile, profile)
+  if asked.into is some(into) { catalog.move(profile, into) }
+
   children = tree.children_of(catalog.nodes, profile).keys()
   move_all(edit catalog, children, copy catalog.nodes[profile].parent, limits)
   catalog.remove(:profile, profile)

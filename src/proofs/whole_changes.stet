@@ -210,15 +210,15 @@ proof fn dissolve_is_done(
   before: Nodes,
   after: Nodes,
   scope: Scope,
-  profile: Text,
+  asked: plans.Dissolve,
 ) {
-  require is_saved(changed, whole, before, after, scope), scope.subtrees.has(profile)
-  require plans.is_dissolved(before, after, profile)
-  claim plans.is_dissolved(whole, changed, profile)
+  require is_saved(changed, whole, before, after, scope), scope.subtrees.has(asked.profile)
+  require plans.is_dissolved(before, after, asked)
+  claim plans.is_dissolved(whole, changed, asked)
 
   nodes_are_carried(changed, whole, before, after, scope)
   prove every name, node in whole {
-    if node.parent == profile { is_under(whole, name, profile) }
+    if node.parent == asked.profile { is_under(whole, name, asked.profile) }
   }
 }
 
@@ -306,7 +306,7 @@ proof fn plan_is_done(
 
   match plan {
     :extract(asked) => extract_is_done(changed, whole, before, after, scope, asked)
-    :dissolve(asked) => dissolve_is_done(changed, whole, before, after, scope, asked.profile)
+    :dissolve(asked) => dissolve_is_done(changed, whole, before, after, scope, asked)
     :move(asked) => move_is_done(changed, whole, before, after, scope, asked)
     :lift(asked) => lift_is_done(changed, whole, before, after, scope, asked.profile)
   }
