@@ -713,6 +713,38 @@ test "the quotas judge the children that are handed over, and not the dissolved 
   })
 }
 
+test "a dissolve that's sent again with its key gets its first report" {
+  with_catalog(near_twins, () => {
+    once = admin().with_header("idempotency-key", "k")
+    first = once.post("/reorganizations", dissolve_of("old", "new"))
+    expect first.status() == 201
+    expect once.post("/reorganizations", dissolve_of("old", "new")).body == first.body
+    expect admin().get("/reorganizations").int_at("items.size") == 1
+  })
+}
+
+test "of two profiles that are dissolved into each other at once, one is left" {
+  with_catalog(near_twins, () => {
+    b = admin().get("/models/b").json_at("final")
+    plans = [dissolve_of("old", "new"), dissolve_of("new", "old")]
+    replies = tasks.map_index(3, at => {
+      if at < 2 { return reorganize(plans[at]).status() }
+      for _ in 0..20 { expect admin().get("/models/b").json_at("final") == b }
+      200
+    })
+
+    expect replies.sorted() == [200, 201, 404]
+    merged_into_old: List<Text> = [
+      "model a under old: mail=5",
+      "model b under old",
+      "model c under old: mail=5",
+      "profile old: game=1 mail=4",
+    ]
+    expect stored_lines() == if replies[0] == 201 { merged_twins } else { merged_into_old }
+    expect admin().get("/reorganizations").int_at("items.size") == 1
+  })
+}
+
 test "a dissolve is refused if a model further down would then be over its quota" {
   full = "model full under edu: {programs(4999)}"
   with_catalog(["profile new: cad=2", "profile old", "profile edu under old", full], () => {
@@ -852,6 +884,7 @@ type Action =
   | add_model(u8, Changes)
   | change(u8, Changes)
   | delete(u8)
+  | dissolve_into(u8, u8)
   | move(u8, u8)
   | extract(u8, u8)
   | extract_any(u8, [u8?; 3])
@@ -928,6 +961,14 @@ fn Expected.act(edit self, action: Action, new_name: Text) -> Bool {
       }
 
       @reorganize(before, json.object().text("action", "dissolve").text("profile", name).finish())
+    }
+    :dissolve_into(n, to) => {
+      profiles = @plain.nodes.keys().filter(name => not @plain.nodes[name].is_model)
+      if profiles.is_empty() { return true }
+      (name, into) = (profiles[Int(n) % profiles.size], profiles[Int(to) % profiles.size])
+      if @plain.dissolve_into(name, into) { return @reorganize(before, dissolve_of(name, into)) }
+      expect is_refused(reorganize(dissolve_of(name, into)), 409, "would_loop", name)
+      false
     }
     :move(n, to) => {
       (name, parent) = (pick(@plain, n), pick_parent(@plain, to))

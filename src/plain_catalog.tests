@@ -65,6 +65,18 @@ pub fn PlainCatalog.delete(edit self, name: Text) {
   }
 }
 
+// Returns false if `into` wouldn't be there to take the children, or would come to be below itself.
+pub fn PlainCatalog.dissolve_into(edit self, name: Text, into: Text) -> Bool {
+  children = @children(name)
+  if into == name or children.has(into) or @ancestors(into).any(above => children.has(above)) {
+    return false
+  }
+
+  for child in children { @nodes[child].parent = into }
+  @nodes.swap_remove(name)
+  true
+}
+
 // Those of `picked` that are below another.
 pub fn PlainCatalog.nested(self, picked: [Text]) -> List<Text> {
   picked.filter(name => @ancestors(name).any(above => picked.has(above)))
