@@ -88,9 +88,12 @@ def run():
 
     assert reorganize(action="move", name="common")["entries_saved"] == -len(settings)
     assert reorganize(409, action="dissolve", profile="common")["code"] == "too_many_entries"
+    into_chain = {"action": "dissolve", "profile": "common", "into": f"p{LEVELS - 1}"}
+    assert reorganize(409, **into_chain)["code"] == "too_many_entries"
 
     call("PATCH", "/profiles/common", {"settings": dict.fromkeys(settings)})
     call("PATCH", "/profiles/p0", {"settings": dict.fromkeys(settings)})
+    assert call("POST", "/reorganizations/preview", into_chain)["entries_saved"] == -saved
     assert reorganize(action="dissolve", profile="common")["entries_saved"] == -saved
     check_models()
 
