@@ -47,6 +47,7 @@ A *choice* is a program's version or a setting's value, as text, or null to leav
 | `{"action": "extract", "profile": NEW, "models": […], "profiles": […]}` | Gives those models and profiles a new parent, which has their majority choices. One list may be missing or empty. Nothing can be picked together with a profile above it |
 | `{"action": "lift", "profile": NAME}` | Works up through a profile's branch, from the bottom. Each profile with two or more children takes the choices that more than half of them end up with |
 | `{"action": "dissolve", "profile": NAME}` | Deletes a profile, and pushes its entries down to its children |
+| `{"action": "dissolve", "profile": NAME, "into": PROFILE}` | Deletes a profile, and hands its children to another one, which stays as it was. `into` can't be the profile itself, or one below it |
 | `{"action": "move", "name": NAME, "parent": PROFILE}` | Gives a profile or a model another parent, or none, and pushes what it used to inherit down into it |
 
 A list takes `limit` and `after`, which is the last page's `next`. A change that's sent again with the same `Idempotency-Key` header isn't made twice. A refusal has an `error` in words, and one from the catalog also has a `code`, and the `name` that's at fault if there's one.
@@ -68,7 +69,7 @@ Every plan is weighed, however large the catalog is, so `complete` is always tru
 A request loads only a part of the catalog. These are proved of the whole of it, for every catalog and every change, from the rows that are loaded to the rows that are written. `update` in src/whole.stet has the claims.
 - A reorganization adds or removes no model, and leaves each with exactly the same programs and settings.
 - A new parent's children are exactly the picked models and profiles, none of which was below another, and it goes under the lowest profile that was above them all. Each keeps its final choices. It has an entry only for a choice that more than half of them share, and it ends up with every such choice.
-- A dissolved profile is gone, and its children have its parent. What's moved has the parent that was asked for. An extract, a dissolve or a move gives nothing else another parent or other overrides.
+- A dissolved profile is gone, and its children are under `into`, or without that under its parent. What's moved has the parent that was asked for. All that's left keeps its final choices. An extract, a dissolve or a move gives nothing else another parent or other overrides.
 - After a lift, each profile in the branch that has two or more children ends up with every choice that more than half of them end up with. Every other choice is as it was. Nothing is added, deleted or moved, and nothing outside the branch changes.
 - A lift never adds to the total of entries, and the same lift again changes nothing. `lifting_again_changes_nothing` in src/proofs/lifts.stet has the second.
 - A `PATCH` gives the choices that were sent to its profile or model, and to all that inherited those items from it. Every other choice stays as it was, and nothing moves.
@@ -105,4 +106,4 @@ It doesn't know the quotas, and accepts an override that changes nothing. Rows a
 - Suggestions: which are listed, their order, and that each is accepted and saves what it said. On generated catalogs, they're compared with the plain catalog's, and with the outcome of every real plan, under quotas that are loose, tight or already exceeded.
 - Who may call each route, requests that race, and a reorganization that meets a crash or a lost reply.
 - That a new name can be used in a path.
-- The quotas' real sizes, which test/largest.py fills on the built server. It also sends the largest requests, and reads during long previews. test/tidying.py times suggestions, and reads, previews and changes during them. slow/ has both with the longest names and values, and the catalogs that cost suggestions and lifts the most.
+- The quotas' real sizes, which test/largest.py fills on the built server. It also sends the largest requests, and reads during long previews. test/tidying.py times suggestions, and reads, previews and changes during them. test/dissolving.py dissolves a profile of 1,998 models into another. slow/ has all three with the longest names and values, and the catalogs that cost suggestions and lifts the most.
