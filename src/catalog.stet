@@ -147,10 +147,11 @@ fn Catalog.overrides_under(self, parent: Text?, name: Text) -> Overrides {
     result.get(item) == if wanted == choice(@nodes, parent, item) { none } else { some(wanted) }
   }
 
-  // Siblings can only differ in their overrides, however much they inherit. Every move of a
-  // suggested extract is like this, so that stays well within a request's time.
-  if parent is some(profile) and @nodes[profile].parent == @nodes[name].parent {
-    either = choices.combine(@nodes[profile].overrides, @nodes[name].overrides)
+  // Across one profile, only its overrides and the node's own can matter, however much is
+  // inherited. Each child of a dissolve or a suggested extract moves like this, so those stay well
+  // within a request's time.
+  if @lower_neighbor(@nodes[name].parent, parent) is some(crossed) {
+    either = choices.combine(@nodes[crossed].overrides, @nodes[name].overrides)
     return choices.difference(
       tree.choices_among(@nodes, parent, either),
       tree.choices_among(@nodes, name, either),
@@ -158,6 +159,13 @@ fn Catalog.overrides_under(self, parent: Text?, name: Text) -> Overrides {
   }
 
   choices.difference(@choices_at(parent), @choices_at(name))
+}
+
+// If one of two places is a child of the other, this is that child.
+fn Catalog.lower_neighbor(self, one: Text?, other: Text?) -> Text? {
+  if one is some(profile) and @nodes[profile].parent == other { return profile }
+  if other is some(profile) and @nodes[profile].parent == one { return profile }
+  none
 }
 
 // Has `profile` end up with `value` for `item`. Its children gain and lose overrides, so all else
