@@ -340,6 +340,7 @@ pub fn common_profile(nodes: Nodes, names: [Text]) -> Text? {
 
   var common = copy nodes[names[0]].parent
   for at, name in names {
+    // All the names so far inherit from `common`.
     invariant if common is some(profile) { is_common(nodes, names[..at], profile) }
 
     while common is some(profile) and not leads_to(nodes, nodes[name].parent, profile) {
