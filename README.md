@@ -66,29 +66,35 @@ Every plan is weighed, however large the catalog is, so `complete` is always tru
 
 ### Proved
 
-A request loads only a part of the catalog. These are proved of the whole of it, for every catalog and every change, from the rows that are loaded to the rows that are written. `update` in src/whole.stet has the claims.
+These hold for the whole catalog, whatever is in it, even though a request only loads a part. `update` in src/whole.stet has the claims.
 - A reorganization adds or removes no model, and leaves each with exactly the same programs and settings.
-- A new parent's children are exactly the picked models and profiles, none of which was below another, and it goes under the lowest profile that was above them all. Each keeps its final choices. It has an entry only for a choice that more than half of them share, and it ends up with every such choice.
-- A dissolved profile is gone, and its children are under `into`, or without that under its parent. What's moved has the parent that was asked for. All that's left keeps its final choices. An extract, a dissolve or a move gives nothing else another parent or other overrides.
-- After a lift, each profile in the branch that has two or more children ends up with every choice that more than half of them end up with. Every other choice is as it was. Nothing is added, deleted or moved, and nothing outside the branch changes.
-- A lift never adds to the total of entries, and the same lift again changes nothing. `lifting_again_changes_nothing` in src/proofs/lifts.stet has the second.
-- A `PATCH` gives the choices that were sent to its profile or model, and to all that inherited those items from it. Every other choice stays as it was, and nothing moves.
-- A new profile or model ends up with what it inherits and what was sent. Adding one, or deleting a model, changes nothing else.
+- An extract's new parent has exactly the picked models and profiles as its children, and none of those was below another. It goes under the lowest profile that was above them all.
+- That parent has an entry only for a choice that more than half of its children share, and it ends up with every such choice.
+- A dissolved profile is gone. Its children are under `into` if that was sent, and otherwise under its parent. A moved profile or model has the parent that was asked for.
+- After an extract, a dissolve or a move, every remaining profile and model has the same final choices. Only those that were picked, handed over or moved get another parent or other overrides.
+- After a lift, each profile in the branch that has two or more children ends up with every choice that more than half of them end up with. Every other final choice is as it was. No profile or model is added, deleted or moved, and nothing outside the branch changes.
+- A lift never adds to the total of entries, and the same lift again changes nothing. The claim for the second lift is `lifting_again_changes_nothing`, in src/proofs/lifts.stet.
+- After a `PATCH`, the profile or model has the choices that were sent, and so does everything that inherited those items from it. Every other final choice stays as it was, and nothing moves.
+- A new profile or model ends up with what was sent, and inherits the rest. Adding one, or deleting a model, changes nothing else.
 - No profile inherits from itself, and no profile or model has an override that changes nothing, after any kind of change.
-- The rows that are written stand for exactly that catalog, and the totals before and after are its true ones.
+- The rows that a change hands to the database describe exactly the changed catalog, and its counts of entries before and after are the true ones.
 - A catalog that's within its quotas stays within them.
-- An invalid change is refused, and only a quota can stop a valid one.
+- A change is refused if it needs a profile or a model that isn't there, reuses a name, would make a loop, or picks something together with a profile above it. The catalog refuses no other change, except for a quota.
 
 These are proved too:
-- A catalog that's within its quotas refuses a change for its size only if the whole catalog would go past one. The exception is an extract or a dissolve that's stopped partway, once what it has moved has more entries than a whole catalog may. That such a plan couldn't have fitted is only tested.
-- Every write to the catalog comes from `storage.update`, which needs an engineer, asks for the lock before it loads, and saves what it worked out from that load.
+- A catalog that's within its quotas refuses a change for its size only if the result would go past one. One case is only tested: an extract or a dissolve stops early, once what it has moved has more entries than a whole catalog may.
+- Only an engineer or an admin can write to the catalog. Every write goes through `storage.update`, which asks for the lock before it loads, and saves what it worked out from that load.
 - Every request that writes checks its caller's token again before it commits. That the check refuses a replaced token is only tested.
-- A report is written from the plan that was carried out and its totals.
-- No choice is lost or altered in turning a request's programs and settings into overrides, or a profile or a model into a reply. That a route hands over the ones that were sent is only tested.
+- A report is made from the plan that was carried out, and its counts before and after. Storing and showing it, and working out its `entries_saved`, are only tested.
+- No choice is lost or altered in turning a request's programs and settings into overrides, or a profile or a model into a reply.
 
 ### Where the proofs stop
 
-They can't see what a statement does. They take for granted that `storage.load` returns the rows that it's asked for, that `storage.save` writes the rows that it's given, that the lock keeps other changes out, and that the stored totals are right. They say nothing about a request that panics, or one that the database fails.
+The proofs begin once a request has been read. That a route asks for the change that was sent, and knows its caller's role, is only tested.
+
+They can't see what an SQL statement does. They take for granted that `storage.load` returns the rows that it's asked for, that `storage.save` writes the rows that it's given, that the lock keeps other changes out, and that the stored totals are right. They say nothing about a request that panics or runs out of time, or one that the database fails.
+
+They don't cover previews or suggestions, so the savings that those promise are only tested.
 
 ### Checked at run time
 
@@ -102,7 +108,7 @@ It doesn't know the quotas, and accepts an override that changes nothing. Rows a
 ### Only tested
 
 - The statements that load and save, on generated trees in Postgres.
-- That each route asks for the right change or shows the right node, which refusal it gives, that a preview has the plan's counts, the JSON, and that a valid request doesn't end in a 500. Generated requests are sent to the server, and compared with a plain catalog that shares none of its code. That's done with the real quotas, and again with ones that the catalog has almost reached.
+- That each route asks for the right change or shows the right node, which refusal it gives, that a refused change saves nothing, that a preview has the plan's counts, the JSON, and that a valid request doesn't end in a 500. Generated requests are sent to the server, and compared with a plain catalog that shares none of its code. That's done with the real quotas, and again with ones that the catalog has almost reached.
 - Suggestions: which are listed, their order, and that each is accepted and saves what it said. On generated catalogs, they're compared with the plain catalog's, and with the outcome of every real plan, under quotas that are loose, tight or already exceeded.
 - Who may call each route, requests that race, and a reorganization that meets a crash or a lost reply.
 - That a new name can be used in a path.
