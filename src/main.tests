@@ -874,6 +874,53 @@ test "suggestions that are asked for during a lift are of the catalog before it,
   })
 }
 
+// ## Query parameters
+
+fn is_bad_field(reply: Reply, field: Str) -> Bool {
+  reply.status() == 400 and reply.text_at("field") == field
+}
+
+test "a change whose query asks for a dry run is refused, and isn't carried out" {
+  with_catalog(["profile p: mail=1", "model m under p"], () => {
+    plan = `{"action":"dissolve","profile":"p"}`
+    expect is_bad_field(admin().post("/reorganizations?preview=true", plan), "preview")
+    expect is_bad_field(admin().delete("/models/m?dry"), "dry")
+    expect is_bad_field(
+      admin().patch("/models/m?dry_run=1", `{"programs":{"mail":"9"}}`),
+      "dry_run",
+    )
+    expect is_bad_field(admin().post("/models?parent=p", `{"name":"n"}`), "parent")
+    expect stored_lines() == ["model m under p", "profile p: mail=1"]
+    expect admin().get("/reorganizations").int_at("items.size") == 0
+
+    report = reorganize(plan)
+    expect report.status() == 201 and report.int_at("entries_saved") == 0
+  })
+}
+
+test "a read whose query has a misspelled, empty or misplaced filter is refused" {
+  with_catalog(["profile eu", "model e under eu", "model m"], () => {
+    for (path, field) in [
+      ("/models?parnet=eu", "parnet"),
+      ("/models?Parent=eu", "Parent"),
+      ("/models?parent=", "parent"),
+      ("/models?parent", "parent"),
+      ("/profiles?parent=", "parent"),
+      ("/models/e?limit=1", "limit"),
+      ("/suggestions?after=x", "after"),
+      ("/reorganizations?parent=eu", "parent"),
+    ] {
+      expect (path, is_bad_field(admin().get(path), field)) == (path, true)
+    }
+
+    for query in ["parent=eu&limit=5&after=", "%70arent=eu", "&parent=eu&"] {
+      expect admin().get("/models?{query}").body == `{"items":[{"name":"e","parent":"eu"}]}`
+    }
+
+    expect anonymous().get("/healthz?x=1").status() == 200
+  })
+}
+
 // ## Against a plain catalog
 
 // A u8 picks one of the nodes that are there at the time.
