@@ -6,7 +6,7 @@ import tasks
 import server/access_test { Customer }
 import server/db { Schema }
 import server/scenarios {
-  Call, Reply, TestClient, anonymous, as_user, becomes_true, kill, start, wait,
+  Call, Reply, TestClient, anonymous, as_user, becomes_true, kill, served_routes, start, wait,
 }
 import server/test_db
 import ./examples { overrides_of }
@@ -918,6 +918,69 @@ test "a read whose query has a misspelled, empty or misplaced filter is refused"
     }
 
     expect anonymous().get("/healthz?x=1").status() == 200
+  })
+}
+
+// A request that each route accepts on the sample, and the parameters that README.md gives it.
+fn example_for(route: Str) -> (Str, Str, List<Text>) {
+  plan = `{"action":"dissolve","profile":"base"}`
+  match route {
+    "GET /profiles" => ("/profiles", "", ["parent", "limit", "after"])
+    "GET /profiles/:name" => ("/profiles/base", "", [])
+    "POST /profiles" => ("/profiles", `{"name":"new"}`, [])
+    "PATCH /profiles/:name" => ("/profiles/base", `{"programs":{"cad":"1"}}`, [])
+    "GET /models" => ("/models", "", ["parent", "limit", "after"])
+    "GET /models/:name" => ("/models/desk", "", [])
+    "POST /models" => ("/models", `{"name":"new"}`, [])
+    "PATCH /models/:name" => ("/models/desk", `{"programs":{"cad":"1"}}`, [])
+    "DELETE /models/:name" => ("/models/desk", "", [])
+    "POST /reorganizations" => ("/reorganizations", plan, [])
+    "POST /reorganizations/preview" => ("/reorganizations/preview", plan, [])
+    "GET /reorganizations" => ("/reorganizations", "", ["limit", "after"])
+    "GET /reorganizations/:id" => ("/reorganizations/1", "", [])
+    "GET /suggestions" => ("/suggestions", "", ["limit"])
+    "POST /accounts" => ("/accounts", `{"name":"cy","role":"admin"}`, [])
+    "POST /accounts/:id/token" => ("/accounts/2/token", "", [])
+    else => panic("a new route needs an example here")
+  }
+}
+
+fn all_that_is_stored() -> List<List<Text?>> {
+  test_db.rows("""
+    select node::text from node union all select entry::text from entry
+    union all select account::text from account
+    union all select reorganization::text from reorganization order by 1
+    """)
+}
+
+// It asks the server for its routes, so it covers those that are added later.
+test "no route ignores a query parameter" (drawn: Text, value: Text?, route_at: u8) {
+  with_sample(_ => {
+    expect reorganize(lift_of("office")).status() == 201
+    routes = served_routes().filter(((_, pattern)) => pattern != "/healthz")
+    names: List<Text> = [drawn, "parent", "limit", "after", "Limit", "name", "id"]
+    ending = if value is some(text) { "={text.percent_encode()}" } else { "" }
+    stored = all_that_is_stored()
+    for (method, pattern) in routes {
+      (path, body, taken) = example_for("{method} {pattern}")
+      first = if taken.is_empty() { "" } else { "limit=1&" }
+      for name in names {
+        if name.is_empty() and value is none { continue }  // That's no parameter at all.
+
+        // One that the route takes has to be read, so it's sent a value that none may have.
+        query = if taken.has(name) { "{name}=%2F" } else { first + name.percent_encode() + ending }
+        reply = admin().call(method, "{path}?{query}", body)
+        expect (method, path, query, reply.status()) == (method, path, query, 400)
+        expect reply.text_at("field") == name
+      }
+    }
+
+    expect all_that_is_stored() == stored
+
+    // Without the query, the request is accepted.
+    (method, pattern) = routes[Int(route_at) % routes.size]
+    (path, body, _) = example_for("{method} {pattern}")
+    expect admin().call(method, path, body).status() is 200..=204
   })
 }
 
