@@ -50,7 +50,9 @@ A *choice* is a program's version or a setting's value, as text, or null to leav
 | `{"action": "dissolve", "profile": NAME, "into": PROFILE}` | Deletes a profile, and hands its children to another one, which stays as it was. `into` can't be the profile itself, or one below it |
 | `{"action": "move", "name": NAME, "parent": PROFILE}` | Gives a profile or a model another parent, or none, and pushes what it used to inherit down into it |
 
-A list takes `limit` and `after`, which is the last page's `next`. A change that's sent again with the same `Idempotency-Key` header isn't made twice. A refusal has an `error` in words, and one from the catalog also has a `code`, and the `name` that's at fault if there's one.
+A list takes `limit` and `after`, which is the last page's `next`, or empty for the first page. A query parameter that its route doesn't take gets 400, with its name as the `field`, and nothing changes. Case matters, and an empty `parent` gets 400 too. Only `GET /healthz` ignores its query.
+
+A change that's sent again with the same `Idempotency-Key` header isn't made twice. A refusal has an `error` in words, and one from the catalog also has a `code`, and the `name` that's at fault if there's one.
 
 ### Suggestions
 
@@ -111,5 +113,6 @@ It doesn't know the quotas, and accepts an override that changes nothing. Rows a
 - That each route asks for the right change or shows the right node, which refusal it gives, that a refused change saves nothing, that a preview has the plan's counts, the JSON, and that a valid request doesn't end in a 500. Generated requests are sent to the server, and compared with a plain catalog that shares none of its code. That's done with the real quotas, and again with ones that the catalog has almost reached.
 - Suggestions: which are listed, their order, and that each is accepted and saves what it said. On generated catalogs, they're compared with the plain catalog's, and with the outcome of every real plan, under quotas that are loose, tight or already exceeded.
 - Who may call each route, requests that race, and a reorganization that meets a crash or a lost reply.
+- That every route refuses a query parameter that it doesn't take, and stores nothing.
 - That a new name can be used in a path.
 - The quotas' real sizes, which test/largest.py fills on the built server. It also sends the largest requests, and reads during long previews. test/tidying.py times suggestions, and reads, previews and changes during them. test/dissolving.py dissolves a profile of 1,998 models into another. slow/ has all three with the longest names and values, and the catalogs that cost suggestions and lifts the most.

@@ -13,6 +13,7 @@ import ./access { Caller, Role }
 import ./accounts
 import ./database
 import ./nodes
+import ./queries
 import ./quotas { Quotas }
 import ./refusals
 import ./reorganizations
@@ -77,6 +78,7 @@ fn serve(limits: Quotas) {
           request => access.sign_in(request, admin_token),
           refusals.respond,
           add_routes,
+          order: queries.OnlyKnown {},
         )
       }
     })

@@ -921,6 +921,24 @@ test "a read whose query has a misspelled, empty or misplaced filter is refused"
   })
 }
 
+test "a wrong path, a stranger or too low a role is refused ahead of a query" {
+  with_sample(ann => {
+    expect ann.get("/models/%FF?dry").status() == ann.get("/models/%FF").status()
+    expect ann.get("/nothing?dry").status() == 404
+    expect ann.delete("/models?dry").status() == 405
+    expect anonymous().delete("/models/desk?dry").status() == 401
+    expect add_account("bo", :approver).delete("/models/desk?dry").status() == 403
+    expect ann.post("/accounts/2/token?dry", "").status() == 403
+  })
+}
+
+test "HEAD takes the query that GET does" {
+  with_server(() => {
+    expect admin().call("HEAD", "/models?limit=1", "").status() == 200
+    expect admin().call("HEAD", "/models?dry", "").status() == 400
+  })
+}
+
 // A request that each route accepts on the sample, and the parameters that README.md gives it.
 fn example_for(route: Str) -> (Str, Str, List<Text>) {
   plan = `{"action":"dissolve","profile":"base"}`
@@ -971,7 +989,11 @@ test "no route ignores a query parameter" (drawn: Text, value: Text?, route_at: 
         query = if taken.has(name) { "{name}=%2F" } else { first + name.percent_encode() + ending }
         reply = admin().call(method, "{path}?{query}", body)
         expect (method, path, query, reply.status()) == (method, path, query, 400)
-        expect reply.text_at("field") == name
+        if taken.has(name) {
+          expect reply.text_at("error").starts_with(name) and not reply.contains("unknown_name")
+        } else {
+          expect reply.text_at("field") == name and reply.text_at("code") == "unknown_name"
+        }
       }
     }
 

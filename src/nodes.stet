@@ -30,7 +30,10 @@ pub fn add_routes(edit router: http.Router<Caller>) {
 // ## Listing
 
 type Paging = owned.Wanted<500>
-data Filter is http.Query { parent: Name? = none }
+
+// An empty `parent` is refused, since it would otherwise list everything.
+data Filter { parent: Name? = none }
+Filter is http.Query { null_is_none = false }
 
 data Listed is Row { name: Text, parent: Text? }
 Listed is Json { writes_null = true }
