@@ -1217,6 +1217,46 @@ test "the two agree when the catalog starts close to each quota" (
   })
 }
 
+// ## Accounts
+
+fn restart_with_admin_token(token: Str) -> TestClient {
+  Keys.put("ADMIN_TOKEN", token.bytes)
+  start([])
+  with_token("new admin", token)
+}
+
+test "account 1 has no token but ADMIN_TOKEN, and another admin's lasts until it's replaced" {
+  with_server(() => {
+    (spare, sam) = (add_account("spare", :admin), add_account("sam", :engineer))
+    expect admin().post("/accounts/1/token", "").status() == 409
+    expect spare.post("/accounts/1/token", "").status() == 409
+    expect sam.post("/accounts/1/token", "").status() == 403
+
+    owner = restart_with_admin_token("another token for the admin")
+    expect admin().get("/models").status() == 401
+    expect spare.get("/models").status() == 200
+    expect owner.post("/accounts/2/token", "").status() == 201
+    expect spare.get("/models").status() == 401
+  })
+}
+
+// The tables as they were while account 1 could be given a token.
+const earlier_steps = 14
+
+test "a token that an earlier build handed out for account 1 no longer works, and others do" {
+  old_rows: List<Sql> = [
+    "update account set token_hash = sha256('an old token for account 1')",
+    "insert into account (name, role, token_hash) values ('sam', 'engineer', sha256('an old token for sam'))",
+  ]
+  test_db.run(main, database.Migrations.steps[..earlier_steps], inserts: old_rows, () => {
+    expect with_token("sam", "an old token for sam").post("/models", `{"name":"m"}`).status() == 201
+
+    eve = with_token("eve", "an old token for account 1")
+    expect eve.get("/models").status() == 401
+    expect eve.post("/accounts", `{"name":"eve","role":"admin"}`).status() == 401
+  })
+}
+
 // ## Roles, races and failures
 
 test "approvers can't change the catalog, and strangers can't read it" {
