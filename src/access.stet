@@ -18,6 +18,8 @@ pub Role is Row
 
 // `token_hash` is of the stored token that they signed in with. It's none for ADMIN_TOKEN.
 pub type Caller { account: Text, token_hash: [u8; 32]? }
+  // So changing that setting ends all access to its account.
+  claim (@account == admin_id) == (@token_hash is none)
 
 pub type Reader = SignedIn<Caller>
 pub type Engineer = verbs.HasRole<Caller, 1>  // An engineer or an admin.
