@@ -14,10 +14,11 @@
 8. A lift never adds to the total of entries, and the same lift again changes nothing.
 9. A suggestion that's sent to the unchanged catalog, with a free name if it needs one, is accepted and saves exactly what it said.
 10. A request with a query parameter that its route doesn't take changes nothing.
+11. Nothing but the current ADMIN_TOKEN signs in as account 1.
 
 ## Other rules
 - There's one catalog, which every account can read.
-- ADMIN_TOKEN signs in as account 1, and only ends when that setting is changed. A token that's handed out for account 1 works beside it, and outlasts such a change.
+- A token that an earlier build handed out for account 1 gets 401.
 - A stranger gets 401, and too low a role 403, whatever is in the query. Of several unknown parameters, the 400 names the first.
 - Profiles and models share one set of names, in which case matters. A name has 1 to 100 characters, with no slash, backslash, control character, line or paragraph separator, or mark of text direction. It isn't `.` or `..`. A new name also can't be U+FFFD alone, or have `.` or `..` as a part that semicolons set off, as in `v1;.`, since no path could reach it. Nothing can be renamed.
 - Accounts can't be listed, and two may share a name, which is all that a report says of who sent it. An account's id is only shown when it's added.

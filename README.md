@@ -40,7 +40,7 @@ A *choice* is a program's version or a setting's value, as text, or null to leav
 | `GET /suggestions` | approver | Lists the plans that would save the most entries, and changes nothing |
 | `GET /reorganizations`, `GET /reorganizations/:id` | approver | Shows the reports, newest first, with each plan, who sent it and when |
 | `POST /accounts` | admin | Adds an account, from a `name` and a `role` |
-| `POST /accounts/:id/token` | admin | Returns a bearer token for it, and ends its last one |
+| `POST /accounts/:id/token` | admin | Returns a bearer token for it, and ends its last one. Account 1 gets 409, since only ADMIN_TOKEN signs in as that |
 
 | Plan | What it does |
 |-|-|
@@ -87,6 +87,7 @@ These are proved too:
 - A catalog that's within its quotas refuses a change for its size only if the result would go past one. One case is only tested: an extract or a dissolve stops early, once what it has moved has more entries than a whole catalog may.
 - Only an engineer or an admin can write to the catalog. Every write goes through `storage.update`, which asks for the lock before it loads, and saves what it worked out from that load.
 - Every request that writes checks its caller's token again before it commits. That the check refuses a replaced token is only tested.
+- No stored token signs in as account 1. That a wrong or an earlier ADMIN_TOKEN is refused is only tested.
 - A report is made from the plan that was carried out, and its counts before and after. Storing and showing it, and working out its `entries_saved`, are only tested.
 - No choice is lost or altered in turning a request's programs and settings into overrides, or a profile or a model into a reply.
 
@@ -104,6 +105,7 @@ The database refuses these, whoever sends them, and src/database.tests tries eac
 - A loop of any length, or a model as a parent.
 - Totals that aren't the numbers of rows. It counts those itself, so a change that has miscounted is rolled back.
 - A report whose `entries_after` isn't that total, and any change to a report or deletion of one.
+- A token for account 1.
 
 It doesn't know the quotas, and accepts an override that changes nothing. Rows are checked as they're loaded, so such an override that was written by hand gives a 500, and not a wrong answer. That goes for all that's below it too, and for suggestions, until the row is deleted by hand.
 

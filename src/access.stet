@@ -25,8 +25,8 @@ pub type Reader = SignedIn<Caller>
 pub type Engineer = verbs.HasRole<Caller, 1>  // An engineer or an admin.
 pub type Admin = Staff<Caller>
 
-// The first migration adds this account, which is an admin.
-const admin_id: Str = "1"
+// The first migration adds this account, which is an admin. Only ADMIN_TOKEN signs in as it.
+pub const admin_id: Str = "1"
 
 data TokenOwner is Row { id: Int, role: Role }
 
@@ -43,7 +43,9 @@ pub fn sign_in(request: http.SignInRequest, admin_token: keys.Key) -> auth.SignI
 
   auth.by_hash_with_id(request.bearer(), hash => {
     owner = Accounts.whole().find_by_token<TokenOwner>("token_hash", hash) else return :unknown
-    :found(Caller { account: "{owner.id}", token_hash: hash }, Int(owner.role))
+    account = "{owner.id}"
+    if account == admin_id { return :unknown }
+    :found(Caller { account, token_hash: hash }, Int(owner.role))
   }, account_of)
 }
 

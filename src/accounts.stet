@@ -1,4 +1,5 @@
 // Admins add accounts, and hand out their tokens.
+import error
 import json { Json }
 import sql { Row }
 import server/auth
@@ -35,6 +36,10 @@ fn replace_token(admin: Admin, edit tx: Tx, id: Int) -> http.Response {
   claim if succeeds { access.hold_token returned _ }
 
   access.hold_token(edit tx, http.caller_of_staff(admin))
+  if "{id}" == access.admin_id {
+    fail error.conflict("Only ADMIN_TOKEN signs in as that account.", code: "admin_token_only")
+  }
+
   token = auth.new_token()
   tx.must_change(
     "update {access.accounts_for_admin(admin)} set token_hash = {token.hash} where id = {id}"

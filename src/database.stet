@@ -161,5 +161,14 @@ pub Migrations is db.Schema {
       "reorganization",
       "new.entries_after = (select catalog.entries from catalog)",
     ),
+
+    // An earlier build would accept such a token, if it's still serving or is started again.
+    db.step(
+      "account_1_has_no_token",
+      """
+        update account set token_hash = null where id = 1;
+        alter table account add constraint account_1_has_no_token check (id <> 1 or token_hash is null)
+        """,
+    ),
   ]
 }

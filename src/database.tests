@@ -76,6 +76,11 @@ test "a model can't be a parent" {
   expect rule_against("update node set kind = 'model' where name = 'c'") == "parent_is_profile"
 }
 
+test "account 1 can't be given a token" {
+  expect rule_against("update account set token_hash = 'x'") == check_violation
+  send("insert into account (name, role, token_hash) values ('spare', 'admin', 'x')")
+}
+
 fn add_report() {
   send(
     "insert into reorganization (made_by, plan, entries_before, entries_after) values ('ann', '0', 2, 0)"
