@@ -21,7 +21,8 @@
 - A token that an earlier build handed out for account 1 gets 401.
 - A stranger gets 401, and too low a role 403, whatever is in the query. Of several unknown parameters, the 400 names the first.
 - Profiles and models share one set of names, in which case matters. A name has 1 to 100 characters, with no slash, backslash, control character, line or paragraph separator, or mark of text direction. It isn't `.` or `..`. A new name also can't be U+FFFD alone, or have `.` or `..` as a part that semicolons set off, as in `v1;.`, since no path could reach it. Nothing can be renamed.
-- Accounts can't be listed, and two may share a name, which is all that a report says of who sent it. An account's id is only shown when it's added.
+- A page of accounts has up to 500, as one of profiles or models does.
+- Two accounts may share a name, which is all that a report says of who sent it.
 - An engineer's reorganization applies at once. Approvers read previews, suggestions and the history, and don't have to agree.
 - Only a profile can be a parent. Models and profiles can be picked for a new one. Picking nothing gets 400, and so does picking a name twice, even once in each list. Picking something together with a profile above it gets 409, with `nested_pick` and the lower one's name.
 - A picked profile counts as one child, by its final choices. It keeps those, and its own children, and so does a profile that's moved.

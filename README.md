@@ -24,6 +24,17 @@ That turns 8 entries into 4. pro ships as it did, and its one exception is to le
 
     {"name":"pro","parent":"laptops","overrides":{"programs":{"game":null},"settings":{}},"final":{"programs":{"mail":"4"},"settings":{"lang":"en"}}}
 
+### Locking out someone who had ADMIN_TOKEN
+
+They may have added accounts, and may have taken a token for any account but 1.
+
+1. Change ADMIN_TOKEN, and restart every copy of the server. Use the new one for the steps below.
+2. List the accounts with `GET /accounts`, through to the last page.
+3. Replace the token of each admin but account 1, with `POST /accounts/:id/token`.
+4. List the accounts again, and then try each of the new tokens. If there's a new admin, or a token gets 401, they used one admin's token before you reached it, so go back to step 2. If that keeps happening, do this while only you can reach the server.
+5. Replace the token of every engineer and approver too.
+6. Give the new tokens to the accounts' rightful owners, and throw away the rest. An account can't be deleted, but nobody can use one without its token.
+
 ## The API
 
 A *choice* is a program's version or a setting's value, as text, or null to leave it out. An *entry* is one override, of one profile or model. Each account is an approver, an engineer or an admin, and each of those may do all that the one before may.
@@ -39,6 +50,7 @@ A *choice* is a program's version or a setting's value, as text, or null to leav
 | `POST /reorganizations/preview` | approver | Gives those counts for a plan, and changes nothing |
 | `GET /suggestions` | approver | Lists the plans that would save the most entries, and changes nothing |
 | `GET /reorganizations`, `GET /reorganizations/:id` | approver | Shows the reports, newest first, with each plan, who sent it and when |
+| `GET /accounts` | admin | Lists each account's `id`, `name` and `role`, by rising id |
 | `POST /accounts` | admin | Adds an account, from a `name` and a `role` |
 | `POST /accounts/:id/token` | admin | Returns a bearer token for it, and ends its last one. Account 1 gets 409, since only ADMIN_TOKEN signs in as that |
 

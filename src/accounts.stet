@@ -1,19 +1,28 @@
-// Admins add accounts, and hand out their tokens.
+// Admins list and add accounts, and hand out their tokens.
 import error
 import json { Json }
 import sql { Row }
 import server/auth
-import server/db { Tx }
+import server/db { Page, Tx }
 import server/http { Created }
+import server/owned
 import server/row
 import server/verbs { Verbs }
 import ./access { Admin, Caller, Role }
 
 pub fn add_routes(edit router: http.Router<Caller>) {
+  router.read("GET /accounts", list_accounts)
   router.change("POST /accounts", add_account)
 
   // A token is never stored, so a retry can't be sent the same one. It gets a new one.
   router.change("POST /accounts/:id/token", replace_token, key: :ignored)
+}
+
+type Paging = owned.Wanted<500>
+data Listed is Json, Row { id: Int, name: Text, role: Role }
+
+fn list_accounts(admin: Admin, paging: Paging) -> Page<Listed> {
+  db.page<Listed>(access.accounts_for_admin(admin), "id", paging.page())
 }
 
 type Name = Text where 1 <= it.char_count() <= 100

@@ -957,6 +957,7 @@ fn example_for(route: Str) -> (Str, Str, List<Text>) {
     "GET /reorganizations" => ("/reorganizations", "", ["limit", "after"])
     "GET /reorganizations/:id" => ("/reorganizations/1", "", [])
     "GET /suggestions" => ("/suggestions", "", ["limit"])
+    "GET /accounts" => ("/accounts", "", ["limit", "after"])
     "POST /accounts" => ("/accounts", `{"name":"cy","role":"admin"}`, [])
     "POST /accounts/:id/token" => ("/accounts/2/token", "", [])
     else => panic("a new route needs an example here")
@@ -1218,6 +1219,41 @@ test "the two agree when the catalog starts close to each quota" (
 }
 
 // ## Accounts
+
+test "only an admin can list the accounts, which shows nothing of their tokens" {
+  with_server(() => {
+    (spare, sam) = (add_account("spare", :admin), add_account("sam", :engineer))
+    all: List<Text> = [
+      `{"id":1,"name":"admin","role":"admin"}`,
+      `{"id":2,"name":"spare","role":"admin"}`,
+      `{"id":3,"name":"sam","role":"engineer"}`,
+    ]
+    for client in [admin(), spare] {
+      expect client.get("/accounts").body == "\{\"items\":[{all.join(",")}]}"
+    }
+
+    first = admin().get("/accounts?limit=2")
+    expect first.json_at("items") == "[{all[0]},{all[1]}]"
+    expect admin().get("/accounts?after={first.text_at("next")}").body == "\{\"items\":[{all[2]}]}"
+
+    expect sam.get("/accounts").status() == 403
+    expect add_account("bo", :approver).get("/accounts").status() == 403
+    expect anonymous().get("/accounts").status() == 401
+  })
+}
+
+test "the pages of accounts have each of them, by rising id" {
+  many: List<Sql> = [
+    "insert into account (name, role) select -n, 'approver' from generate_series(2, 501) n",
+  ]
+  test_db.run(main, database.Migrations.steps, inserts: many, () => {
+    first = admin().get("/accounts")
+    expect json.parse(first.body).at("items").items().map(item => item.at("id").int())
+      == List.filled_by(500, at => at + 1)
+    expect admin().get("/accounts?after={first.text_at("next")}").body
+      == `{"items":[{"id":501,"name":"-501","role":"approver"}]}`
+  })
+}
 
 fn restart_with_admin_token(token: Str) -> TestClient {
   Keys.put("ADMIN_TOKEN", token.bytes)

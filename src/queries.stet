@@ -10,7 +10,7 @@ fn parameters_of(method: Str, pattern: Str) -> List<Str> {
   if method is not "GET" | "HEAD" { return [] }
   match pattern {
     "/profiles" | "/models" => ["parent", "limit", "after"]
-    "/reorganizations" => ["limit", "after"]
+    "/accounts" | "/reorganizations" => ["limit", "after"]
     "/suggestions" => ["limit"]
     else => []
   }
