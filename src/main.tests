@@ -1276,7 +1276,7 @@ test "account 1 has no token but ADMIN_TOKEN, and another admin's lasts until it
   })
 }
 
-// The tables as they were while account 1 could be given a token.
+// The tables as they were while account 1 could have a token, and reports had no `made_by_id`.
 const earlier_steps = 14
 
 test "a token that an earlier build handed out for account 1 no longer works, and others do" {
@@ -1290,6 +1290,32 @@ test "a token that an earlier build handed out for account 1 no longer works, an
     eve = with_token("eve", "an old token for account 1")
     expect eve.get("/models").status() == 401
     expect eve.post("/accounts", `{"name":"eve","role":"admin"}`).status() == 401
+  })
+}
+
+// ## Who sent a plan, and when
+
+test "a report tells apart two senders who have the same name" {
+  with_catalog(["profile p"], () => {
+    senders = [(add_account("admin", :engineer), 2), (admin(), 1)]
+    for (sender, id) in senders {
+      report = sender.post("/reorganizations", lift_of("p"))
+      expect report.text_at("made_by") == "admin" and report.json_at("made_by_id") == "{id}"
+      expect admin().get("/reorganizations").json_at("items.0") == report.body
+      expect admin().get("/reorganizations/{report.int_at("id")}").body == report.body
+    }
+  })
+}
+
+test "an earlier build's report reads as it did, with no id for its sender" {
+  old_rows: List<Sql> = [
+    `insert into reorganization (made_at, made_by, plan, entries_before, entries_after) values ('2027-01-02 03:04:05.678901Z', 'admin', '{"action":"lift","profile":"p"}', 0, 0)`,
+  ]
+  test_db.run(main, database.Migrations.steps[..earlier_steps], inserts: old_rows, () => {
+    report = `{"id":1,"made_at":"2027-01-02T03:04:05.678901Z","made_by":"admin",`
+      + `"plan":{"action":"lift","profile":"p"},"entries_before":0,"entries_after":0,"entries_saved":0}`
+    expect admin().get("/reorganizations/1").body == report
+    expect admin().get("/reorganizations").json_at("items") == "[{report}]"
   })
 }
 
