@@ -1319,6 +1319,45 @@ test "an earlier build's report reads as it did, with no id for its sender" {
   })
 }
 
+type AccountId = Int where 1 <= it <= 3
+type PlanKind = extract | dissolve | move | lift
+data Sending { by: AccountId, kind: PlanKind, delay_ms: u8 }
+type Sendings = List<Sending> where it.size <= 6
+
+// Gives the scene accounts 1 to 3, which have one name, and a catalog for `send_plan`.
+fn with_namesakes(scene: fn([TestClient])) {
+  with_catalog(["profile p: mail=1", "model m"], () => {
+    for at in 0..6 { add_node("profile spare{at}") }
+    scene([admin(), add_account("admin", :engineer), add_account("admin", :admin)])
+  })
+}
+
+// Each of these plans is accepted, whichever of the others come first.
+fn send_plan(senders: [TestClient], sending: Sending, at: Int) -> Reply {
+  plan = match sending.kind {
+    :extract => `{"action":"extract","profile":"newN","models":["m"]}`
+    :dissolve => `{"action":"dissolve","profile":"spareN"}`
+    :move => `{"action":"move","name":"m","parent":"p"}`
+    :lift => `{"action":"lift","profile":"p"}`
+  }
+
+  report = senders[sending.by - 1].post("/reorganizations", plan.replace("N", "{at}"))
+  expect report.status() == 201
+  report
+}
+
+test "every report has its sender's id, whoever else is sending" (sendings: Sendings) {
+  with_namesakes(senders => {
+    _ = tasks.map_index(sendings.size, at => {
+      _ = tasks.sleep(1ms * sendings[at].delay_ms)
+      report = send_plan(senders, sendings[at], at)
+      expect report.int_at("made_by_id") == sendings[at].by
+      expect admin().get("/reorganizations/{report.int_at("id")}").body == report.body
+      expect admin().get("/reorganizations").body.contains(report.body)
+    })
+  })
+}
+
 // ## Roles, races and failures
 
 test "approvers can't change the catalog, and strangers can't read it" {
