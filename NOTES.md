@@ -15,6 +15,7 @@
 9. A suggestion that's sent to the unchanged catalog, with a free name if it needs one, is accepted and saves exactly what it said.
 10. A request with a query parameter that its route doesn't take changes nothing.
 11. Nothing but the current ADMIN_TOKEN signs in as account 1.
+12. Each new report identifies the account that sent it.
 
 ## Other rules
 - There's one catalog, which every account can read.
@@ -22,7 +23,7 @@
 - A stranger gets 401, and too low a role 403, whatever is in the query. Of several unknown parameters, the 400 names the first.
 - Profiles and models share one set of names, in which case matters. A name has 1 to 100 characters, with no slash, backslash, control character, line or paragraph separator, or mark of text direction. It isn't `.` or `..`. A new name also can't be U+FFFD alone, or have `.` or `..` as a part that semicolons set off, as in `v1;.`, since no path could reach it. Nothing can be renamed.
 - A page of accounts has up to 500, as one of profiles or models does.
-- Two accounts may share a name, which is all that a report says of who sent it.
+- Two accounts may share a name. A report that an earlier build wrote has only that name, and no `made_by_id`, even if that build was still serving beside this one.
 - An engineer's reorganization applies at once. Approvers read previews, suggestions and the history, and don't have to agree.
 - Only a profile can be a parent. Models and profiles can be picked for a new one. Picking nothing gets 400, and so does picking a name twice, even once in each list. Picking something together with a profile above it gets 409, with `nested_pick` and the lower one's name.
 - A picked profile counts as one child, by its final choices. It keeps those, and its own children, and so does a profile that's moved.

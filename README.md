@@ -49,7 +49,7 @@ A *choice* is a program's version or a setting's value, as text, or null to leav
 | `POST /reorganizations` | engineer | Carries out a plan, and reports `entries_before`, `entries_after` and `entries_saved` |
 | `POST /reorganizations/preview` | approver | Gives those counts for a plan, and changes nothing |
 | `GET /suggestions` | approver | Lists the plans that would save the most entries, and changes nothing |
-| `GET /reorganizations`, `GET /reorganizations/:id` | approver | Shows the reports, newest first, with each plan, who sent it and when |
+| `GET /reorganizations`, `GET /reorganizations/:id` | approver | Shows the reports, newest first, with each plan, its sender's name and id as `made_by` and `made_by_id`, and `made_at` |
 | `GET /accounts` | admin | Lists each account's `id`, `name` and `role`, by rising id |
 | `POST /accounts` | admin | Adds an account, from a `name` and a `role` |
 | `POST /accounts/:id/token` | admin | Returns a bearer token for it, and ends its last one. Account 1 gets 409, since only ADMIN_TOKEN signs in as that |

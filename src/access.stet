@@ -72,6 +72,10 @@ pub fn accounts_for_admin(admin: Admin) -> sql.Writable<Accounts, sql.Everyone> 
   Accounts.whole().for_staff(admin)
 }
 
-pub fn name_of(edit tx: Tx, engineer: Engineer) -> Text {
-  row.required(tx.one<Text>("select name from {Accounts.readable(engineer.caller.owner())}"))
+// Two accounts may have the same name.
+pub data Identity is Row { id: Int, name: Text }
+
+pub fn identity_of(edit tx: Tx, engineer: Engineer) -> Identity {
+  own = Accounts.readable(engineer.caller.owner())
+  row.required(tx.one<Identity>("select id, name from {own}"))
 }

@@ -170,5 +170,9 @@ pub Migrations is db.Schema {
         alter table account add constraint account_1_has_no_token check (id <> 1 or token_hash is null)
         """,
     ),
+    db.step(
+      "add_report_made_by_id",
+      "alter table reorganization add column made_by_id bigint references account",
+    ),
   ]
 }

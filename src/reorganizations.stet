@@ -39,6 +39,7 @@ data Report is Json, Row {
   id: Id<Reports>,
   made_at: Moment,
   made_by: Text,
+  made_by_id: Int?,  // Earlier builds didn't store it.
   plan: json.AsText<Plan>,
   entries_before: Int,
   entries_after: Int,
@@ -66,10 +67,12 @@ fn reorganize(engineer: Engineer, edit tx: Tx, plan: Plan) -> Created<Report> {
 }
 
 fn add_report(edit tx: Tx, engineer: Engineer, plan: Plan, counts: Counts) -> Report {
-  made_by = access.name_of(edit tx, engineer)
+  sender = access.identity_of(edit tx, engineer)
   row.required(tx.execute_one<Report>("""
-    insert into {Reports.rows()} (made_by, plan, entries_before, entries_after)
-    values ({made_by}, {json.AsText(copy plan)}, {counts.entries_before}, {counts.entries_after})
+    insert into {Reports.rows()} (made_by, made_by_id, plan, entries_before, entries_after)
+    values (
+      {sender.name}, {sender.id}, {json.AsText(copy plan)},
+      {counts.entries_before}, {counts.entries_after})
     returning *
     """))
 }
