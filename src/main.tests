@@ -849,12 +849,7 @@ test "there are 20 suggestions unless a limit is given, and names sort by their 
 test "suggestions don't wait for a change that has the lock" {
   with_catalog(two_levels, () => {
     _ = tasks.all(
-      () => with db.Pool = db.new_pool(), db.Db = test_db.of_scene() {
-        db.transaction_no_retry(tx => {
-          _ = tx.one<Int>("select 1 from catalog for update")
-          _ = tasks.sleep(2s)
-        })
-      },
+      () => hold("select 1 from catalog for update", 2s),
       () => {
         began = Clock.monotonic()
         expect status_after(500ms, admin().new_request("GET", "/suggestions", "")) == 200
@@ -1319,6 +1314,45 @@ test "an earlier build's report reads as it did, with no id for its sender" {
   })
 }
 
+fn made_at(report: Reply) -> Moment { json.decode<Moment>(report.json_at("made_at")) }
+
+// Oldest first.
+fn times_in_history() -> List<Moment> {
+  var times = List<Moment>(), after = ""
+  loop {
+    page = json.parse(admin().get("/reorganizations?after={after}").body)
+    times.extend(page.at("items").items().map(item => item.at("made_at").decode<Moment>()))
+    after = page.at("next").opt_text() else return times.reversed()
+  }
+}
+
+test "the times of 400 moves from eight callers follow the history's order" {
+  set_time_limit(2m)
+  with_catalog(["profile p: mail=1", "model m"], () => {
+    moves = [`{"action":"move","name":"m","parent":"p"}`, `{"action":"move","name":"m"}`]
+    _ = tasks.map_index(
+      8,
+      _ => for at in 0..50 { expect reorganize(moves[at % 2]).status() == 201 },
+    )
+    times = times_in_history()
+    expect times.size == 400 and times.is_sorted()
+  })
+}
+
+test "the time of a move that had to wait is when it was carried out" {
+  with_catalog(["profile p: mail=1", "model m"], () => {
+    _ = tasks.all(
+      () => hold("select 1 from catalog for update", 2.5s),
+      () => {
+        _ = tasks.sleep(500ms)
+        sent = Clock.now()
+        report = reorganize(`{"action":"move","name":"m","parent":"p"}`)
+        expect sent + 2s <= made_at(report) <= Clock.now()
+      },
+    )
+  })
+}
+
 type AccountId = Int where 1 <= it <= 3
 type PlanKind = extract | dissolve | move | lift
 data Sending { by: AccountId, kind: PlanKind, delay_ms: u8 }
@@ -1435,15 +1469,20 @@ fn add_team(name: Str) -> Customer {
   }
 }
 
+// Holds the rows that `lock` reads, in a transaction of its own.
+fn hold(lock: sql.Statement<Int>, time: Duration) {
+  with db.Pool = db.new_pool(), db.Db = test_db.of_scene() {
+    db.transaction_no_retry(tx => {
+      _ = tx.one<Int>(lock)
+      _ = tasks.sleep(time)
+    })
+  }
+}
+
 // Sends `first` and then `second`, while another transaction holds the rows that `lock` reads.
 fn statuses_behind(lock: sql.Statement<Int>, first: Call, second: Call) -> (Int, Int) {
   (_, one, other) = tasks.all(
-    () => with db.Pool = db.new_pool(), db.Db = test_db.of_scene() {
-      db.transaction_no_retry(tx => {
-        _ = tx.one<Int>(lock)
-        _ = tasks.sleep(2s)
-      })
-    },
+    () => hold(lock, 2s),
     () => status_after(500ms, first),
     () => status_after(1s, second),
   )
