@@ -6,7 +6,8 @@ import tasks
 import server/access_test { Customer }
 import server/db { Schema }
 import server/scenarios {
-  Call, Reply, TestClient, anonymous, as_user, becomes_true, kill, served_routes, start, wait,
+  Call, Reply, TestClient, anonymous, as_user, becomes_true, kill, move_clock, served_routes, start,
+  wait,
 }
 import server/test_db
 import ./examples { overrides_of }
@@ -1389,6 +1390,49 @@ test "every report has its sender's id, whoever else is sending" (sendings: Send
       expect admin().get("/reorganizations/{report.int_at("id")}").body == report.body
       expect admin().get("/reorganizations").body.contains(report.body)
     })
+  })
+}
+
+// A plan waits for the catalog's lock, and then for its sender's row.
+test "no report is dated before a wait has ended, or before the last one" (
+  sendings: Sendings,
+  held: [u8; 2],
+) {
+  with_namesakes(senders => {
+    began = Clock.now()
+    (catalog_held, accounts_held) = (100ms + 2ms * held[0], 100ms + 3ms * held[1])
+    _ = tasks.all(
+      () => hold("select 1 from catalog for update", catalog_held),
+      () => hold(
+        "select count(*) from (select from account where id > 1 for update) held",
+        accounts_held,
+      ),
+      () => tasks.map_index(sendings.size, at => {
+        _ = tasks.sleep(50ms + 1ms * sendings[at].delay_ms)
+        sent = Clock.now()
+        made = made_at(send_plan(senders, sendings[at], at))
+        expect sent <= made <= Clock.now()
+        expect made >= began + catalog_held
+        expect sendings[at].by == 1 or made >= began + accounts_held
+      }),
+    )
+
+    expect times_in_history().is_sorted()
+  })
+}
+
+type ClockSteps = List<(Sending, i8)> where it.size <= 6
+
+test "no report is dated before the last one, even if the clock is set back" (steps: ClockSteps) {
+  with_namesakes(senders => {
+    var last = Moment.epoch()
+    for at, (sending, minutes) in steps {
+      move_clock(1m * minutes)
+      sent = Clock.now()
+      made = made_at(send_plan(senders, sending, at))
+      expect max(sent, last) <= made <= max(Clock.now(), last)
+      last = made
+    }
   })
 }
 
