@@ -15,7 +15,7 @@
 9. A suggestion that's sent to the unchanged catalog, with a free name if it needs one, is accepted and saves exactly what it said.
 10. A request with a query parameter that its route doesn't take changes nothing.
 11. Nothing but the current ADMIN_TOKEN signs in as account 1.
-12. Each new report identifies the account that sent it.
+12. Each new report identifies the account that sent it, and its time isn't before the last report's.
 
 ## Other rules
 - There's one catalog, which every account can read.
@@ -43,6 +43,7 @@
 - Each copy of the server works on one preview at a time. One that isn't finished within 30 s of being sent gets 504. The same goes for suggestions, which take turns among themselves.
 - A very large change may hold up other callers. If 14 more changes queue behind it, they have all the database connections, and reads wait too.
 - The history has only reorganizations, and not edits. Its reports are never changed or deleted. An extract's has just the lists that were sent, and a dissolve's has `into` only if that was sent.
+- If the database's clock is set back, new reports repeat the last one's `made_at` until it catches up. An earlier build's report has the time when its request began.
 - The catalog holds up to 2,000 profiles and models, and 300,000 entries. One of them, together with the profiles above it, holds up to 5,000 entries. A change that would go past any of those gets 409.
 - If a profile or a model is already over 5,000, as earlier builds let a move leave it, then a change to it, or a `PATCH`, move, dissolve, lift or pick of a profile above it, gets 409 unless that brings it back within the limit. So does a dissolve into it.
 - A program's or a setting's name has 1 to 200 bytes, a version or a value up to 500, and a request up to 4 MiB.

@@ -49,7 +49,7 @@ A *choice* is a program's version or a setting's value, as text, or null to leav
 | `POST /reorganizations` | engineer | Carries out a plan, and reports `entries_before`, `entries_after` and `entries_saved` |
 | `POST /reorganizations/preview` | approver | Gives those counts for a plan, and changes nothing |
 | `GET /suggestions` | approver | Lists the plans that would save the most entries, and changes nothing |
-| `GET /reorganizations`, `GET /reorganizations/:id` | approver | Shows the reports, newest first, with each plan, its sender's name and id as `made_by` and `made_by_id`, and `made_at` |
+| `GET /reorganizations`, `GET /reorganizations/:id` | approver | Shows the reports, newest first, with each plan, its sender's name and id as `made_by` and `made_by_id`, and when it was carried out as `made_at` |
 | `GET /accounts` | admin | Lists each account's `id`, `name` and `role`, by rising id |
 | `POST /accounts` | admin | Adds an account, from a `name` and a `role` |
 | `POST /accounts/:id/token` | admin | Returns a bearer token for it, and ends its last one. Account 1 gets 409, since only ADMIN_TOKEN signs in as that |
@@ -128,5 +128,6 @@ It doesn't know the quotas, and accepts an override that changes nothing. Rows a
 - Suggestions: which are listed, their order, and that each is accepted and saves what it said. On generated catalogs, they're compared with the plain catalog's, and with the outcome of every real plan, under quotas that are loose, tight or already exceeded.
 - Who may call each route, requests that race, and a reorganization that meets a crash or a lost reply.
 - That every route refuses a query parameter that it doesn't take, and stores nothing.
+- That a report has its sender's id, and that its time comes after any wait and not before the last report's.
 - That a new name can be used in a path.
 - The quotas' real sizes, which test/largest.py fills on the built server. It also sends the largest requests, and reads during long previews. test/tidying.py times suggestions, and reads, previews and changes during them. test/dissolving.py dissolves a profile of 1,998 models into another. slow/ has all three with the longest names and values, and the catalogs that cost suggestions and lifts the most.

@@ -66,11 +66,14 @@ fn reorganize(engineer: Engineer, edit tx: Tx, plan: Plan) -> Created<Report> {
   Created(add_report(edit tx, engineer, plan, Counts.of(outcome)))
 }
 
+// The change still has the catalog's lock, so no other report can come between the last and this.
+// `now()` would be from before it waited for that lock, and the clock may have been set back.
 fn add_report(edit tx: Tx, engineer: Engineer, plan: Plan, counts: Counts) -> Report {
   sender = access.identity_of(edit tx, engineer)
   row.required(tx.execute_one<Report>("""
-    insert into {Reports.rows()} (made_by, made_by_id, plan, entries_before, entries_after)
+    insert into {Reports.rows()} (made_at, made_by, made_by_id, plan, entries_before, entries_after)
     values (
+      greatest(clock_timestamp(), (select made_at from {Reports.rows()} order by id desc limit 1)),
       {sender.name}, {sender.id}, {json.AsText(copy plan)},
       {counts.entries_before}, {counts.entries_after})
     returning *
