@@ -142,6 +142,63 @@ fn extract_solo_into(name: Str) -> Text {
   json.object().text("action", "extract").text("profile", name).put("models", ["solo"]).finish()
 }
 
+test "a name that's pasted with a stray space is refused, and others are compared exactly" {
+  with_catalog(["model air"], () => {
+    for name in [" air", "air ", "air\u{a0}", "air\u{3000}", "air\u{200b}", "a\u{ad}ir", " "] {
+      for path in ["/models", "/profiles"] {
+        expect is_bad_field(admin().post(path, json.object().text("name", name).finish()), "name")
+      }
+    }
+
+    for path in ["/reorganizations/preview", "/reorganizations"] {
+      plan = `{"action":"extract","profile":"eu ","models":["air"]}`
+      expect is_bad_field(admin().post(path, plan), "profile")
+    }
+
+    for name in ["Air 13", "caf\u{e9}", "cafe\u{301}"] {
+      expect admin().post("/models", json.object().text("name", name).finish()).status() == 201
+    }
+
+    expect stored_lines() == ["model Air 13", "model air", "model cafe\u{301}", "model caf\u{e9}"]
+  })
+}
+
+test "what already has a stray space in its name can be used in every way" {
+  stray = each(" ", "\u{200b}")
+  old_rows: List<Sql> = [
+    `insert into node select 'eu' || stray, 'profile' from unnest(array[' ', U&'\200B']) stray`,
+    "insert into node select replace(name, 'eu', 'air'), 'model', name from node",
+  ]
+  test_db.run(main, database.Migrations.steps[..earlier_steps], inserts: old_rows, () => {
+    (eu, air) = ("eu{stray}", "air{stray}")
+    for (path, name) in [("/profiles", eu), ("/models", air)] {
+      address = "{path}/{name.percent_encode()}"
+      expect admin().get(address).text_at("name") == name
+      expect admin().patch(address, `{"programs":{"mail":"1"}}`).status() == 200
+    }
+
+    child = json.object().text("name", "go").text("parent", eu).finish()
+    expect admin().post("/models", child).text_at("parent") == eu
+    listed = admin().get("/models?parent={eu.percent_encode()}")
+    expect listed.int_at("items.size") == 2 and listed.text_at("items.0.name") == air
+
+    for plan in [
+      `{"action":"extract","profile":"small","models":["air~"]}`,
+      `{"action":"move","name":"air~","parent":"eu~"}`,
+      `{"action":"dissolve","profile":"small","into":"eu~"}`,
+      `{"action":"extract","profile":"all","profiles":["eu~"]}`,
+      `{"action":"lift","profile":"eu~"}`,
+      `{"action":"dissolve","profile":"eu~"}`,
+    ] {
+      expect admin().post("/reorganizations/preview", plan.replace("~", stray)).status() == 200
+      expect reorganize(plan.replace("~", stray)).status() == 201
+    }
+
+    expect admin().get("/reorganizations").text_at("items.0.plan.profile") == eu
+    expect admin().delete("/models/{air.percent_encode()}").status() == 204
+  })
+}
+
 // The router is the judge here, so this also notices if the library's idea of a path changes.
 test "each way of naming something accepts exactly the names that a path can carry" {
   pieces: List<Text> = [".", ";", "%", "%2e", "?", " ", "\u{fffd}"]
