@@ -199,6 +199,54 @@ test "what already has a stray space in its name can be used in every way" {
   })
 }
 
+// The statuses for `name` as a new model, a new profile, an extract's preview and an extract. What
+// they build on is missing, so nothing is added, and a 404 shows that the name was accepted.
+fn statuses_for_new(name: Str) -> List<Int> {
+  body = json.object().text("name", name).text("parent", "missing").finish()
+  plan = json.object()
+    .text("action", "extract")
+    .text("profile", name)
+    .put("models", ["missing"])
+    .finish()
+  [
+    admin().post("/models", body).status(),
+    admin().post("/profiles", body).status(),
+    admin().post("/reorganizations/preview", plan).status(),
+    admin().post("/reorganizations", plan).status(),
+  ]
+}
+
+// These two lists are all that has White_Space in Unicode's PropList.txt.
+const spaces: Str = " \u{a0}\u{1680}\u{2000}\u{2001}\u{2002}\u{2003}\u{2004}\u{2005}\u{2006}\u{2007}\u{2008}\u{2009}\u{200a}\u{202f}\u{205f}\u{3000}"
+const breaks: Str = "\t\n\u{b}\u{c}\r\u{85}\u{2028}\u{2029}"
+const invisible: Str = "\u{ad}\u{200b}\u{2060}\u{feff}"
+
+// Some of these are as hard to see, but the rule is a simple one.
+const allowed_anywhere: Str =
+  "-\u{ac}\u{ae}\u{301}\u{180e}\u{200c}\u{200d}\u{2061}\u{2800}\u{3164}\u{fefe}𝄞"
+
+test "each way of naming something refuses blank characters just where it should" {
+  with_server(() => {
+    for (chars, at_an_end, inside) in [
+      (spaces, 400, 404),
+      (breaks, 400, 400),
+      (invisible, 400, 400),
+      (allowed_anywhere, 404, 404),
+    ] {
+      for c in chars.chars {
+        for (name, status) in [
+          ("{c}", at_an_end),
+          ("{c}é", at_an_end),
+          ("é{c}", at_an_end),
+          ("é{c}é", inside),
+        ] {
+          expect (name, statuses_for_new(name)) == (name, List.filled(4, status))
+        }
+      }
+    }
+  })
+}
+
 // The router is the judge here, so this also notices if the library's idea of a path changes.
 test "each way of naming something accepts exactly the names that a path can carry" {
   pieces: List<Text> = [".", ";", "%", "%2e", "?", " ", "\u{fffd}"]
