@@ -64,6 +64,8 @@ A *choice* is a program's version or a setting's value, as text, or null to leav
 
 A list takes `limit` and `after`, which is the last page's `next`, or empty for the first page. A query parameter that its route doesn't take gets 400, with its name as the `field`, and nothing changes. Case matters, and an empty `parent` gets 400 too. Only `GET /healthz` ignores its query.
 
+A new profile's or model's name gets 400 if it begins or ends with white space, as Unicode defines that, or has U+00AD, U+200B, U+2060 or U+FEFF anywhere. Whatever already has such a name can still be used in every way. Names are otherwise compared exactly, so the two ways to write `é`, U+00E9 and `e` with U+0301, make different names.
+
 A change that's sent again with the same `Idempotency-Key` header isn't made twice. A refusal has an `error` in words, and one from the catalog also has a `code`, and the `name` that's at fault if there's one.
 
 ### Suggestions
@@ -129,5 +131,5 @@ It doesn't know the quotas, and accepts an override that changes nothing. Rows a
 - Who may call each route, requests that race, and a reorganization that meets a crash or a lost reply.
 - That every route refuses a query parameter that it doesn't take, and stores nothing.
 - That a report has its sender's id, and that its time comes after any wait and not before the last report's.
-- That a new name can be used in a path.
+- That a new name can be used in a path, and has no stray space.
 - The quotas' real sizes, which test/largest.py fills on the built server. It also sends the largest requests, and reads during long previews. test/tidying.py times suggestions, and reads, previews and changes during them. test/dissolving.py dissolves a profile of 1,998 models into another. slow/ has all three with the longest names and values, and the catalogs that cost suggestions and lifts the most.

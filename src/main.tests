@@ -118,7 +118,7 @@ test "a name is refused unless it can be used in a path" {
       "50% off?",
       "a%2Fb",
       "...",
-      " ",
+      ". .",
       "NULL",
       `{"a",b}`,
       "é".repeat(100),
@@ -248,7 +248,7 @@ test "each way of naming something refuses blank characters just where it should
 }
 
 // The router is the judge here, so this also notices if the library's idea of a path changes.
-test "each way of naming something accepts exactly the names that a path can carry" {
+test "each way of naming something accepts exactly the trimmed names that a path can carry" {
   pieces: List<Text> = [".", ";", "%", "%2e", "?", " ", "\u{fffd}"]
   pairs = pieces.flat_map(first => pieces.map(second => first + second))
   names = pieces + pairs + pairs.flat_map(pair => pieces.map(last => pair + last))
@@ -264,7 +264,8 @@ test "each way of naming something accepts exactly the names that a path can car
         ann.post("/profiles", body).status(),
         ann.post("/reorganizations/preview", extract_solo_into(name)).status(),
       ]
-      expect (name, statuses) == (name, if is_carried { [404, 404, 200] } else { [400, 400, 400] })
+      is_allowed = is_carried and not name.starts_with(" ") and not name.ends_with(" ")
+      expect (name, statuses) == (name, if is_allowed { [404, 404, 200] } else { [400, 400, 400] })
     }
   })
 }

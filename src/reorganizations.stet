@@ -16,7 +16,7 @@ import ./plans { Plan }
 import ./quotas { Quotas }
 import ./storage
 import ./suggestions { Suggestion }
-import ./wire { NewName }
+import ./wire { NewName, PathName }
 
 pub fn add_routes(edit router: http.Router<Caller>) {
   router.change("POST /reorganizations", reorganize)
@@ -90,8 +90,13 @@ fn check_new_name(plan: Plan) {
   :extract(asked) = plan else return
   _ = error.check_field(
     "profile",
-    NewName.of(asked.profile),
+    PathName.of(asked.profile),
     "would be taken for something else in a path",
+  )
+  _ = error.check_field(
+    "profile",
+    NewName.of(asked.profile),
+    "can't begin or end with a space, or have an invisible character",
   )
 }
 

@@ -1,5 +1,6 @@
 // How names and choices are written in requests and replies.
 import json { Json }
+import unicode
 import ./choices { Choices, Item, Overrides, Section }
 
 pub type Name = Text
@@ -11,11 +12,20 @@ fn is_name(text: Str) -> Bool {
 }
 
 // A name for something new. Name stays wider, since stored profiles and reports may have any Name.
-pub type NewName = Name where fits_in_path(it), "would be taken for something else in a path"
+pub type NewName = PathName
+  where has_no_stray_space(it), "can't begin or end with a space, or have an invisible character"
+
+pub type PathName = Name where fits_in_path(it), "would be taken for something else in a path"
 
 // The router refuses a dot segment beside a semicolon too, and takes U+FFFD for a bad escape.
 fn fits_in_path(text: Str) -> Bool {
   text != "\u{fffd}" and text.split(';').all(piece => piece != "." and piece != "..")
+}
+
+// Such a name would look like another. Those four are the soft hyphen and the zero-width spaces.
+fn has_no_stray_space(text: Str) -> Bool {
+  unicode.trim(text) == text
+    and text.chars.all(c => c is not '\u{ad}' | '\u{200b}' | '\u{2060}' | '\u{feff}')
 }
 
 type ItemName = Text where 1 <= it.size <= 200
