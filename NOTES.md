@@ -1,7 +1,7 @@
 # Notes
 
 ## Open questions
-- Should a profile be able to dissolve into one that's below it? The ticket lets `into` be at another level, but there a child would come to inherit from itself, against rule 3. So it's refused. To get that effect, move the lower profile out first.
+None.
 
 ## Rules that must always hold
 1. No plan ever changes the programs and settings that any model ships with.
@@ -29,7 +29,7 @@
 - A picked profile counts as one child, by its final choices. It keeps those, and its own children, and so does a profile that's moved.
 - A new parent goes under the lowest profile that's above all that's picked, or at the top. It inherits that profile's choices, whether or not they have a majority.
 - A dissolve with `into` hands the direct children to that profile, which stays as it was. Each child keeps its final choices and its own children. The quotas only judge the final result.
-- Dissolving a profile into itself, or into one below it, gets 409, with `would_loop` and the name of the profile to be dissolved, even if it has no children.
+- Dissolving a profile into itself, or into one below it, gets 409, with `would_loop` and the name of the profile to be dissolved, even if it has no children. To keep the lower of two profiles, move it out first.
 - An `into` that's no profile gets 404, even if it's text that couldn't be a name, but a NUL in it gets 400. If `profile` is no profile either, the 404 names `profile`.
 - A lift works on a profile and every profile below it, each after those below it. One with two or more direct children takes each choice that more than half of them end up with, and otherwise ends up as it did. The quotas only judge the final result.
 - Lacking an item is a choice too. If more than half of its children lack a program, a new parent or a lifted profile leaves it out.

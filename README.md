@@ -66,7 +66,7 @@ A list takes `limit` and `after`, which is the last page's `next`, or empty for 
 
 A new profile's or model's name gets 400 if it begins or ends with white space, as Unicode defines that, or has U+00AD, U+200B, U+2060 or U+FEFF anywhere. Whatever already has such a name can still be used in every way. Names are otherwise compared exactly, so the two ways to write `é`, U+00E9 and `e` with U+0301, make different names.
 
-A change that's sent again with the same `Idempotency-Key` header isn't made twice. A refusal has an `error` in words, and one from the catalog also has a `code`, and the `name` that's at fault if there's one.
+A change that's sent again with the same `Idempotency-Key` header within a day isn't made twice. The exception is a request for a token, which gets a new one each time. A refusal has an `error` in words, and one from the catalog also has a `code`, and the `name` that's at fault if there's one.
 
 ### Suggestions
 
