@@ -37,6 +37,11 @@ def check_largest_bodies():
     for path in ("/reorganizations", "/reorganizations/preview"):
         assert call("POST", path, plan, 404)["code"] == "unknown_profile"
 
+    # This is refused before its body is read, and the reply still has to arrive.
+    assert call("POST", "/reorganizations?preview=true", plan, 400)["field"] == "preview"
+    for name, count in (("x", 2000), ("x" * 4000, 1)):
+        assert call("GET", "/models?" + "&".join([name] * count), status=400)["field"] == name
+
 
 def run():
     names = [f"m{model}" for model in range(MODELS)]
