@@ -987,6 +987,7 @@ test "a change whose query asks for a dry run is refused, and isn't carried out"
     plan = `{"action":"dissolve","profile":"p"}`
     expect is_bad_field(admin().post("/reorganizations?preview=true", plan), "preview")
     expect is_bad_field(admin().delete("/models/m?dry"), "dry")
+    expect admin().delete("/models/m?=dry").text_at("code") == "unknown_name"
     expect is_bad_field(
       admin().patch("/models/m?dry_run=1", `{"programs":{"mail":"9"}}`),
       "dry_run",
@@ -1095,7 +1096,8 @@ test "no route ignores a query parameter" (drawn: Text, value: Text?, route_at: 
         if taken.has(name) {
           expect reply.text_at("error").starts_with(name) and not reply.contains("unknown_name")
         } else {
-          expect reply.text_at("field") == name and reply.text_at("code") == "unknown_name"
+          expect reply.text_at("code") == "unknown_name"
+          expect name.is_empty() or reply.text_at("field") == name
         }
       }
     }
