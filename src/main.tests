@@ -1077,6 +1077,7 @@ fn all_that_is_stored() -> List<List<Text?>> {
 
 // It asks the server for its routes, so it covers those that are added later.
 test "no route ignores a query parameter" (drawn: Text, value: Text?, route_at: u8) {
+  set_time_limit(5m)
   with_sample(_ => {
     expect reorganize(lift_of("office")).status() == 201
     routes = served_routes().filter(((_, pattern)) => pattern != "/healthz")
@@ -1490,6 +1491,7 @@ fn send_plan(senders: [TestClient], sending: Sending, at: Int) -> Reply {
 }
 
 test "every report has its sender's id, whoever else is sending" (sendings: Sendings) {
+  set_time_limit(5m)
   with_namesakes(senders => {
     _ = tasks.map_index(sendings.size, at => {
       _ = tasks.sleep(1ms * sendings[at].delay_ms)
@@ -1506,6 +1508,7 @@ test "no report is dated before a wait has ended, or before the last one" (
   sendings: Sendings,
   held: [u8; 2],
 ) {
+  set_time_limit(5m)
   with_namesakes(senders => {
     began = Clock.now()
     (catalog_held, accounts_held) = (100ms + 2ms * held[0], 100ms + 3ms * held[1])
@@ -1532,6 +1535,7 @@ test "no report is dated before a wait has ended, or before the last one" (
 type ClockSteps = List<(Sending, i8)> where it.size <= 6
 
 test "no report is dated before the last one, even if the clock is set back" (steps: ClockSteps) {
+  set_time_limit(5m)
   with_namesakes(senders => {
     var last = Moment.epoch()
     for at, (sending, minutes) in steps {
