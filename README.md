@@ -101,7 +101,7 @@ These are proved too:
 - A catalog that's within its quotas refuses a change for its size only if the result would go past one. One case is only tested: an extract or a dissolve stops early, once what it has moved has more entries than a whole catalog may.
 - Only an engineer or an admin can write to the catalog. Every write goes through `storage.update`, which asks for the lock before it loads, and saves what it worked out from that load.
 - Every request that writes checks its caller's token again before it commits. That the check refuses a replaced token is only tested.
-- No stored token signs in as account 1. That a wrong or an earlier ADMIN_TOKEN is refused is only tested.
+- A caller who's known by a stored token is never account 1. That the only other way to sign in is with the current ADMIN_TOKEN is only tested.
 - A report is made from the plan that was carried out, and its counts before and after. Storing and showing it, and working out its `entries_saved`, are only tested.
 - No choice is lost or altered in turning a request's programs and settings into overrides, or a profile or a model into a reply.
 
