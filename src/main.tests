@@ -15,36 +15,58 @@ import ./plain_catalog { PlainCatalog, Version, members_for }
 
 with scenarios
 
+with Keys, KeyChecks = server_keys()
+
+// ## Starting the server
+
 const admin_token: Str = "the admin's token for tests"
 
 // The test database accepts any client, so its password is empty.
-with Keys, KeyChecks =
+pub fn server_keys() -> FakeKeys {
   FakeKeys.with_keys([("DATABASE_URL", "".bytes), ("ADMIN_TOKEN", admin_token.bytes)])
+}
 
-fn with_server(scene: fn()) { test_db.run(main, database.Migrations.steps, scene) }
+pub fn with_server(scene: fn()) { test_db.run(main, database.Migrations.steps, scene) }
 
-fn with_token(name: Str, token: Str) -> TestClient {
+pub fn with_quotas(limits: Quotas, scene: fn()) {
+  test_db.run(() => {
+    serve(limits)
+    0
+  }, database.Migrations.steps, scene)
+}
+
+// The tables as one build or another left them.
+pub type Tables =
+  | before_rules       // The database didn't yet refuse loops, or count its own rows.
+  | before_sender_ids  // Reports had no `made_by_id`, and account 1 could have a token.
+  | current
+
+// Puts `rows` in those tables, and then starts the server, which runs the remaining migrations.
+pub fn with_rows(tables: Tables, rows: [Sql], scene: fn()) {
+  steps_run = match tables {
+    :before_rules => 8        // The last is keep_totals_in_catalog.
+    :before_sender_ids => 14  // The last is report_has_true_total.
+    :current => database.Migrations.steps.size
+  }
+
+  test_db.run(main, database.Migrations.steps[..steps_run], inserts: rows, scene)
+}
+
+// ## Callers
+
+pub fn with_token(name: Str, token: Str) -> TestClient {
   as_user(name).with_header("authorization", "Bearer {token}")
 }
 
-fn admin() -> TestClient { with_token("admin", admin_token) }
+pub fn admin() -> TestClient { with_token("admin", admin_token) }
 
-fn add_account(name: Str, role: Role) -> TestClient {
+pub fn add_account(name: Str, role: Role) -> TestClient {
   body = json.object().text("name", name).text("role", role.name).finish()
   id = admin().post("/accounts", body).int_at("id")
   with_token(name, admin().post("/accounts/{id}/token", "").text_at("token"))
 }
 
-test "only admins hand out tokens, and a new token ends the last one" {
-  with_server(() => {
-    ann = add_account("ann", :engineer)
-    expect ann.get("/profiles").int_at("items.size") == 0
-    expect anonymous().get("/profiles").status() == 401
-    expect ann.post("/accounts/2/token", "").status() == 403
-    expect admin().post("/accounts/2/token", "").status() == 201
-    expect ann.get("/profiles").status() == 401
-  })
-}
+// ## Catalogs to start with
 
 // base has office, which has the models desk and tower. solo is a model with no parent.
 fn add_sample(engineer: TestClient) {
@@ -60,7 +82,7 @@ fn add_sample(engineer: TestClient) {
 }
 
 // Gives the scene an engineer, and a catalog that holds the sample.
-fn with_sample(scene: fn(TestClient)) {
+pub fn with_sample(scene: fn(TestClient)) {
   with_server(() => {
     ann = add_account("ann", :engineer)
     add_sample(ann)
@@ -68,8 +90,172 @@ fn with_sample(scene: fn(TestClient)) {
   })
 }
 
-fn is_refused(reply: Reply, status: Int, code: Str, name: Str) -> Bool {
+// Adds the node that a line such as "model a under base: mail=5 game=-" describes.
+pub fn add_node(line: Str) {
+  (head, own) = line.cut(':')
+  words = head.words().list()
+  programs =
+    Map.of_pairs(overrides_of(own else "").map((item, value) => (copy item.name, copy value)))
+  body = json.object().text("name", words[1]).put("parent", words.get(3)).put("programs", programs)
+  expect admin().post("/{words[0]}s", body.finish()).status() == 201
+}
+
+// Distinct programs, for a line of `add_node`.
+pub fn programs(count: Size) -> Text { List.filled_by(count, at => "{at}=1").join(" ") }
+
+pub fn with_catalog(lines: [Str], scene: fn()) {
+  with_server(() => {
+    for line in lines { add_node(line) }
+    scene()
+  })
+}
+
+pub const families: List<Str> = [
+  "profile air: mail=4 game=1",
+  "profile pro: mail=4 cad=2",
+  "model solo: mail=3 game=1",
+  "model a1 under air",
+  "model p1 under pro",
+]
+
+pub const mostly_updated: List<Str> = [
+  "profile base: mail=4 game=1",
+  "model a under base: mail=5 game=-",
+  "model b under base: mail=5 game=-",
+  "model c under base: mail=5",
+  "model d under base",
+]
+
+pub const two_levels: List<Str> = [
+  "profile root: game=1 mail=4",
+  "model r under root",
+  "profile x under root",
+  "model x1 under x: game=- mail=5",
+  "model x2 under x: game=- mail=5",
+  "profile y under root",
+  "model y1 under y: game=- mail=5",
+  "model y2 under y: game=- mail=5",
+]
+
+pub const only_child: List<Str> = ["profile p: mail=4", "model m under p: mail=5"]
+
+pub const near_twins: List<Str> = [
+  "profile old: mail=4 game=1",
+  "profile new: mail=5 game=1",
+  "model a under old: mail=5",
+  "model b under old",
+  "model c under new",
+]
+
+// What's stored once `near_twins` has had old dissolved into new.
+pub const merged_twins: List<Text> = [
+  "model a under new",
+  "model b under new: mail=4",
+  "model c under new",
+  "profile new: game=1 mail=5",
+]
+
+// Each model is exactly at the quota on its line, and a lift of p would take d past it.
+pub fn with_nearly_full_profile(scene: fn()) {
+  full = "profile p: {programs(4999)}"
+  with_catalog(
+    [
+      full,
+      "model a under p: mail=4",
+      "model b under p: mail=4",
+      "model c under p: mail=4",
+      "model d under p: cad=2",
+    ],
+    scene,
+  )
+}
+
+// ## Plans
+
+pub fn lift_of(profile: Str) -> Text {
+  json.object().text("action", "lift").text("profile", profile).finish()
+}
+
+pub fn dissolve_of(profile: Str, into: Str) -> Text {
+  json.object().text("action", "dissolve").text("profile", profile).text("into", into).finish()
+}
+
+pub fn reorganize(plan: Str) -> Reply { admin().post("/reorganizations", plan) }
+
+// ## Reading replies
+
+pub fn is_refused(reply: Reply, status: Int, code: Str, name: Str) -> Bool {
   reply.status() == status and reply.text_at("code") == code and reply.text_at("name") == name
+}
+
+pub fn is_bad_field(reply: Reply, field: Str) -> Bool {
+  reply.status() == 400 and reply.text_at("field") == field
+}
+
+pub fn counts_in(report: Reply) -> (Int, Int, Int) {
+  (report.int_at("entries_before"), report.int_at("entries_after"), report.int_at("entries_saved"))
+}
+
+// ## Reading the server's state
+
+// The final choices of each of the sample's models.
+pub fn what_ships(client: TestClient) -> List<Text> {
+  ["desk", "solo", "tower"].map(model => client.get("/models/{model}").json_at("final"))
+}
+
+// The stored catalog as lines for `add_node`, with its nodes and their items in order of name.
+pub fn stored_lines() -> List<Text> {
+  test_db.rows("""
+    select kind || ' ' || name || coalesce(' under ' || parent, '') || coalesce(': ' || (
+      select string_agg(item || '=' || coalesce(value, '-'), ' ' order by item)
+      from entry where entry.node = node.name), '')
+    from node order by name
+    """)
+    .map(row => copy row[0] else panic("no part of it is null"))
+}
+
+pub fn history_size(client: TestClient) -> Int {
+  client.get("/reorganizations").int_at("items.size")
+}
+
+pub fn suggested(query: Str = "") -> Text { admin().get("/suggestions{query}").body }
+
+// What `suggested` returns if it lists just these plans, with these savings.
+pub fn answer_with(plans: [(Text, Int)]) -> Text {
+  items = plans.map(((plan, saved)) => "\{\"plan\":{plan},\"entries_saved\":{saved}}")
+  "\{\"items\":[{items.join(",")}],\"complete\":true}"
+}
+
+// ## Locks and waits
+
+// Holds the rows that `lock` reads, in a transaction of its own.
+pub fn hold(lock: sql.Statement<Int>, time: Duration) {
+  with db.Pool = db.new_pool(), db.Db = test_db.of_scene() {
+    db.transaction_no_retry(tx => {
+      _ = tx.one<Int>(lock)
+      _ = tasks.sleep(time)
+    })
+  }
+}
+
+pub fn status_after(delay: Duration, call: Call) -> Int {
+  _ = tasks.sleep(delay)
+  call.send().status()
+}
+
+pub fn wait_until_idle_transactions_end() { wait(idle_transaction_timeout) }
+
+// ## Scenes
+
+test "only admins hand out tokens, and a new token ends the last one" {
+  with_server(() => {
+    ann = add_account("ann", :engineer)
+    expect ann.get("/profiles").int_at("items.size") == 0
+    expect anonymous().get("/profiles").status() == 401
+    expect ann.post("/accounts/2/token", "").status() == 403
+    expect admin().post("/accounts/2/token", "").status() == 201
+    expect ann.get("/profiles").status() == 401
+  })
 }
 
 test "a model shows its overrides and what it ships with, after a restart too" {
@@ -169,7 +355,7 @@ test "what already has a stray space in its name can be used in every way" {
     `insert into node select 'eu' || stray, 'profile' from unnest(array[' ', U&'\200B']) stray`,
     "insert into node select replace(name, 'eu', 'air'), 'model', name from node",
   ]
-  test_db.run(main, database.Migrations.steps[..earlier_steps], inserts: old_rows, () => {
+  with_rows(:before_sender_ids, old_rows, () => {
     (eu, air) = ("eu{stray}", "air{stray}")
     for (path, name) in [("/profiles", eu), ("/models", air)] {
       address = "{path}/{name.percent_encode()}"
@@ -298,14 +484,6 @@ test "a model can be deleted, and its name used again" {
   })
 }
 
-fn what_ships(client: TestClient) -> List<Text> {
-  ["desk", "solo", "tower"].map(model => client.get("/models/{model}").json_at("final"))
-}
-
-fn counts_in(report: Reply) -> (Int, Int, Int) {
-  (report.int_at("entries_before"), report.int_at("entries_after"), report.int_at("entries_saved"))
-}
-
 test "approvers are told what each move saved or cost, newest first" {
   with_sample(ann => {
     (shipped, bo) = (what_ships(ann), add_account("bo", :approver))
@@ -330,7 +508,7 @@ test "a move that would make a loop is refused, and isn't in the history" {
   with_sample(ann => {
     reply = ann.post("/reorganizations", `{"action":"move","name":"base","parent":"office"}`)
     expect is_refused(reply, 409, "would_loop", "base")
-    expect ann.get("/reorganizations").int_at("items.size") == 0
+    expect history_size(ann) == 0
   })
 }
 
@@ -369,7 +547,7 @@ test "an approver can preview a reorganization, which changes nothing" {
   with_sample(ann => {
     (bo, plan) = (add_account("bo", :approver), `{"action":"dissolve","profile":"base"}`)
     expect counts_in(bo.post("/reorganizations/preview", plan)) == (9, 7, 2)
-    expect bo.get("/reorganizations").int_at("items.size") == 0
+    expect history_size(bo) == 0
     expect counts_in(ann.post("/reorganizations", plan)) == (9, 7, 2)
     expect is_refused(bo.post("/reorganizations/preview", plan), 404, "unknown_profile", "base")
   })
@@ -380,7 +558,7 @@ test "a database from before its rules were added keeps its catalog, and is coun
     "insert into node values ('base', 'profile', null), ('desk', 'model', 'base')",
     "insert into entry values ('base', 'program', 'mail', '1')",
   ]
-  test_db.run(main, database.Migrations.steps[..8], inserts: old_rows, () => {
+  with_rows(:before_rules, old_rows, () => {
     report = admin().post("/reorganizations", `{"action":"dissolve","profile":"base"}`)
     expect counts_in(report) == (1, 1, 0)
     expect admin().get("/models/desk").json_at("final.programs") == `{"mail":"1"}`
@@ -392,7 +570,7 @@ test "a profile whose name is no longer allowed can be dissolved, and is shown i
     "insert into node values ('v1;.', 'profile', null)",
     `insert into reorganization (made_by, plan, entries_before, entries_after) values ('ann', '{"action":"extract","profile":"v1;.","models":["desk"]}', 0, 0)`,
   ]
-  test_db.run(main, database.Migrations.steps, inserts: old_rows, () => {
+  with_rows(:current, old_rows, () => {
     expect admin().post("/reorganizations", `{"action":"dissolve","profile":"v1;."}`).status()
       == 201
     expect admin().get("/reorganizations").json_at("items.1.plan")
@@ -401,44 +579,6 @@ test "a profile whose name is no longer allowed can be dissolved, and is shown i
 }
 
 // ## Picking profiles
-
-// Adds the node that a line such as "model a under base: mail=5 game=-" describes.
-fn add_node(line: Str) {
-  (head, own) = line.cut(':')
-  words = head.words().list()
-  programs =
-    Map.of_pairs(overrides_of(own else "").map((item, value) => (copy item.name, copy value)))
-  body = json.object().text("name", words[1]).put("parent", words.get(3)).put("programs", programs)
-  expect admin().post("/{words[0]}s", body.finish()).status() == 201
-}
-
-fn with_catalog(lines: [Str], scene: fn()) {
-  with_server(() => {
-    for line in lines { add_node(line) }
-    scene()
-  })
-}
-
-// The stored catalog as such lines, with its nodes and their items in order of name.
-fn stored_lines() -> List<Text> {
-  test_db.rows("""
-    select kind || ' ' || name || coalesce(' under ' || parent, '') || coalesce(': ' || (
-      select string_agg(item || '=' || coalesce(value, '-'), ' ' order by item)
-      from entry where entry.node = node.name), '')
-    from node order by name
-    """)
-    .map(row => copy row[0] else panic("no part of it is null"))
-}
-
-fn reorganize(plan: Str) -> Reply { admin().post("/reorganizations", plan) }
-
-const families: List<Str> = [
-  "profile air: mail=4 game=1",
-  "profile pro: mail=4 cad=2",
-  "model solo: mail=3 game=1",
-  "model a1 under air",
-  "model p1 under pro",
-]
 
 test "a picked profile counts as one child, and keeps its own children" {
   with_catalog(families, () => {
@@ -479,12 +619,9 @@ test "a wrong pick is refused, and changes nothing" {
     }
 
     expect stored_lines() == before
-    expect admin().get("/reorganizations").int_at("items.size") == 0
+    expect history_size(admin()) == 0
   })
 }
-
-// Distinct programs, for a line of `add_node`.
-fn programs(count: Size) -> Text { List.filled_by(count, at => "{at}=1").join(" ") }
 
 test "a profile can't be picked if a model below it would then be over its quota" {
   full = "model full under air: {programs(5000)}"
@@ -495,10 +632,6 @@ test "a profile can't be picked if a model below it would then be over its quota
 }
 
 // ## Lifting
-
-fn lift_of(profile: Str) -> Text {
-  json.object().text("action", "lift").text("profile", profile).finish()
-}
 
 test "only a profile can be lifted, and an approver can only preview that" {
   with_catalog(families, () => {
@@ -512,14 +645,6 @@ test "only a profile can be lifted, and an approver can only preview that" {
     expect stored_lines() == before
   })
 }
-
-const mostly_updated: List<Str> = [
-  "profile base: mail=4 game=1",
-  "model a under base: mail=5 game=-",
-  "model b under base: mail=5 game=-",
-  "model c under base: mail=5",
-  "model d under base",
-]
 
 test "a lift takes what more than half of the children share, and the same lift again saves nothing" {
   with_catalog(mostly_updated, () => {
@@ -547,20 +672,9 @@ test "a lift that's sent again with its key gets its first report" {
       expect counts_in(once.post("/reorganizations", lift_of("base"))) == (7, 5, 2)
     }
 
-    expect admin().get("/reorganizations").int_at("items.size") == 1
+    expect history_size(admin()) == 1
   })
 }
-
-const two_levels: List<Str> = [
-  "profile root: game=1 mail=4",
-  "model r under root",
-  "profile x under root",
-  "model x1 under x: game=- mail=5",
-  "model x2 under x: game=- mail=5",
-  "profile y under root",
-  "model y1 under y: game=- mail=5",
-  "model y2 under y: game=- mail=5",
-]
 
 test "a child profile votes as it stands after its own lift" {
   with_catalog(two_levels, () => {
@@ -586,27 +700,11 @@ test "a lift changes nothing outside its branch" {
   })
 }
 
-const only_child: List<Str> = ["profile p: mail=4", "model m under p: mail=5"]
-
 test "nothing is lifted from an only child" {
   with_catalog(only_child, () => {
     expect counts_in(reorganize(lift_of("p"))) == (2, 2, 0)
     expect stored_lines() == ["model m under p: mail=5", "profile p: mail=4"]
   })
-}
-
-fn with_nearly_full_profile(scene: fn()) {
-  full = "profile p: {programs(4999)}"
-  with_catalog(
-    [
-      full,
-      "model a under p: mail=4",
-      "model b under p: mail=4",
-      "model c under p: mail=4",
-      "model d under p: cad=2",
-    ],
-    scene,
-  )
 }
 
 test "a lift is refused if a model would then be over its quota" {
@@ -651,25 +749,6 @@ test "lifts and an edit at once lose nothing, and readers never see a lift half 
 }
 
 // ## Dissolving into another profile
-
-fn dissolve_of(profile: Str, into: Str) -> Text {
-  json.object().text("action", "dissolve").text("profile", profile).text("into", into).finish()
-}
-
-const near_twins: List<Str> = [
-  "profile old: mail=4 game=1",
-  "profile new: mail=5 game=1",
-  "model a under old: mail=5",
-  "model b under old",
-  "model c under new",
-]
-
-const merged_twins: List<Text> = [
-  "model a under new",
-  "model b under new: mail=4",
-  "model c under new",
-  "profile new: game=1 mail=5",
-]
 
 test "a dissolve hands the children to another profile, with one report" {
   with_catalog(near_twins, () => {
@@ -726,7 +805,7 @@ test "`into` has to name a profile, and an approver can only preview such a diss
     expect counts_in(bo.post("/reorganizations/preview", dissolve_of("old", "new"))) == (5, 3, 2)
     expect bo.post("/reorganizations", dissolve_of("old", "new")).status() == 403
     expect stored_lines() == before
-    expect admin().get("/reorganizations").int_at("items.size") == 0
+    expect history_size(admin()) == 0
   })
 }
 
@@ -802,7 +881,7 @@ test "a profile can't be dissolved into itself, or into one below it" {
     }
 
     expect stored_lines() == before
-    expect admin().get("/reorganizations").int_at("items.size") == 0
+    expect history_size(admin()) == 0
   })
 }
 
@@ -826,7 +905,7 @@ test "a dissolve that's sent again with its key gets its first report" {
     first = once.post("/reorganizations", dissolve_of("old", "new"))
     expect first.status() == 201
     expect once.post("/reorganizations", dissolve_of("old", "new")).body == first.body
-    expect admin().get("/reorganizations").int_at("items.size") == 1
+    expect history_size(admin()) == 1
   })
 }
 
@@ -848,7 +927,7 @@ test "of two profiles that are dissolved into each other at once, one is left" {
       "profile old: game=1 mail=4",
     ]
     expect stored_lines() == if replies[0] == 201 { merged_twins } else { merged_into_old }
-    expect admin().get("/reorganizations").int_at("items.size") == 1
+    expect history_size(admin()) == 1
   })
 }
 
@@ -860,13 +939,6 @@ test "a dissolve is refused if a model further down would then be over its quota
 }
 
 // ## Suggestions
-
-fn suggested(query: Str = "") -> Text { admin().get("/suggestions{query}").body }
-
-fn answer_with(plans: [(Text, Int)]) -> Text {
-  items = plans.map(((plan, saved)) => "\{\"plan\":{plan},\"entries_saved\":{saved}}")
-  "\{\"items\":[{items.join(",")}],\"complete\":true}"
-}
 
 fn extract_of(models: [Text], profiles: [Text] = []) -> Text {
   json.object().text("action", "extract").put("models", models).put("profiles", profiles).finish()
@@ -978,10 +1050,6 @@ test "suggestions that are asked for during a lift are of the catalog before it,
 
 // ## Query parameters
 
-fn is_bad_field(reply: Reply, field: Str) -> Bool {
-  reply.status() == 400 and reply.text_at("field") == field
-}
-
 test "a change whose query asks for a dry run is refused, and isn't carried out" {
   with_catalog(["profile p: mail=1", "model m under p"], () => {
     plan = `{"action":"dissolve","profile":"p"}`
@@ -994,7 +1062,7 @@ test "a change whose query asks for a dry run is refused, and isn't carried out"
     )
     expect is_bad_field(admin().post("/models?parent=p", `{"name":"n"}`), "parent")
     expect stored_lines() == ["model m under p", "profile p: mail=1"]
-    expect admin().get("/reorganizations").int_at("items.size") == 0
+    expect history_size(admin()) == 0
 
     report = reorganize(plan)
     expect report.status() == 201 and report.int_at("entries_saved") == 0
@@ -1268,35 +1336,28 @@ const first_parents: List<Text?> = [
 ]
 
 fn compare_with_plain(start_with: [Changes; 11], actions: Actions, limits: Quotas) {
-  test_db.run(
-    () => {
-      serve(limits)
-      0
-    },
-    database.Migrations.steps,
-    () => {
-      var expected = Expected { plain: PlainCatalog {}, limits }
-      for at, changes in start_with {
-        expect expected.add("n{at}", at >= 4, first_parents[at], changes)
+  with_quotas(limits, () => {
+    var expected = Expected { plain: PlainCatalog {}, limits }
+    for at, changes in start_with {
+      expect expected.add("n{at}", at >= 4, first_parents[at], changes)
+    }
+
+    for at, action in actions {
+      var next = copy expected
+      if next.act(action, "new{at}") { expected = next }
+
+      plain = expected.plain
+      for name in plain.nodes.keys() {
+        expect admin().get(plain.path(name)).body == plain.view(name)
       }
 
-      for at, action in actions {
-        var next = copy expected
-        if next.act(action, "new{at}") { expected = next }
-
-        plain = expected.plain
-        for name in plain.nodes.keys() {
-          expect admin().get(plain.path(name)).body == plain.view(name)
-        }
-
-        expect suggested("?limit=100") == answer_with(expected.suggestions())
-        expect test_db.rows("select count(*) from entry") == [["{plain.entries()}"]]
-        expect test_db.rows("select count(*) from node") == [["{plain.nodes.size}"]]
-        expect test_db.rows("select nodes, entries from catalog")
-          == [["{plain.nodes.size}", "{plain.entries()}"]]
-      }
-    },
-  )
+      expect suggested("?limit=100") == answer_with(expected.suggestions())
+      expect test_db.rows("select count(*) from entry") == [["{plain.entries()}"]]
+      expect test_db.rows("select count(*) from node") == [["{plain.nodes.size}"]]
+      expect test_db.rows("select nodes, entries from catalog")
+        == [["{plain.nodes.size}", "{plain.entries()}"]]
+    }
+  })
 }
 
 test "the server agrees with a plain catalog" (start_with: [Changes; 11], actions: Actions) {
@@ -1351,7 +1412,7 @@ test "the pages of accounts have each of them, by rising id" {
   many: List<Sql> = [
     "insert into account (name, role) select -n, 'approver' from generate_series(2, 501) n",
   ]
-  test_db.run(main, database.Migrations.steps, inserts: many, () => {
+  with_rows(:current, many, () => {
     first = admin().get("/accounts")
     expect json.parse(first.body).at("items").items().map(item => item.at("id").int())
       == List.filled_by(500, at => at + 1)
@@ -1381,15 +1442,12 @@ test "account 1 has no token but ADMIN_TOKEN, and another admin's lasts until it
   })
 }
 
-// The tables as they were while account 1 could have a token, and reports had no `made_by_id`.
-const earlier_steps = 14
-
 test "a token that an earlier build handed out for account 1 no longer works, and others do" {
   old_rows: List<Sql> = [
     "update account set token_hash = sha256('an old token for account 1')",
     "insert into account (name, role, token_hash) values ('sam', 'engineer', sha256('an old token for sam'))",
   ]
-  test_db.run(main, database.Migrations.steps[..earlier_steps], inserts: old_rows, () => {
+  with_rows(:before_sender_ids, old_rows, () => {
     expect with_token("sam", "an old token for sam").post("/models", `{"name":"m"}`).status() == 201
 
     eve = with_token("eve", "an old token for account 1")
@@ -1416,7 +1474,7 @@ test "an earlier build's report reads as it did, with no id for its sender" {
   old_rows: List<Sql> = [
     `insert into reorganization (made_at, made_by, plan, entries_before, entries_after) values ('2027-01-02 03:04:05.678901Z', 'admin', '{"action":"lift","profile":"p"}', 0, 0)`,
   ]
-  test_db.run(main, database.Migrations.steps[..earlier_steps], inserts: old_rows, () => {
+  with_rows(:before_sender_ids, old_rows, () => {
     report = `{"id":1,"made_at":"2027-01-02T03:04:05.678901Z","made_by":"admin",`
       + `"plan":{"action":"lift","profile":"p"},"entries_before":0,"entries_after":0,"entries_saved":0}`
     expect admin().get("/reorganizations/1").body == report
@@ -1625,16 +1683,6 @@ fn add_team(name: Str) -> Customer {
   }
 }
 
-// Holds the rows that `lock` reads, in a transaction of its own.
-fn hold(lock: sql.Statement<Int>, time: Duration) {
-  with db.Pool = db.new_pool(), db.Db = test_db.of_scene() {
-    db.transaction_no_retry(tx => {
-      _ = tx.one<Int>(lock)
-      _ = tasks.sleep(time)
-    })
-  }
-}
-
 // Sends `first` and then `second`, while another transaction holds the rows that `lock` reads.
 fn statuses_behind(lock: sql.Statement<Int>, first: Call, second: Call) -> (Int, Int) {
   (_, one, other) = tasks.all(
@@ -1643,11 +1691,6 @@ fn statuses_behind(lock: sql.Statement<Int>, first: Call, second: Call) -> (Int,
     () => status_after(1s, second),
   )
   (one, other)
-}
-
-fn status_after(delay: Duration, call: Call) -> Int {
-  _ = tasks.sleep(delay)
-  call.send().status()
 }
 
 test "a change that's waiting for its turn is refused if its token is replaced meanwhile" {
@@ -1714,7 +1757,7 @@ test "a reorganization is saved whole or not at all, and a retry doesn't repeat 
 
     // If its connection went silent, the first try holds the key until the database ends that idle
     // transaction. Until then a retry is told to come back later.
-    wait(idle_transaction_timeout)
+    wait_until_idle_transactions_end()
     saved = test_db.rows("""
       select (select count(*) from node), (select count(*) from entry), entries,
         (select count(*) from reorganization)
@@ -1723,7 +1766,7 @@ test "a reorganization is saved whole or not at all, and a retry doesn't repeat 
     expect saved == [["5", "9", "9", "0"]] or saved == [["4", "7", "7", "1"]]
     expect counts_in(once.post("/reorganizations", plan)) == (9, 7, 2)
     expect what_ships(ann) == shipped
-    expect ann.get("/reorganizations").int_at("items.size") == 1
+    expect history_size(ann) == 1
   })
 }
 
