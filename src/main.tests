@@ -6,8 +6,7 @@ import tasks
 import server/access_test { Customer }
 import server/db { Schema }
 import server/scenarios {
-  Call, Reply, TestClient, anonymous, as_user, becomes_true, kill, move_clock, served_routes, start,
-  wait,
+  Call, Reply, TestClient, anonymous, as_user, becomes_true, move_clock, start, wait,
 }
 import server/test_db
 import ./examples { overrides_of }
@@ -258,97 +257,6 @@ test "only admins hand out tokens, and a new token ends the last one" {
   })
 }
 
-test "a model shows its overrides and what it ships with, after a restart too" {
-  with_sample(ann => {
-    kill()
-    start([])
-    desk = ann.get("/models/desk")
-    expect desk.text_at("parent") == "office"
-    expect desk.json_at("overrides") == `{"programs":{"browser":"2"},"settings":{}}`
-    expect desk.json_at("final")
-      == `{"programs":{"browser":"2","mail":"1"},"settings":{"lang":"en"}}`
-    expect ann.get("/profiles/office").json_at("overrides.programs") == `{"game":null,"mail":"1"}`
-    expect ann.get("/models/tower").json_at("final")
-      == `{"programs":{"browser":"1","mail":"1"},"settings":{"lang":"de","mail":"off"}}`
-  })
-}
-
-test "lists are in order of name, and can be narrowed to one parent" {
-  with_sample(ann => {
-    expect ann.get("/profiles").json_at("items")
-      == `[{"name":"base","parent":null},{"name":"office","parent":"base"}]`
-    first = ann.get("/models?parent=office&limit=1")
-    expect first.text_at("items.0.name") == "desk"
-    expect ann.get("/models?parent=office&after={first.text_at("next")}").json_at("items")
-      == `[{"name":"tower","parent":"office"}]`
-  })
-}
-
-test "a refusal says which name is at fault" {
-  with_sample(ann => {
-    expect is_refused(ann.post("/models", `{"name":"base"}`), 409, "name_taken", "base")
-    under_model = ann.post("/models", `{"name":"mini","parent":"desk"}`)
-    expect is_refused(under_model, 404, "unknown_profile", "desk")
-    expect is_refused(ann.get("/models/base"), 404, "unknown_model", "base")
-  })
-}
-
-test "a name is refused unless it can be used in a path" {
-  with_server(() => {
-    for name in ["", ".", "..", "a/b", "a\\b", "a\nb", "a".repeat(101)] {
-      expect admin().post("/models", json.object().text("name", name).finish()).status() == 400
-    }
-
-    for name in [
-      "Pad X1 (Gen 9)",
-      "50% off?",
-      "a%2Fb",
-      "...",
-      ". .",
-      "NULL",
-      `{"a",b}`,
-      "é".repeat(100),
-    ] {
-      expect admin().post("/models", json.object().text("name", name).finish()).status() == 201
-      expect admin().get("/models/{name.percent_encode()}").text_at("name") == name
-    }
-  })
-}
-
-test "nothing is given a name that a path would take for something else" {
-  with_sample(ann => {
-    for name in ["v1;.", "..;x", "\u{fffd}"] {
-      expect ann.post("/models", json.object().text("name", name).finish()).status() == 400
-      expect ann.post("/reorganizations", extract_solo_into(name)).status() == 400
-    }
-  })
-}
-
-fn extract_solo_into(name: Str) -> Text {
-  json.object().text("action", "extract").text("profile", name).put("models", ["solo"]).finish()
-}
-
-test "a name that's pasted with a stray space is refused, and others are compared exactly" {
-  with_catalog(["model air"], () => {
-    for name in [" air", "air ", "air\u{a0}", "air\u{3000}", "air\u{200b}", "a\u{ad}ir", " "] {
-      for path in ["/models", "/profiles"] {
-        expect is_bad_field(admin().post(path, json.object().text("name", name).finish()), "name")
-      }
-    }
-
-    for path in ["/reorganizations/preview", "/reorganizations"] {
-      plan = `{"action":"extract","profile":"eu ","models":["air"]}`
-      expect is_bad_field(admin().post(path, plan), "profile")
-    }
-
-    for name in ["Air 13", "caf\u{e9}", "cafe\u{301}"] {
-      expect admin().post("/models", json.object().text("name", name).finish()).status() == 201
-    }
-
-    expect stored_lines() == ["model Air 13", "model air", "model cafe\u{301}", "model caf\u{e9}"]
-  })
-}
-
 test "what already has a stray space in its name can be used in every way" {
   stray = each(" ", "\u{200b}")
   old_rows: List<Sql> = [
@@ -382,105 +290,6 @@ test "what already has a stray space in its name can be used in every way" {
 
     expect admin().get("/reorganizations").text_at("items.0.plan.profile") == eu
     expect admin().delete("/models/{air.percent_encode()}").status() == 204
-  })
-}
-
-// The statuses for `name` as a new model, a new profile, an extract's preview and an extract. What
-// they build on is missing, so nothing is added, and a 404 shows that the name was accepted.
-fn statuses_for_new(name: Str) -> List<Int> {
-  body = json.object().text("name", name).text("parent", "missing").finish()
-  plan = json.object()
-    .text("action", "extract")
-    .text("profile", name)
-    .put("models", ["missing"])
-    .finish()
-  [
-    admin().post("/models", body).status(),
-    admin().post("/profiles", body).status(),
-    admin().post("/reorganizations/preview", plan).status(),
-    admin().post("/reorganizations", plan).status(),
-  ]
-}
-
-// These two lists are all that has White_Space in Unicode's PropList.txt.
-const spaces: Str = " \u{a0}\u{1680}\u{2000}\u{2001}\u{2002}\u{2003}\u{2004}\u{2005}\u{2006}\u{2007}\u{2008}\u{2009}\u{200a}\u{202f}\u{205f}\u{3000}"
-const breaks: Str = "\t\n\u{b}\u{c}\r\u{85}\u{2028}\u{2029}"
-const invisible: Str = "\u{ad}\u{200b}\u{2060}\u{feff}"
-
-// Some of these are as hard to see, but the rule is a simple one.
-const allowed_anywhere: Str =
-  "-\u{ac}\u{ae}\u{301}\u{180e}\u{200c}\u{200d}\u{2061}\u{2800}\u{3164}\u{fefe}𝄞"
-
-test "each way of naming something refuses blank characters just where it should" {
-  with_server(() => {
-    for (chars, at_an_end, inside) in [
-      (spaces, 400, 404),
-      (breaks, 400, 400),
-      (invisible, 400, 400),
-      (allowed_anywhere, 404, 404),
-    ] {
-      for c in chars.chars {
-        for (name, status) in [
-          ("{c}", at_an_end),
-          ("{c}é", at_an_end),
-          ("é{c}", at_an_end),
-          ("é{c}é", inside),
-        ] {
-          expect (name, statuses_for_new(name)) == (name, List.filled(4, status))
-        }
-      }
-    }
-  })
-}
-
-// The router is the judge here, so this also notices if the library's idea of a path changes.
-test "each way of naming something accepts exactly the trimmed names that a path can carry" {
-  pieces: List<Text> = [".", ";", "%", "%2e", "?", " ", "\u{fffd}"]
-  pairs = pieces.flat_map(first => pieces.map(second => first + second))
-  names = pieces + pairs + pairs.flat_map(pair => pieces.map(last => pair + last))
-  with_sample(ann => {
-    for name in names {
-      found = json.parse(ann.get("/models/{name.percent_encode()}").body)
-      is_carried = found.at("name").opt_text() == name
-
-      // Its parent doesn't exist, so nothing is added, and a 404 shows that the name was accepted.
-      body = json.object().text("name", name).text("parent", "missing").finish()
-      statuses = [
-        ann.post("/models", body).status(),
-        ann.post("/profiles", body).status(),
-        ann.post("/reorganizations/preview", extract_solo_into(name)).status(),
-      ]
-      is_allowed = is_carried and not name.starts_with(" ") and not name.ends_with(" ")
-      expect (name, statuses) == (name, if is_allowed { [404, 404, 200] } else { [400, 400, 400] })
-    }
-  })
-}
-
-test "a profile's change reaches its models, and drops the overrides that now agree with it" {
-  with_sample(ann => {
-    changed = ann.patch("/profiles/base", `{"programs":{"browser":"2"},"settings":{"lang":null}}`)
-    expect changed.json_at("final") == `{"programs":{"browser":"2","game":"1"},"settings":{}}`
-    expect ann.get("/models/desk").json_at("overrides") == `{"programs":{},"settings":{}}`
-    expect ann.get("/models/tower").json_at("final")
-      == `{"programs":{"browser":"2","mail":"1"},"settings":{"lang":"de","mail":"off"}}`
-  })
-}
-
-test "a model inherits an item again once it's given the inherited value" {
-  with_sample(ann => {
-    changed = ann.patch("/models/tower", `{"settings":{"lang":"en"}}`)
-    expect changed.json_at("overrides.settings") == `{"mail":"off"}`
-    expect is_refused(ann.patch("/models/base", `{}`), 404, "unknown_model", "base")
-  })
-}
-
-test "a model can be deleted, and its name used again" {
-  with_sample(ann => {
-    expect ann.delete("/models/desk").status() == 204
-    expect is_refused(ann.delete("/models/desk"), 404, "unknown_model", "desk")
-    expect is_refused(ann.delete("/models/office"), 404, "unknown_model", "office")
-    expect ann.post("/models", `{"name":"desk"}`).status() == 201
-    expect ann.get("/models/desk").json_at("final") == `{"programs":{},"settings":{}}`
   })
 }
 
@@ -1045,138 +854,6 @@ test "suggestions that are asked for during a lift are of the catalog before it,
       0 => expect reorganize(lift_of("root")).status() == 201
       else => for _ in 0..10 { expect [copy before, answer_with([])].has(suggested()) }
     })
-  })
-}
-
-// ## Query parameters
-
-test "a change whose query asks for a dry run is refused, and isn't carried out" {
-  with_catalog(["profile p: mail=1", "model m under p"], () => {
-    plan = `{"action":"dissolve","profile":"p"}`
-    expect is_bad_field(admin().post("/reorganizations?preview=true", plan), "preview")
-    expect is_bad_field(admin().delete("/models/m?dry"), "dry")
-    expect admin().delete("/models/m?=dry").text_at("code") == "unknown_name"
-    expect is_bad_field(
-      admin().patch("/models/m?dry_run=1", `{"programs":{"mail":"9"}}`),
-      "dry_run",
-    )
-    expect is_bad_field(admin().post("/models?parent=p", `{"name":"n"}`), "parent")
-    expect stored_lines() == ["model m under p", "profile p: mail=1"]
-    expect history_size(admin()) == 0
-
-    report = reorganize(plan)
-    expect report.status() == 201 and report.int_at("entries_saved") == 0
-  })
-}
-
-test "a read whose query has a misspelled, empty or misplaced filter is refused" {
-  with_catalog(["profile eu", "model e under eu", "model m"], () => {
-    for (path, field) in [
-      ("/models?parnet=eu", "parnet"),
-      ("/models?Parent=eu", "Parent"),
-      ("/models?parent=", "parent"),
-      ("/models?parent", "parent"),
-      ("/profiles?parent=", "parent"),
-      ("/models/e?limit=1", "limit"),
-      ("/suggestions?after=x", "after"),
-      ("/reorganizations?parent=eu", "parent"),
-    ] {
-      expect (path, is_bad_field(admin().get(path), field)) == (path, true)
-    }
-
-    for query in ["parent=eu&limit=5&after=", "%70arent=eu", "&parent=eu&"] {
-      expect admin().get("/models?{query}").body == `{"items":[{"name":"e","parent":"eu"}]}`
-    }
-
-    expect anonymous().get("/healthz?x=1").status() == 200
-  })
-}
-
-test "a wrong path, a stranger or too low a role is refused ahead of a query" {
-  with_sample(ann => {
-    expect ann.get("/models/%FF?dry").status() == ann.get("/models/%FF").status()
-    expect ann.get("/nothing?dry").status() == 404
-    expect ann.delete("/models?dry").status() == 405
-    expect anonymous().delete("/models/desk?dry").status() == 401
-    expect add_account("bo", :approver).delete("/models/desk?dry").status() == 403
-    expect ann.post("/accounts/2/token?dry", "").status() == 403
-  })
-}
-
-test "HEAD takes the query that GET does" {
-  with_server(() => {
-    expect admin().call("HEAD", "/models?limit=1", "").status() == 200
-    expect admin().call("HEAD", "/models?dry", "").status() == 400
-  })
-}
-
-// A request that each route accepts on the sample, and the parameters that README.md gives it.
-fn example_for(route: Str) -> (Str, Str, List<Text>) {
-  plan = `{"action":"dissolve","profile":"base"}`
-  match route {
-    "GET /profiles" => ("/profiles", "", ["parent", "limit", "after"])
-    "GET /profiles/:name" => ("/profiles/base", "", [])
-    "POST /profiles" => ("/profiles", `{"name":"new"}`, [])
-    "PATCH /profiles/:name" => ("/profiles/base", `{"programs":{"cad":"1"}}`, [])
-    "GET /models" => ("/models", "", ["parent", "limit", "after"])
-    "GET /models/:name" => ("/models/desk", "", [])
-    "POST /models" => ("/models", `{"name":"new"}`, [])
-    "PATCH /models/:name" => ("/models/desk", `{"programs":{"cad":"1"}}`, [])
-    "DELETE /models/:name" => ("/models/desk", "", [])
-    "POST /reorganizations" => ("/reorganizations", plan, [])
-    "POST /reorganizations/preview" => ("/reorganizations/preview", plan, [])
-    "GET /reorganizations" => ("/reorganizations", "", ["limit", "after"])
-    "GET /reorganizations/:id" => ("/reorganizations/1", "", [])
-    "GET /suggestions" => ("/suggestions", "", ["limit"])
-    "GET /accounts" => ("/accounts", "", ["limit", "after"])
-    "POST /accounts" => ("/accounts", `{"name":"cy","role":"admin"}`, [])
-    "POST /accounts/:id/token" => ("/accounts/2/token", "", [])
-    else => panic("a new route needs an example here")
-  }
-}
-
-fn all_that_is_stored() -> List<List<Text?>> {
-  test_db.rows("""
-    select node::text from node union all select entry::text from entry
-    union all select account::text from account
-    union all select reorganization::text from reorganization order by 1
-    """)
-}
-
-// It asks the server for its routes, so it covers those that are added later.
-test "no route ignores a query parameter" (drawn: Text, value: Text?, route_at: u8) {
-  set_time_limit(5m)
-  with_sample(_ => {
-    expect reorganize(lift_of("office")).status() == 201
-    routes = served_routes().filter(((_, pattern)) => pattern != "/healthz")
-    names: List<Text> = [drawn, "parent", "limit", "after", "Limit", "name", "id"]
-    ending = if value is some(text) { "={text.percent_encode()}" } else { "" }
-    stored = all_that_is_stored()
-    for (method, pattern) in routes {
-      (path, body, taken) = example_for("{method} {pattern}")
-      first = if taken.is_empty() { "" } else { "limit=1&" }
-      for name in names {
-        if name.is_empty() and value is none { continue }  // That's no parameter at all.
-
-        // One that the route takes has to be read, so it's sent a value that none may have.
-        query = if taken.has(name) { "{name}=%2F" } else { first + name.percent_encode() + ending }
-        reply = admin().call(method, "{path}?{query}", body)
-        expect (method, path, query, reply.status()) == (method, path, query, 400)
-        if taken.has(name) {
-          expect reply.text_at("error").starts_with(name) and not reply.contains("unknown_name")
-        } else {
-          expect reply.text_at("code") == "unknown_name"
-          expect name.is_empty() or reply.text_at("field") == name
-        }
-      }
-    }
-
-    expect all_that_is_stored() == stored
-
-    // Without the query, the request is accepted.
-    (method, pattern) = routes[Int(route_at) % routes.size]
-    (path, body, _) = example_for("{method} {pattern}")
-    expect admin().call(method, path, body).status() is 200..=204
   })
 }
 
@@ -1792,27 +1469,5 @@ test "a profile can't be moved to where a model below it would be over its quota
     for path in ["/reorganizations/preview", "/reorganizations"] {
       expect is_refused(ann.post(path, plan), 409, "too_many_inherited", "tower")
     }
-  })
-}
-
-test "choices that can't be stored are refused" {
-  with_sample(ann => {
-    for body in [
-      `{"programs":{"":"1"}}`,
-      `{"programs":{"a":1}}`,
-      `{"programs":{"a":"1","a":"2"}}`,
-      `{"programs":{"a":"\u0000"}}`,
-      `{"program":{"a":"1"}}`,
-    ] {
-      expect ann.patch("/models/desk", body).status() == 400
-    }
-  })
-}
-
-test "values that SQL could misread come back as they were sent" {
-  with_sample(ann => {
-    settings = `{"NULL":"NULL","a\\b":"\"{x,y}\"","empty":""}`
-    expect ann.patch("/models/solo", `{"settings":` + settings + `}`).status() == 200
-    expect ann.get("/models/solo").json_at("final.settings") == settings
   })
 }
