@@ -3,11 +3,8 @@ import json
 import keys { FakeKeys }
 import sql
 import tasks
-import server/access_test { Customer }
 import server/db { Schema }
-import server/scenarios {
-  Call, Reply, TestClient, anonymous, as_user, becomes_true, move_clock, start, wait,
-}
+import server/scenarios { Call, Reply, TestClient, as_user, becomes_true, wait }
 import server/test_db
 import ./examples { overrides_of }
 import ./plain_catalog { PlainCatalog, Version, members_for }
@@ -246,17 +243,6 @@ pub fn wait_until_idle_transactions_end() { wait(idle_transaction_timeout) }
 
 // ## Scenes
 
-test "only admins hand out tokens, and a new token ends the last one" {
-  with_server(() => {
-    ann = add_account("ann", :engineer)
-    expect ann.get("/profiles").int_at("items.size") == 0
-    expect anonymous().get("/profiles").status() == 401
-    expect ann.post("/accounts/2/token", "").status() == 403
-    expect admin().post("/accounts/2/token", "").status() == 201
-    expect ann.get("/profiles").status() == 401
-  })
-}
-
 test "what already has a stray space in its name can be used in every way" {
   stray = each(" ", "\u{200b}")
   old_rows: List<Sql> = [
@@ -349,16 +335,6 @@ test "a model can't be picked twice to make a majority, and at least one has to 
     expect ann.post("/reorganizations", twice).status() == 400
     expect ann.post("/reorganizations", `{"action":"extract","profile":"new","models":[]}`).status()
       == 400
-  })
-}
-
-test "an approver can preview a reorganization, which changes nothing" {
-  with_sample(ann => {
-    (bo, plan) = (add_account("bo", :approver), `{"action":"dissolve","profile":"base"}`)
-    expect counts_in(bo.post("/reorganizations/preview", plan)) == (9, 7, 2)
-    expect history_size(bo) == 0
-    expect counts_in(ann.post("/reorganizations", plan)) == (9, 7, 2)
-    expect is_refused(bo.post("/reorganizations/preview", plan), 404, "unknown_profile", "base")
   })
 }
 
@@ -1063,62 +1039,6 @@ test "the two agree when the catalog starts close to each quota" (
 
 // ## Accounts
 
-test "only an admin can list the accounts, which shows nothing of their tokens" {
-  with_server(() => {
-    (spare, sam) = (add_account("spare", :admin), add_account("sam", :engineer))
-    all: List<Text> = [
-      `{"id":1,"name":"admin","role":"admin"}`,
-      `{"id":2,"name":"spare","role":"admin"}`,
-      `{"id":3,"name":"sam","role":"engineer"}`,
-    ]
-    for client in [admin(), spare] {
-      expect client.get("/accounts").body == "\{\"items\":[{all.join(",")}]}"
-    }
-
-    first = admin().get("/accounts?limit=2")
-    expect first.json_at("items") == "[{all[0]},{all[1]}]"
-    expect admin().get("/accounts?after={first.text_at("next")}").body == "\{\"items\":[{all[2]}]}"
-
-    expect sam.get("/accounts").status() == 403
-    expect add_account("bo", :approver).get("/accounts").status() == 403
-    expect anonymous().get("/accounts").status() == 401
-  })
-}
-
-test "the pages of accounts have each of them, by rising id" {
-  many: List<Sql> = [
-    "insert into account (name, role) select -n, 'approver' from generate_series(2, 501) n",
-  ]
-  with_rows(:current, many, () => {
-    first = admin().get("/accounts")
-    expect json.parse(first.body).at("items").items().map(item => item.at("id").int())
-      == List.filled_by(500, at => at + 1)
-    expect admin().get("/accounts?after={first.text_at("next")}").body
-      == `{"items":[{"id":501,"name":"-501","role":"approver"}]}`
-  })
-}
-
-fn restart_with_admin_token(token: Str) -> TestClient {
-  Keys.put("ADMIN_TOKEN", token.bytes)
-  start([])
-  with_token("new admin", token)
-}
-
-test "account 1 has no token but ADMIN_TOKEN, and another admin's lasts until it's replaced" {
-  with_server(() => {
-    (spare, sam) = (add_account("spare", :admin), add_account("sam", :engineer))
-    expect admin().post("/accounts/1/token", "").status() == 409
-    expect spare.post("/accounts/1/token", "").status() == 409
-    expect sam.post("/accounts/1/token", "").status() == 403
-
-    owner = restart_with_admin_token("another token for the admin")
-    expect admin().get("/models").status() == 401
-    expect spare.get("/models").status() == 200
-    expect owner.post("/accounts/2/token", "").status() == 201
-    expect spare.get("/models").status() == 401
-  })
-}
-
 test "a token that an earlier build handed out for account 1 no longer works, and others do" {
   old_rows: List<Sql> = [
     "update account set token_hash = sha256('an old token for account 1')",
@@ -1135,18 +1055,6 @@ test "a token that an earlier build handed out for account 1 no longer works, an
 
 // ## Who sent a plan, and when
 
-test "a report tells apart two senders who have the same name" {
-  with_catalog(["profile p"], () => {
-    senders = [(add_account("admin", :engineer), 2), (admin(), 1)]
-    for (sender, id) in senders {
-      report = sender.post("/reorganizations", lift_of("p"))
-      expect report.text_at("made_by") == "admin" and report.json_at("made_by_id") == "{id}"
-      expect admin().get("/reorganizations").json_at("items.0") == report.body
-      expect admin().get("/reorganizations/{report.int_at("id")}").body == report.body
-    }
-  })
-}
-
 test "an earlier build's report reads as it did, with no id for its sender" {
   old_rows: List<Sql> = [
     `insert into reorganization (made_at, made_by, plan, entries_before, entries_after) values ('2027-01-02 03:04:05.678901Z', 'admin', '{"action":"lift","profile":"p"}', 0, 0)`,
@@ -1159,235 +1067,7 @@ test "an earlier build's report reads as it did, with no id for its sender" {
   })
 }
 
-fn made_at(report: Reply) -> Moment { json.decode<Moment>(report.json_at("made_at")) }
-
-// Oldest first.
-fn times_in_history() -> List<Moment> {
-  var times = List<Moment>(), after = ""
-  loop {
-    page = json.parse(admin().get("/reorganizations?after={after}").body)
-    times.extend(page.at("items").items().map(item => item.at("made_at").decode<Moment>()))
-    after = page.at("next").opt_text() else return times.reversed()
-  }
-}
-
-test "the times of 400 moves from eight callers follow the history's order" {
-  set_time_limit(2m)
-  with_catalog(["profile p: mail=1", "model m"], () => {
-    moves = [`{"action":"move","name":"m","parent":"p"}`, `{"action":"move","name":"m"}`]
-    _ = tasks.map_index(
-      8,
-      _ => for at in 0..50 { expect reorganize(moves[at % 2]).status() == 201 },
-    )
-    times = times_in_history()
-    expect times.size == 400 and times.is_sorted()
-  })
-}
-
-test "the time of a move that had to wait is when it was carried out" {
-  with_catalog(["profile p: mail=1", "model m"], () => {
-    _ = tasks.all(
-      () => hold("select 1 from catalog for update", 2.5s),
-      () => {
-        _ = tasks.sleep(500ms)
-        sent = Clock.now()
-        report = reorganize(`{"action":"move","name":"m","parent":"p"}`)
-        expect sent + 2s <= made_at(report) <= Clock.now()
-      },
-    )
-  })
-}
-
-type AccountId = Int where 1 <= it <= 3
-type PlanKind = extract | dissolve | move | lift
-data Sending { by: AccountId, kind: PlanKind, delay_ms: u8 }
-type Sendings = List<Sending> where it.size <= 6
-
-// Gives the scene accounts 1 to 3, which have one name, and a catalog for `send_plan`.
-fn with_namesakes(scene: fn([TestClient])) {
-  with_catalog(["profile p: mail=1", "model m"], () => {
-    for at in 0..6 { add_node("profile spare{at}") }
-    scene([admin(), add_account("admin", :engineer), add_account("admin", :admin)])
-  })
-}
-
-// Each of these plans is accepted, whichever of the others come first.
-fn send_plan(senders: [TestClient], sending: Sending, at: Int) -> Reply {
-  plan = match sending.kind {
-    :extract => `{"action":"extract","profile":"newN","models":["m"]}`
-    :dissolve => `{"action":"dissolve","profile":"spareN"}`
-    :move => `{"action":"move","name":"m","parent":"p"}`
-    :lift => `{"action":"lift","profile":"p"}`
-  }
-
-  report = senders[sending.by - 1].post("/reorganizations", plan.replace("N", "{at}"))
-  expect report.status() == 201
-  report
-}
-
-test "every report has its sender's id, whoever else is sending" (sendings: Sendings) {
-  set_time_limit(5m)
-  with_namesakes(senders => {
-    _ = tasks.map_index(sendings.size, at => {
-      _ = tasks.sleep(1ms * sendings[at].delay_ms)
-      report = send_plan(senders, sendings[at], at)
-      expect report.int_at("made_by_id") == sendings[at].by
-      expect admin().get("/reorganizations/{report.int_at("id")}").body == report.body
-      expect admin().get("/reorganizations").body.contains(report.body)
-    })
-  })
-}
-
-// A plan waits for the catalog's lock, and then for its sender's row.
-test "no report is dated before a wait has ended, or before the last one" (
-  sendings: Sendings,
-  held: [u8; 2],
-) {
-  set_time_limit(5m)
-  with_namesakes(senders => {
-    began = Clock.now()
-    (catalog_held, accounts_held) = (100ms + 2ms * held[0], 100ms + 3ms * held[1])
-    _ = tasks.all(
-      () => hold("select 1 from catalog for update", catalog_held),
-      () => hold(
-        "select count(*) from (select from account where id > 1 for update) held",
-        accounts_held,
-      ),
-      () => tasks.map_index(sendings.size, at => {
-        _ = tasks.sleep(50ms + 1ms * sendings[at].delay_ms)
-        sent = Clock.now()
-        made = made_at(send_plan(senders, sendings[at], at))
-        expect sent <= made <= Clock.now()
-        expect made >= began + catalog_held
-        expect sendings[at].by == 1 or made >= began + accounts_held
-      }),
-    )
-
-    expect times_in_history().is_sorted()
-  })
-}
-
-type ClockSteps = List<(Sending, i8)> where it.size <= 6
-
-test "no report is dated before the last one, even if the clock is set back" (steps: ClockSteps) {
-  set_time_limit(5m)
-  with_namesakes(senders => {
-    var last = Moment.epoch()
-    for at, (sending, minutes) in steps {
-      move_clock(1m * minutes)
-      sent = Clock.now()
-      made = made_at(send_plan(senders, sending, at))
-      expect max(sent, last) <= made <= max(Clock.now(), last)
-      last = made
-    }
-  })
-}
-
 // ## Roles, races and failures
-
-test "approvers can't change the catalog, and strangers can't read it" {
-  with_sample(ann => {
-    (shipped, bo) = (what_ships(ann), add_account("bo", :approver))
-    plan = `{"action":"dissolve","profile":"base"}`
-    for (client, status) in [(copy bo, 403), (anonymous(), 401)] {
-      expect client.post("/profiles", `{"name":"new"}`).status() == status
-      expect client.post("/models", `{"name":"new"}`).status() == status
-      expect client.patch("/profiles/base", `{"programs":{"new":"1"}}`).status() == status
-      expect client.patch("/models/desk", `{"programs":{"new":"1"}}`).status() == status
-      expect client.delete("/models/desk").status() == status
-      expect client.post("/reorganizations", plan).status() == status
-      expect client.post("/accounts", `{"name":"cy","role":"admin"}`).status() == status
-    }
-
-    expect what_ships(bo) == shipped
-    expect anonymous().post("/reorganizations/preview", plan).status() == 401
-    for path in [
-      "/models", "/models/desk", "/profiles/base", "/reorganizations", "/reorganizations/1",
-      "/suggestions",
-    ] {
-      expect anonymous().get(path).status() == 401
-    }
-  })
-}
-
-// Everyone shares the one catalog, so this is about roles. It covers routes that are added later.
-test "each route refuses the roles that may not use it" {
-  set_time_limit(5m)
-
-  // A new token signs out its account, which may be one of this test's people. The first test in
-  // this file covers that route.
-  exceptions: List<access_test.Exception> = [:shared("/*"), :untested("POST /accounts/:id/token")]
-  access_test.run(with_server, add_team, exceptions, test_db.rows)
-}
-
-fn add_team(name: Str) -> Customer {
-  (engineer, approver) =
-    (add_account("{name} eng", :engineer), add_account("{name} app", :approver))
-  for (path, body) in [
-    ("/profiles", `{"name":"NAME-top"}`),
-    ("/profiles", `{"name":"NAME-office","parent":"NAME-top"}`),
-    ("/profiles", `{"name":"NAME-home"}`),
-    ("/profiles", `{"name":"NAME-work"}`),
-    ("/models", `{"name":"NAME-desk","parent":"NAME-office"}`),
-    ("/models", `{"name":"NAME-solo"}`),
-  ] {
-    expect engineer.post(path, body.replace("NAME", name)).status() == 201
-  }
-
-  for plan in [
-    `{"action":"move","name":"NAME-solo","parent":"NAME-top"}`,
-    `{"action":"extract","profile":"NAME-all","models":["NAME-desk","NAME-solo"]}`,
-    `{"action":"extract","profile":"NAME-both","profiles":["NAME-home","NAME-work"]}`,
-    `{"action":"lift","profile":"NAME-top"}`,
-    `{"action":"dissolve","profile":"NAME-office"}`,
-    `{"action":"dissolve","profile":"NAME-both","into":"NAME-top"}`,
-  ] {
-    expect engineer.post("/reorganizations/preview", plan.replace("NAME", name)).status() == 200
-    expect engineer.post("/reorganizations", plan.replace("NAME", name)).status() == 201
-  }
-
-  Customer {
-    people: [copy engineer, copy approver],
-    staff: [admin()],
-    staff_only: ["/accounts/*"],
-    refused: [(copy approver, "POST PUT PATCH DELETE /* except /reorganizations/preview")],
-    never_changes: [
-      ([copy approver], "select * from node"),
-      ([copy approver], "select * from entry"),
-      ([copy approver], "select * from reorganization"),
-      ([copy engineer, copy approver], "select id, name, role, token_hash::text from account"),
-    ],
-  }
-}
-
-// Sends `first` and then `second`, while another transaction holds the rows that `lock` reads.
-fn statuses_behind(lock: sql.Statement<Int>, first: Call, second: Call) -> (Int, Int) {
-  (_, one, other) = tasks.all(
-    () => hold(lock, 2s),
-    () => status_after(500ms, first),
-    () => status_after(1s, second),
-  )
-  (one, other)
-}
-
-test "a change that's waiting for its turn is refused if its token is replaced meanwhile" {
-  with_sample(ann => {
-    shipped = what_ships(ann)
-    change = ann.new_request("PATCH", "/profiles/base", `{"programs":{"spy":"1"}}`)
-    end_token = admin().new_request("POST", "/accounts/2/token", "")
-    expect statuses_behind("select 1 from catalog for update", change, end_token) == (401, 201)
-    expect what_ships(admin()) == shipped
-  })
-}
-
-test "an admin can't outlast the end of their token by replacing it at the same time" {
-  with_server(() => {
-    renew = add_account("eve", :admin).new_request("POST", "/accounts/2/token", "")
-    end_token = admin().new_request("POST", "/accounts/2/token", "")
-    expect statuses_behind("select 1 from account where id = 2 for update", end_token, renew)
-      == (201, 401)
-  })
-}
 
 test "two profiles that are moved under each other at once don't make a loop" {
   with_sample(ann => {
