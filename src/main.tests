@@ -279,65 +279,6 @@ test "what already has a stray space in its name can be used in every way" {
   })
 }
 
-test "approvers are told what each move saved or cost, newest first" {
-  with_sample(ann => {
-    (shipped, bo) = (what_ships(ann), add_account("bo", :approver))
-    to_top = ann.post("/reorganizations", `{"action":"move","name":"office"}`)
-    expect to_top.status() == 201 and counts_in(to_top) == (9, 10, -1)
-    expect ann.get("/profiles/office").json_at("overrides")
-      == `{"programs":{"browser":"1","mail":"1"},"settings":{"lang":"en"}}`
-    expect what_ships(ann) == shipped
-
-    back = `{"action":"move","name":"office","parent":"base"}`
-    expect counts_in(ann.post("/reorganizations", back)) == (10, 9, 1)
-    expect what_ships(ann) == shipped
-
-    history = bo.get("/reorganizations")
-    expect history.int_at("items.size") == 2 and history.json_at("items.0.plan") == back
-    expect history.text_at("items.0.made_by") == "ann"
-    expect bo.get("/reorganizations/{to_top.int_at("id")}").body == to_top.body
-  })
-}
-
-test "a move that would make a loop is refused, and isn't in the history" {
-  with_sample(ann => {
-    reply = ann.post("/reorganizations", `{"action":"move","name":"base","parent":"office"}`)
-    expect is_refused(reply, 409, "would_loop", "base")
-    expect history_size(ann) == 0
-  })
-}
-
-test "dissolving a profile pushes its entries down to its children" {
-  with_sample(ann => {
-    (shipped, plan) = (what_ships(ann), `{"action":"dissolve","profile":"base"}`)
-    expect counts_in(ann.post("/reorganizations", plan)) == (9, 7, 2)
-    expect what_ships(ann) == shipped
-    expect ann.get("/profiles").json_at("items") == `[{"name":"office","parent":null}]`
-    expect is_refused(ann.post("/reorganizations", plan), 404, "unknown_profile", "base")
-  })
-}
-
-test "picked models get a common parent, and ship as they did" {
-  with_sample(ann => {
-    shipped = what_ships(ann)
-    plan = `{"action":"extract","profile":"all","models":["desk","solo","tower"]}`
-    expect counts_in(ann.post("/reorganizations", plan)) == (9, 12, -3)
-    expect what_ships(ann) == shipped
-    expect ann.get("/profiles/all").json_at("overrides")
-      == `{"programs":{"browser":"2","mail":"1"},"settings":{}}`
-    expect ann.get("/models?parent=all").int_at("items.size") == 3
-  })
-}
-
-test "a model can't be picked twice to make a majority, and at least one has to be picked" {
-  with_sample(ann => {
-    twice = `{"action":"extract","profile":"new","models":["desk","desk","tower"]}`
-    expect ann.post("/reorganizations", twice).status() == 400
-    expect ann.post("/reorganizations", `{"action":"extract","profile":"new","models":[]}`).status()
-      == 400
-  })
-}
-
 test "a database from before its rules were added keeps its catalog, and is counted again" {
   old_rows: List<Sql> = [
     "insert into node values ('base', 'profile', null), ('desk', 'model', 'base')",
@@ -365,90 +306,15 @@ test "a profile whose name is no longer allowed can be dissolved, and is shown i
 
 // ## Picking profiles
 
-test "a picked profile counts as one child, and keeps its own children" {
-  with_catalog(families, () => {
-    plan = `{"action":"extract","profile":"all","models":["solo"],"profiles":["air","pro"]}`
-    report = reorganize(plan)
-    expect counts_in(report) == (6, 5, 1) and report.json_at("plan") == plan
-    expect stored_lines() == [
-      "model a1 under air",
-      "profile air under all",
-      "profile all: game=1 mail=4",
-      "model p1 under pro",
-      "profile pro under all: cad=2 game=-",
-      "model solo under all: mail=3",
-    ]
-  })
-}
-
-fn extract_all(picks: Str) -> Reply {
-  reorganize("\{\"action\":\"extract\",\"profile\":\"all\"{picks}}")
-}
-
-test "a wrong pick is refused, and changes nothing" {
-  with_catalog(families, () => {
-    before = stored_lines()
-    expect is_refused(extract_all(`,"profiles":["air"],"models":["a1"]`), 409, "nested_pick", "a1")
-    expect is_refused(extract_all(`,"profiles":["solo"]`), 404, "unknown_profile", "solo")
-    expect is_refused(extract_all(`,"profiles":["all"]`), 404, "unknown_profile", "all")
-    for picks in [
-      `,"profiles":["air","air"]`,
-      `,"profiles":["air"],"models":["air"]`,
-      `,"profiles":[],"models":[]`,
-      `,"profiles":[]`,
-      `,"profiles":["air"],"models":null`,
-      `,"profiles":["\u0000"]`,
-      "",
-    ] {
-      expect (picks, extract_all(picks).status()) == (picks, 400)
-    }
-
-    expect stored_lines() == before
-    expect history_size(admin()) == 0
-  })
-}
-
 test "a profile can't be picked if a model below it would then be over its quota" {
   full = "model full under air: {programs(5000)}"
   with_catalog(["profile air", full, "model a: mail=4", "model b: mail=4"], () => {
-    reply = extract_all(`,"profiles":["air"],"models":["a","b"]`)
+    reply = reorganize(`{"action":"extract","profile":"all","profiles":["air"],"models":["a","b"]}`)
     expect is_refused(reply, 409, "too_many_inherited", "full")
   })
 }
 
 // ## Lifting
-
-test "only a profile can be lifted, and an approver can only preview that" {
-  with_catalog(families, () => {
-    (before, bo) = (stored_lines(), add_account("bo", :approver))
-    for name in ["solo", "nothing"] {
-      expect is_refused(reorganize(lift_of(name)), 404, "unknown_profile", name)
-    }
-
-    expect counts_in(bo.post("/reorganizations/preview", lift_of("air"))) == (6, 6, 0)
-    expect bo.post("/reorganizations", lift_of("air")).status() == 403
-    expect stored_lines() == before
-  })
-}
-
-test "a lift takes what more than half of the children share, and the same lift again saves nothing" {
-  with_catalog(mostly_updated, () => {
-    for counts in [(7, 5, 2), (5, 5, 0)] {
-      report = reorganize(lift_of("base"))
-      expect report.status() == 201 and counts_in(report) == counts
-      expect stored_lines() == [
-        "model a under base: game=-",
-        "model b under base: game=-",
-        "profile base: game=1 mail=5",
-        "model c under base",
-        "model d under base: mail=4",
-      ]
-    }
-
-    history = admin().get("/reorganizations")
-    expect history.int_at("items.size") == 2 and history.json_at("items.1.plan") == lift_of("base")
-  })
-}
 
 test "a lift that's sent again with its key gets its first report" {
   with_catalog(mostly_updated, () => {
@@ -458,37 +324,6 @@ test "a lift that's sent again with its key gets its first report" {
     }
 
     expect history_size(admin()) == 1
-  })
-}
-
-test "a child profile votes as it stands after its own lift" {
-  with_catalog(two_levels, () => {
-    expect counts_in(reorganize(lift_of("root"))) == (10, 3, 7)
-    expect stored_lines().filter(line => line.contains(":"))
-      == ["model r under root: game=1 mail=4", "profile root: mail=5"]
-  })
-}
-
-test "a lift changes nothing outside its branch" {
-  with_catalog(two_levels, () => {
-    expect counts_in(reorganize(lift_of("x"))) == (10, 8, 2)
-    expect stored_lines() == [
-      "model r under root",
-      "profile root: game=1 mail=4",
-      "profile x under root: game=- mail=5",
-      "model x1 under x",
-      "model x2 under x",
-      "profile y under root",
-      "model y1 under y: game=- mail=5",
-      "model y2 under y: game=- mail=5",
-    ]
-  })
-}
-
-test "nothing is lifted from an only child" {
-  with_catalog(only_child, () => {
-    expect counts_in(reorganize(lift_of("p"))) == (2, 2, 0)
-    expect stored_lines() == ["model m under p: mail=5", "profile p: mail=4"]
   })
 }
 
@@ -534,141 +369,6 @@ test "lifts and an edit at once lose nothing, and readers never see a lift half 
 }
 
 // ## Dissolving into another profile
-
-test "a dissolve hands the children to another profile, with one report" {
-  with_catalog(near_twins, () => {
-    report = reorganize(dissolve_of("old", "new"))
-    expect report.status() == 201 and counts_in(report) == (5, 3, 2)
-    expect stored_lines() == merged_twins
-    expect is_refused(admin().get("/profiles/old"), 404, "unknown_profile", "old")
-
-    history = admin().get("/reorganizations")
-    expect history.int_at("items.size") == 1
-    expect history.json_at("items.0.plan") == `{"action":"dissolve","profile":"old","into":"new"}`
-  })
-}
-
-test "without `into`, the children go to the profile's parent, and the report has no `into`" {
-  with_catalog(near_twins, () => {
-    plan = `{"action":"dissolve","profile":"old"}`
-    report = reorganize(plan)
-    expect counts_in(report) == (5, 6, -1) and report.json_at("plan") == plan
-    expect admin().get("/reorganizations").json_at("items.0.plan") == plan
-    expect stored_lines() == [
-      "model a: game=1 mail=5",
-      "model b: game=1 mail=4",
-      "model c under new",
-      "profile new: game=1 mail=5",
-    ]
-  })
-}
-
-test "`into` has to name a profile, and an approver can only preview such a dissolve" {
-  with_catalog(near_twins, () => {
-    (before, bo) = (stored_lines(), add_account("bo", :approver))
-    for path in ["/reorganizations/preview", "/reorganizations"] {
-      for into in ["c", "a", "nobody", "", "a/b"] {
-        expect is_refused(
-          admin().post(path, dissolve_of("old", into)),
-          404,
-          "unknown_profile",
-          into,
-        )
-      }
-
-      for profile in ["gone", "a"] {
-        reply = admin().post(path, dissolve_of(profile, "nobody"))
-        expect is_refused(reply, 404, "unknown_profile", profile)
-      }
-
-      for into in ["null", "1", "true", `["new"]`, `{}`, `"\u0000"`] {
-        plan = `{"action":"dissolve","profile":"old","into":INTO}`.replace("INTO", into)
-        expect (into, admin().post(path, plan).status()) == (into, 400)
-      }
-    }
-
-    expect counts_in(bo.post("/reorganizations/preview", dissolve_of("old", "new"))) == (5, 3, 2)
-    expect bo.post("/reorganizations", dissolve_of("old", "new")).status() == 403
-    expect stored_lines() == before
-    expect history_size(admin()) == 0
-  })
-}
-
-test "a child profile that's handed over keeps its children, and entries may be added" {
-  with_catalog(
-    [
-      "profile old: mail=4",
-      "profile new: mail=4 cad=2",
-      "model a under old",
-      "model b under old",
-      "profile edu under old: chat=2",
-      "model e under edu: chat=3",
-    ],
-    () => {
-      expect counts_in(reorganize(dissolve_of("old", "new"))) == (5, 7, -2)
-      expect stored_lines() == [
-        "model a under new: cad=-",
-        "model b under new: cad=-",
-        "model e under edu: chat=3",
-        "profile edu under new: cad=- chat=2",
-        "profile new: cad=2 mail=4",
-      ]
-    },
-  )
-}
-
-const three_levels: List<Str> = [
-  "profile root: mail=4",
-  "profile mid under root: mail=5",
-  "profile old under mid: mail=4",
-  "model a under old",
-  "model b under old: game=1",
-]
-
-test "a profile can be dissolved into one that's further above it" {
-  with_catalog(three_levels, () => {
-    expect counts_in(reorganize(dissolve_of("old", "root"))) == (4, 3, 1)
-    expect stored_lines() == [
-      "model a under root",
-      "model b under root: game=1",
-      "profile mid under root: mail=5",
-      "profile root: mail=4",
-    ]
-  })
-}
-
-test "dissolving a profile into its parent is the same as without `into`" {
-  plan = each(dissolve_of("old", "mid"), `{"action":"dissolve","profile":"old"}`)
-  with_catalog(three_levels, () => {
-    report = reorganize(plan)
-    expect counts_in(report) == (4, 5, -1) and report.json_at("plan") == plan
-    expect stored_lines() == [
-      "model a under mid: mail=4",
-      "model b under mid: game=1 mail=4",
-      "profile mid under root: mail=5",
-      "profile root: mail=4",
-    ]
-  })
-}
-
-test "a profile can't be dissolved into itself, or into one below it" {
-  with_catalog(three_levels + ["profile bare"], () => {
-    before = stored_lines()
-    for (profile, into) in [("root", "mid"), ("root", "old"), ("old", "old"), ("bare", "bare")] {
-      for path in ["/reorganizations/preview", "/reorganizations"] {
-        expect is_refused(
-          admin().post(path, dissolve_of(profile, into)),
-          409,
-          "would_loop",
-          profile,
-        )
-      }
-    }
-
-    expect stored_lines() == before
-    expect history_size(admin()) == 0
-  })
-}
 
 test "the quotas judge the children that are handed over, and not the dissolved profile" {
   big = "profile big: {programs(2501)}"

@@ -1,0 +1,74 @@
+// Giving picked models and profiles a new parent.
+import keys { KeyChecks }
+import server/scenarios { Reply }
+import ../main {
+  admin, counts_in, families, history_size, is_refused, reorganize, server_keys, stored_lines,
+  what_ships, with_catalog, with_sample,
+}
+
+with scenarios
+with Keys, KeyChecks = server_keys()
+
+test "picked models get a common parent, and ship as they did" {
+  with_sample(ann => {
+    shipped = what_ships(ann)
+    plan = `{"action":"extract","profile":"all","models":["desk","solo","tower"]}`
+    expect counts_in(ann.post("/reorganizations", plan)) == (9, 12, -3)
+    expect what_ships(ann) == shipped
+    expect ann.get("/profiles/all").json_at("overrides")
+      == `{"programs":{"browser":"2","mail":"1"},"settings":{}}`
+    expect ann.get("/models?parent=all").int_at("items.size") == 3
+  })
+}
+
+test "a model can't be picked twice to make a majority, and at least one has to be picked" {
+  with_sample(ann => {
+    twice = `{"action":"extract","profile":"new","models":["desk","desk","tower"]}`
+    expect ann.post("/reorganizations", twice).status() == 400
+    expect ann.post("/reorganizations", `{"action":"extract","profile":"new","models":[]}`).status()
+      == 400
+  })
+}
+
+test "a picked profile counts as one child, and keeps its own children" {
+  with_catalog(families, () => {
+    plan = `{"action":"extract","profile":"all","models":["solo"],"profiles":["air","pro"]}`
+    report = reorganize(plan)
+    expect counts_in(report) == (6, 5, 1) and report.json_at("plan") == plan
+    expect stored_lines() == [
+      "model a1 under air",
+      "profile air under all",
+      "profile all: game=1 mail=4",
+      "model p1 under pro",
+      "profile pro under all: cad=2 game=-",
+      "model solo under all: mail=3",
+    ]
+  })
+}
+
+fn extract_all(picks: Str) -> Reply {
+  reorganize("\{\"action\":\"extract\",\"profile\":\"all\"{picks}}")
+}
+
+test "a wrong pick is refused, and changes nothing" {
+  with_catalog(families, () => {
+    before = stored_lines()
+    expect is_refused(extract_all(`,"profiles":["air"],"models":["a1"]`), 409, "nested_pick", "a1")
+    expect is_refused(extract_all(`,"profiles":["solo"]`), 404, "unknown_profile", "solo")
+    expect is_refused(extract_all(`,"profiles":["all"]`), 404, "unknown_profile", "all")
+    for picks in [
+      `,"profiles":["air","air"]`,
+      `,"profiles":["air"],"models":["air"]`,
+      `,"profiles":[],"models":[]`,
+      `,"profiles":[]`,
+      `,"profiles":["air"],"models":null`,
+      `,"profiles":["\u0000"]`,
+      "",
+    ] {
+      expect (picks, extract_all(picks).status()) == (picks, 400)
+    }
+
+    expect stored_lines() == before
+    expect history_size(admin()) == 0
+  })
+}
