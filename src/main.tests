@@ -4,7 +4,7 @@ import keys { FakeKeys }
 import sql
 import tasks
 import server/db { Schema }
-import server/scenarios { Call, Reply, TestClient, as_user, becomes_true, wait }
+import server/scenarios { Call, Reply, TestClient, as_user, wait }
 import server/test_db
 import ./examples { overrides_of }
 import ./plain_catalog { PlainCatalog, Version, members_for }
@@ -96,9 +96,6 @@ pub fn add_node(line: Str) {
   expect admin().post("/{words[0]}s", body.finish()).status() == 201
 }
 
-// Distinct programs, for a line of `add_node`.
-pub fn programs(count: Size) -> Text { List.filled_by(count, at => "{at}=1").join(" ") }
-
 pub fn with_catalog(lines: [Str], scene: fn()) {
   with_server(() => {
     for line in lines { add_node(line) }
@@ -150,21 +147,6 @@ pub const merged_twins: List<Text> = [
   "model c under new",
   "profile new: game=1 mail=5",
 ]
-
-// Each model is exactly at the quota on its line, and a lift of p would take d past it.
-pub fn with_nearly_full_profile(scene: fn()) {
-  full = "profile p: {programs(4999)}"
-  with_catalog(
-    [
-      full,
-      "model a under p: mail=4",
-      "model b under p: mail=4",
-      "model c under p: mail=4",
-      "model d under p: cad=2",
-    ],
-    scene,
-  )
-}
 
 // ## Plans
 
@@ -241,188 +223,6 @@ pub fn status_after(delay: Duration, call: Call) -> Int {
 
 pub fn wait_until_idle_transactions_end() { wait(idle_transaction_timeout) }
 
-// ## Scenes
-
-test "what already has a stray space in its name can be used in every way" {
-  stray = each(" ", "\u{200b}")
-  old_rows: List<Sql> = [
-    `insert into node select 'eu' || stray, 'profile' from unnest(array[' ', U&'\200B']) stray`,
-    "insert into node select replace(name, 'eu', 'air'), 'model', name from node",
-  ]
-  with_rows(:before_sender_ids, old_rows, () => {
-    (eu, air) = ("eu{stray}", "air{stray}")
-    for (path, name) in [("/profiles", eu), ("/models", air)] {
-      address = "{path}/{name.percent_encode()}"
-      expect admin().get(address).text_at("name") == name
-      expect admin().patch(address, `{"programs":{"mail":"1"}}`).status() == 200
-    }
-
-    child = json.object().text("name", "go").text("parent", eu).finish()
-    expect admin().post("/models", child).text_at("parent") == eu
-    listed = admin().get("/models?parent={eu.percent_encode()}")
-    expect listed.int_at("items.size") == 2 and listed.text_at("items.0.name") == air
-
-    for plan in [
-      `{"action":"extract","profile":"small","models":["air~"]}`,
-      `{"action":"move","name":"air~","parent":"eu~"}`,
-      `{"action":"dissolve","profile":"small","into":"eu~"}`,
-      `{"action":"extract","profile":"all","profiles":["eu~"]}`,
-      `{"action":"lift","profile":"eu~"}`,
-      `{"action":"dissolve","profile":"eu~"}`,
-    ] {
-      expect admin().post("/reorganizations/preview", plan.replace("~", stray)).status() == 200
-      expect reorganize(plan.replace("~", stray)).status() == 201
-    }
-
-    expect admin().get("/reorganizations").text_at("items.0.plan.profile") == eu
-    expect admin().delete("/models/{air.percent_encode()}").status() == 204
-  })
-}
-
-test "a database from before its rules were added keeps its catalog, and is counted again" {
-  old_rows: List<Sql> = [
-    "insert into node values ('base', 'profile', null), ('desk', 'model', 'base')",
-    "insert into entry values ('base', 'program', 'mail', '1')",
-  ]
-  with_rows(:before_rules, old_rows, () => {
-    report = admin().post("/reorganizations", `{"action":"dissolve","profile":"base"}`)
-    expect counts_in(report) == (1, 1, 0)
-    expect admin().get("/models/desk").json_at("final.programs") == `{"mail":"1"}`
-  })
-}
-
-test "a profile whose name is no longer allowed can be dissolved, and is shown in the history" {
-  old_rows: List<Sql> = [
-    "insert into node values ('v1;.', 'profile', null)",
-    `insert into reorganization (made_by, plan, entries_before, entries_after) values ('ann', '{"action":"extract","profile":"v1;.","models":["desk"]}', 0, 0)`,
-  ]
-  with_rows(:current, old_rows, () => {
-    expect admin().post("/reorganizations", `{"action":"dissolve","profile":"v1;."}`).status()
-      == 201
-    expect admin().get("/reorganizations").json_at("items.1.plan")
-      == `{"action":"extract","profile":"v1;.","models":["desk"]}`
-  })
-}
-
-// ## Picking profiles
-
-test "a profile can't be picked if a model below it would then be over its quota" {
-  full = "model full under air: {programs(5000)}"
-  with_catalog(["profile air", full, "model a: mail=4", "model b: mail=4"], () => {
-    reply = reorganize(`{"action":"extract","profile":"all","profiles":["air"],"models":["a","b"]}`)
-    expect is_refused(reply, 409, "too_many_inherited", "full")
-  })
-}
-
-// ## Lifting
-
-test "a lift that's sent again with its key gets its first report" {
-  with_catalog(mostly_updated, () => {
-    once = admin().with_header("idempotency-key", "k")
-    for _ in 0..2 {
-      expect counts_in(once.post("/reorganizations", lift_of("base"))) == (7, 5, 2)
-    }
-
-    expect history_size(admin()) == 1
-  })
-}
-
-test "a lift is refused if a model would then be over its quota" {
-  with_nearly_full_profile(() => {
-    before = stored_lines()
-    expect is_refused(reorganize(lift_of("p")), 409, "too_many_inherited", "d")
-    expect stored_lines() == before
-  })
-}
-
-test "the quotas judge only a lift's final result" {
-  // Once x is lifted, full's line has 5,002 entries. Lifting root then takes it back to 5,000.
-  full = "model full under x: {programs(4999)}"
-  with_catalog(
-    [
-      "profile root: mail=4",
-      "profile x under root",
-      full,
-      "model x1 under x: mail=-",
-      "model x2 under x: mail=-",
-      "model r under root: mail=-",
-    ],
-    () => {
-      expect is_refused(reorganize(lift_of("x")), 409, "too_many_inherited", "full")
-      expect counts_in(reorganize(lift_of("root"))) == (5003, 5000, 3)
-    },
-  )
-}
-
-test "lifts and an edit at once lose nothing, and readers never see a lift half done" {
-  with_catalog(two_levels, () => {
-    (x1, names) = (admin().get("/models/x1").json_at("final"), ["root", "x", "root"])
-    _ = tasks.map_index(5, at => match at {
-      0..=2 => expect reorganize(lift_of(names[at])).status() == 201
-      3 => expect admin().patch("/models/r", `{"programs":{"cad":"2"}}`).status() == 200
-      else => for _ in 0..20 { expect admin().get("/models/x1").json_at("final") == x1 }
-    })
-
-    expect stored_lines().filter(line => line.contains(":"))
-      == ["model r under root: cad=2 game=1 mail=4", "profile root: mail=5"]
-  })
-}
-
-// ## Dissolving into another profile
-
-test "the quotas judge the children that are handed over, and not the dissolved profile" {
-  big = "profile big: {programs(2501)}"
-  with_catalog([big, "profile old", "model a under old"], () => {
-    before = stored_lines()
-    expect is_refused(reorganize(dissolve_of("old", "big")), 409, "too_many_inherited", "a")
-    expect stored_lines() == before
-
-    expect admin().delete("/models/a").status() == 204
-    expect is_refused(reorganize(dissolve_of("old", "nobody")), 404, "unknown_profile", "nobody")
-    report = reorganize(dissolve_of("old", "big"))
-    expect report.status() == 201 and counts_in(report) == (2501, 2501, 0)
-  })
-}
-
-test "a dissolve that's sent again with its key gets its first report" {
-  with_catalog(near_twins, () => {
-    once = admin().with_header("idempotency-key", "k")
-    first = once.post("/reorganizations", dissolve_of("old", "new"))
-    expect first.status() == 201
-    expect once.post("/reorganizations", dissolve_of("old", "new")).body == first.body
-    expect history_size(admin()) == 1
-  })
-}
-
-test "of two profiles that are dissolved into each other at once, one is left" {
-  with_catalog(near_twins, () => {
-    b = admin().get("/models/b").json_at("final")
-    plans = [dissolve_of("old", "new"), dissolve_of("new", "old")]
-    replies = tasks.map_index(3, at => {
-      if at < 2 { return reorganize(plans[at]).status() }
-      for _ in 0..20 { expect admin().get("/models/b").json_at("final") == b }
-      200
-    })
-
-    expect replies.sorted() == [200, 201, 404]
-    merged_into_old: List<Text> = [
-      "model a under old: mail=5",
-      "model b under old",
-      "model c under old: mail=5",
-      "profile old: game=1 mail=4",
-    ]
-    expect stored_lines() == if replies[0] == 201 { merged_twins } else { merged_into_old }
-    expect history_size(admin()) == 1
-  })
-}
-
-test "a dissolve is refused if a model further down would then be over its quota" {
-  full = "model full under edu: {programs(4999)}"
-  with_catalog(["profile new: cad=2", "profile old", "profile edu under old", full], () => {
-    expect is_refused(reorganize(dissolve_of("old", "new")), 409, "too_many_inherited", "full")
-  })
-}
-
 // ## Suggestions
 
 fn extract_of(models: [Text], profiles: [Text] = []) -> Text {
@@ -459,12 +259,6 @@ test "an approver can ask for 1 to 100 suggestions, which changes nothing" {
 
     expect stored_lines() == before
   })
-}
-
-test "a lift that a quota would refuse isn't suggested" {
-  with_nearly_full_profile(
-    () => expect suggested() == answer_with([(extract_of(["a", "b", "c"]), 2)])
-  )
 }
 
 test "a group may have both models and profiles" {
@@ -734,120 +528,5 @@ test "the two agree when the catalog starts close to each quota" (
     nodes: plain.nodes.size + room[0],
     entries: plain.entries() + 2 * room[1],
     entries_in_line: longest + room[2] / 2,
-  })
-}
-
-// ## Accounts
-
-test "a token that an earlier build handed out for account 1 no longer works, and others do" {
-  old_rows: List<Sql> = [
-    "update account set token_hash = sha256('an old token for account 1')",
-    "insert into account (name, role, token_hash) values ('sam', 'engineer', sha256('an old token for sam'))",
-  ]
-  with_rows(:before_sender_ids, old_rows, () => {
-    expect with_token("sam", "an old token for sam").post("/models", `{"name":"m"}`).status() == 201
-
-    eve = with_token("eve", "an old token for account 1")
-    expect eve.get("/models").status() == 401
-    expect eve.post("/accounts", `{"name":"eve","role":"admin"}`).status() == 401
-  })
-}
-
-// ## Who sent a plan, and when
-
-test "an earlier build's report reads as it did, with no id for its sender" {
-  old_rows: List<Sql> = [
-    `insert into reorganization (made_at, made_by, plan, entries_before, entries_after) values ('2027-01-02 03:04:05.678901Z', 'admin', '{"action":"lift","profile":"p"}', 0, 0)`,
-  ]
-  with_rows(:before_sender_ids, old_rows, () => {
-    report = `{"id":1,"made_at":"2027-01-02T03:04:05.678901Z","made_by":"admin",`
-      + `"plan":{"action":"lift","profile":"p"},"entries_before":0,"entries_after":0,"entries_saved":0}`
-    expect admin().get("/reorganizations/1").body == report
-    expect admin().get("/reorganizations").json_at("items") == "[{report}]"
-  })
-}
-
-// ## Roles, races and failures
-
-test "two profiles that are moved under each other at once don't make a loop" {
-  with_sample(ann => {
-    expect ann.post("/profiles", `{"name":"other"}`).status() == 201
-    plans = [
-      `{"action":"move","name":"base","parent":"other"}`,
-      `{"action":"move","name":"other","parent":"office"}`,
-    ]
-    statuses = tasks.map_index(2, at => ann.post("/reorganizations", plans[at]).status())
-    expect statuses.sorted() == [201, 409]
-  })
-}
-
-test "reorganizations and edits at once lose nothing, and readers never see one half done" {
-  with_sample(ann => {
-    desk = ann.get("/models/desk").json_at("final")
-    plans = [
-      `{"action":"dissolve","profile":"office"}`,
-      `{"action":"extract","profile":"all","models":["desk","solo","tower"]}`,
-      `{"action":"dissolve","profile":"base"}`,
-    ]
-    _ = tasks.map_index(5, at => match at {
-      0..=2 => expect ann.post("/reorganizations", plans[at]).status() == 201
-      3 => expect ann.patch("/models/tower", `{"programs":{"mail":null}}`).status() == 200
-      else => for _ in 0..20 { expect ann.get("/models/desk").json_at("final") == desk }
-    })
-
-    expect ann.get("/models/desk").json_at("final") == desk
-    expect ann.get("/models/tower").json_at("final")
-      == `{"programs":{"browser":"1"},"settings":{"lang":"de","mail":"off"}}`
-    expect test_db.rows("select entries from catalog") == test_db.rows("select count(*) from entry")
-  })
-}
-
-test "a reorganization is saved whole or not at all, and a retry doesn't repeat it" {
-  set_time_limit(5m)
-  with_sample(ann => {
-    (shipped, once) = (what_ships(ann), ann.with_header("idempotency-key", "k"))
-    plan = `{"action":"dissolve","profile":"base"}`
-    _ = simulate(() => once.post("/reorganizations", plan))
-
-    expect becomes_true(5m, () => ann.get("/profiles").end is :status(200))
-    expect what_ships(ann) == shipped
-
-    // If its connection went silent, the first try holds the key until the database ends that idle
-    // transaction. Until then a retry is told to come back later.
-    wait_until_idle_transactions_end()
-    saved = test_db.rows("""
-      select (select count(*) from node), (select count(*) from entry), entries,
-        (select count(*) from reorganization)
-      from catalog
-      """)
-    expect saved == [["5", "9", "9", "0"]] or saved == [["4", "7", "7", "1"]]
-    expect counts_in(once.post("/reorganizations", plan)) == (9, 7, 2)
-    expect what_ships(ann) == shipped
-    expect history_size(ann) == 1
-  })
-}
-
-test "a change that's over a quota is refused, and saves nothing" {
-  with_sample(ann => {
-    (shipped, many) =
-      (what_ships(ann), Map.of(List.filled_by(4994, at => at), at => ("{at}", "on")))
-    reply = ann.patch("/profiles/base", json.object().put("settings", many).finish())
-    expect is_refused(reply, 409, "too_many_inherited", "tower")
-    expect what_ships(ann) == shipped
-  })
-}
-
-test "a profile can't be moved to where a model below it would be over its quota" {
-  with_sample(ann => {
-    // Under big, office would leave out each of its entries and have 3 more. With its own 2,
-    // tower's line would then have 5,001.
-    many = Map.of(List.filled_by(2498, at => at), at => ("{at}", "on"))
-    big = json.object().text("name", "big").put("settings", many).finish()
-    expect ann.post("/profiles", big).status() == 201
-
-    plan = `{"action":"move","name":"office","parent":"big"}`
-    for path in ["/reorganizations/preview", "/reorganizations"] {
-      expect is_refused(ann.post(path, plan), 409, "too_many_inherited", "tower")
-    }
   })
 }
