@@ -1,4 +1,5 @@
-// These tests run the real server beside an empty database, on a simulated network and clock.
+// The helpers that the tests in scenes/ share. A scene runs the real server beside a database of
+// its own, on a simulated network and clock.
 import json
 import keys { FakeKeys }
 import sql
@@ -7,11 +8,6 @@ import server/db { Schema }
 import server/scenarios { Call, Reply, TestClient, as_user, wait }
 import server/test_db
 import ./examples { overrides_of }
-import ./plain_catalog { PlainCatalog, Version, members_for }
-
-with scenarios
-
-with Keys, KeyChecks = server_keys()
 
 // ## Starting the server
 
@@ -222,311 +218,3 @@ pub fn status_after(delay: Duration, call: Call) -> Int {
 }
 
 pub fn wait_until_idle_transactions_end() { wait(idle_transaction_timeout) }
-
-// ## Suggestions
-
-fn extract_of(models: [Text], profiles: [Text] = []) -> Text {
-  json.object().text("action", "extract").put("models", models).put("profiles", profiles).finish()
-}
-
-test "the largest saving is suggested first, and nothing once the catalog is tidy" {
-  with_catalog(two_levels, () => {
-    all: List<(Text, Int)> = [
-      (lift_of("root"), 7),
-      (lift_of("x"), 2),
-      (lift_of("y"), 2),
-      (extract_of(["x1", "x2"]), 2),
-      (extract_of(["y1", "y2"]), 2),
-    ]
-    expect suggested() == answer_with(all)
-    expect suggested("?limit=2") == answer_with(all[..2])
-    expect reorganize(lift_of("root")).status() == 201
-    expect suggested() == answer_with([])
-  })
-}
-
-test "a plan that saves nothing isn't suggested" {
-  with_catalog(only_child, () => expect suggested() == `{"items":[],"complete":true}`)
-}
-
-test "an approver can ask for 1 to 100 suggestions, which changes nothing" {
-  with_catalog(families, () => {
-    (before, bo) = (stored_lines(), add_account("bo", :approver))
-    for limit in ["1", "100"] { expect bo.get("/suggestions?limit={limit}").status() == 200 }
-    for limit in ["0", "101", "-1", "1.5", "ten", ""] {
-      expect bo.get("/suggestions?limit={limit}").status() == 400
-    }
-
-    expect stored_lines() == before
-  })
-}
-
-test "a group may have both models and profiles" {
-  with_catalog(families, () => {
-    expect suggested()
-      == answer_with([(extract_of([], ["air", "pro"]), 1), (extract_of(["solo"], ["air"]), 1)])
-  })
-}
-
-test "the same members are suggested once, and no extract is once the names are used up" {
-  with_catalog(
-    [
-      "model air: mail=4 game=1 chat=2",
-      "model go: mail=4 game=1 chat=2",
-      "model pro: mail=4 chat=2",
-    ],
-    () => {
-      both = answer_with([(extract_of(["air", "go", "pro"]), 4), (extract_of(["air", "go"]), 3)])
-      expect suggested() == both
-      with db.Pool = db.new_pool(), db.Db = test_db.of_scene() {
-        db.transaction(tx => {
-          tx.execute("insert into node select 'm' || n, 'model' from generate_series(1, 1996) n")
-        })
-      }
-
-      expect suggested() == both
-      add_node("model last")
-      expect suggested() == answer_with([])
-    },
-  )
-}
-
-test "there are 20 suggestions unless a limit is given, and names sort by their bytes" {
-  names: List<Text> = ["Z", "a", "a10", "a2", "é"] + List.filled_by(16, at => "ü{at + 10}")
-  with_server(() => {
-    for at, name in reverse names {
-      for line in ["model {name}: {at}=1", "model 𝄞{at}: {at}=1"] { add_node(line) }
-    }
-
-    all = List.filled_by(21, at => (extract_of([copy names[at], "𝄞{at}"]), 1))
-    expect suggested() == answer_with(all[..20])
-    expect suggested("?limit=100") == answer_with(all)
-  })
-}
-
-test "suggestions don't wait for a change that has the lock" {
-  with_catalog(two_levels, () => {
-    _ = tasks.all(
-      () => hold("select 1 from catalog for update", 2s),
-      () => {
-        began = Clock.monotonic()
-        expect status_after(500ms, admin().new_request("GET", "/suggestions", "")) == 200
-        expect Clock.monotonic() - began < 2s
-      },
-    )
-  })
-}
-
-test "suggestions that are asked for during a lift are of the catalog before it, or after it" {
-  with_catalog(two_levels, () => {
-    before = suggested()
-    _ = tasks.map_index(3, at => match at {
-      0 => expect reorganize(lift_of("root")).status() == 201
-      else => for _ in 0..10 { expect [copy before, answer_with([])].has(suggested()) }
-    })
-  })
-}
-
-// ## Against a plain catalog
-
-// A u8 picks one of the nodes that are there at the time.
-type Changes = [Version?; 3]
-
-type Action =
-  | add_profile(u8, Changes)
-  | add_model(u8, Changes)
-  | change(u8, Changes)
-  | delete(u8)
-  | dissolve_into(u8, u8)
-  | move(u8, u8)
-  | extract(u8, u8)
-  | extract_any(u8, [u8?; 3])
-  | lift(u8)
-
-type Actions = List<Action> where it.size <= 10
-
-fn pick(plain: PlainCatalog, n: u8) -> Text { plain.nodes.key_at(Int(n) % plain.nodes.size) }
-
-fn pick_parent(plain: PlainCatalog, n: u8) -> Text? {
-  profiles = plain.nodes.keys().filter(name => not plain.nodes[name].is_model)
-  copy profiles.get(Int(n) % (profiles.size + 1))
-}
-
-// The plain catalog as a request would leave it, and the server's quotas.
-data Expected { plain: PlainCatalog, limits: Quotas }
-
-// If the catalog would be over a quota, the reply has to be a refusal that names one of those.
-fn Expected.is_refused_by(self, reply: Reply) -> Bool {
-  excesses = @plain.excesses(@limits.nodes, @limits.entries, @limits.entries_in_line)
-  if excesses.is_empty() { return false }
-
-  expect reply.status() == 409
-  expect excesses.has((reply.text_at("code"), json.parse(reply.body).at("name").opt_text()))
-  true
-}
-
-fn Expected.suggestions(self) -> List<(Text, Int)> {
-  @plain.suggestions(
-    after => after.excesses(@limits.nodes, @limits.entries, @limits.entries_in_line).is_empty()
-  )
-}
-
-// This and the functions below return false if the request was rightly refused.
-fn Expected.add(edit self, name: Text, is_model: Bool, parent: Text?, changes: Changes) -> Bool {
-  body = "\{\"name\":\"{name}\",\"parent\":{json.encode(parent)},{members_for(changes)}}"
-  @plain.add(name, is_model, parent, changes)
-  @is_shown_by(admin().post(if is_model { "/models" } else { "/profiles" }, body), name)
-}
-
-fn Expected.is_shown_by(self, reply: Reply, name: Text) -> Bool {
-  if @is_refused_by(reply) { return false }
-  expect reply.body == @plain.view(name)
-  true
-}
-
-// `plain` has already carried out the plan, and had `before` entries until then.
-fn Expected.reorganize(self, before: Int, plan: Str) -> Bool {
-  replies = [admin().post("/reorganizations/preview", plan), admin().post("/reorganizations", plan)]
-  if replies.all(reply => @is_refused_by(reply)) { return false }
-
-  counts = (before, @plain.entries(), before - @plain.entries())
-  expect replies.all(reply => counts_in(reply) == counts)
-  true
-}
-
-fn Expected.act(edit self, action: Action, new_name: Text) -> Bool {
-  before = @plain.entries()
-  match action {
-    :add_profile(n, changes) => @add(new_name, false, pick_parent(@plain, n), changes)
-    :add_model(n, changes) => @add(new_name, true, pick_parent(@plain, n), changes)
-    :change(n, changes) => {
-      name = pick(@plain, n)
-      @plain.change(name, changes)
-      @is_shown_by(admin().patch(@plain.path(name), "\{{members_for(changes)}}"), name)
-    }
-    :delete(n) => {
-      name = pick(@plain, n)
-      is_model = @plain.nodes[name].is_model
-      @plain.delete(name)
-      if is_model {
-        expect admin().delete("/models/{name}").status() == 204
-        return true
-      }
-
-      @reorganize(before, json.object().text("action", "dissolve").text("profile", name).finish())
-    }
-    :dissolve_into(n, to) => {
-      profiles = @plain.nodes.keys().filter(name => not @plain.nodes[name].is_model)
-      if profiles.is_empty() { return true }
-      (name, into) = (profiles[Int(n) % profiles.size], profiles[Int(to) % profiles.size])
-      if @plain.dissolve_into(name, into) { return @reorganize(before, dissolve_of(name, into)) }
-      expect is_refused(reorganize(dissolve_of(name, into)), 409, "would_loop", name)
-      false
-    }
-    :move(n, to) => {
-      (name, parent) = (pick(@plain, n), pick_parent(@plain, to))
-      plan = json.object().text("action", "move").text("name", name).put("parent", parent).finish()
-      if @plain.move(name, parent) { return @reorganize(before, plan) }
-      expect is_refused(admin().post("/reorganizations", plan), 409, "would_loop", name)
-      false
-    }
-    :extract(first, count) => {
-      all = @plain.nodes.keys().filter(name => @plain.nodes[name].is_model)
-      if all.is_empty() { return true }
-      models = List.filled_by(
-        all.size - Int(count) % all.size,
-        at => copy all[(Int(first) + at) % all.size],
-      )
-      @plain.extract(new_name, models)
-      plan = json.object().text("action", "extract").text("profile", new_name).put("models", models)
-      @reorganize(before, plan.finish())
-    }
-    :extract_any(first, others) => {
-      picked = Set.of(([first] + others.filter_map(n => n)).map(n => pick(@plain, n))).keys()
-      plan = json.object()
-        .text("action", "extract")
-        .text("profile", new_name)
-        .put("models", picked.filter(name => @plain.nodes[name].is_model))
-        .put("profiles", picked.filter(name => not @plain.nodes[name].is_model))
-        .finish()
-      nested = @plain.nested(picked)
-      if not nested.is_empty() {
-        reply = admin().post("/reorganizations", plan)
-        expect nested.any(name => is_refused(reply, 409, "nested_pick", name))
-        return false
-      }
-
-      @plain.extract(new_name, picked)
-      @reorganize(before, plan)
-    }
-    :lift(n) => {
-      name = pick_parent(@plain, n) else return true
-      @plain.lift(name)
-      @reorganize(before, lift_of(name))
-    }
-  }
-}
-
-// n0 to n3 are profiles, in two branches under n0. The rest are models, spread among those.
-const first_parents: List<Text?> = [
-  none,
-  "n0",
-  "n1",
-  "n0",
-  none,
-  "n0",
-  "n1",
-  "n2",
-  "n2",
-  "n2",
-  "n3",
-]
-
-fn compare_with_plain(start_with: [Changes; 11], actions: Actions, limits: Quotas) {
-  with_quotas(limits, () => {
-    var expected = Expected { plain: PlainCatalog {}, limits }
-    for at, changes in start_with {
-      expect expected.add("n{at}", at >= 4, first_parents[at], changes)
-    }
-
-    for at, action in actions {
-      var next = copy expected
-      if next.act(action, "new{at}") { expected = next }
-
-      plain = expected.plain
-      for name in plain.nodes.keys() {
-        expect admin().get(plain.path(name)).body == plain.view(name)
-      }
-
-      expect suggested("?limit=100") == answer_with(expected.suggestions())
-      expect test_db.rows("select count(*) from entry") == [["{plain.entries()}"]]
-      expect test_db.rows("select count(*) from node") == [["{plain.nodes.size}"]]
-      expect test_db.rows("select nodes, entries from catalog")
-        == [["{plain.nodes.size}", "{plain.entries()}"]]
-    }
-  })
-}
-
-test "the server agrees with a plain catalog" (start_with: [Changes; 11], actions: Actions) {
-  set_time_limit(5m)
-  compare_with_plain(start_with, actions, quotas.standard)
-}
-
-type Room = Size where it <= 3
-
-test "the two agree when the catalog starts close to each quota" (
-  start_with: [Changes; 11],
-  actions: Actions,
-  room: [Room; 3],
-) {
-  set_time_limit(5m)
-  var plain = PlainCatalog {}
-  for at, changes in start_with { plain.add("n{at}", at >= 4, first_parents[at], changes) }
-
-  longest = plain.nodes.keys().map(name => plain.entries_in_line(name)).max() else 0
-  compare_with_plain(start_with, actions, Quotas {
-    nodes: plain.nodes.size + room[0],
-    entries: plain.entries() + 2 * room[1],
-    entries_in_line: longest + room[2] / 2,
-  })
-}
