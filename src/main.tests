@@ -150,8 +150,23 @@ pub fn lift_of(profile: Str) -> Text {
   json.object().text("action", "lift").text("profile", profile).finish()
 }
 
-pub fn dissolve_of(profile: Str, into: Str) -> Text {
-  json.object().text("action", "dissolve").text("profile", profile).text("into", into).finish()
+pub fn dissolve_of(profile: Str, into: Str? = none) -> Text {
+  var plan = json.object().text("action", "dissolve").text("profile", profile)
+  if into is some(name) { plan = plan.text("into", name) }
+  plan.finish()
+}
+
+// What's none is left out. A suggested extract has no `profile`.
+pub fn extract_of(profile: Str?, models: List<Text>? = none, profiles: List<Text>? = none) -> Text {
+  var plan = json.object().text("action", "extract")
+  if profile is some(name) { plan = plan.text("profile", name) }
+  if models is some(names) { plan = plan.put("models", names) }
+  if profiles is some(names) { plan = plan.put("profiles", names) }
+  plan.finish()
+}
+
+pub fn move_of(name: Str, parent: Text?) -> Text {
+  json.object().text("action", "move").text("name", name).put("parent", parent).finish()
 }
 
 pub fn reorganize(plan: Str) -> Reply { admin().post("/reorganizations", plan) }

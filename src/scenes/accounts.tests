@@ -7,8 +7,8 @@ import server/access_test { Customer }
 import server/scenarios { Call, TestClient, anonymous, start }
 import server/test_db
 import ../main {
-  add_account, admin, hold, server_keys, status_after, what_ships, with_rows, with_sample,
-  with_server, with_token,
+  add_account, admin, dissolve_of, extract_of, hold, lift_of, move_of, server_keys, status_after,
+  what_ships, with_rows, with_sample, with_server, with_token,
 }
 
 with scenarios
@@ -156,15 +156,15 @@ fn add_team(name: Str) -> Customer {
   }
 
   for plan in [
-    `{"action":"move","name":"NAME-solo","parent":"NAME-top"}`,
-    `{"action":"extract","profile":"NAME-all","models":["NAME-desk","NAME-solo"]}`,
-    `{"action":"extract","profile":"NAME-both","profiles":["NAME-home","NAME-work"]}`,
-    `{"action":"lift","profile":"NAME-top"}`,
-    `{"action":"dissolve","profile":"NAME-office"}`,
-    `{"action":"dissolve","profile":"NAME-both","into":"NAME-top"}`,
+    move_of("{name}-solo", "{name}-top"),
+    extract_of("{name}-all", ["{name}-desk", "{name}-solo"]),
+    extract_of("{name}-both", profiles: ["{name}-home", "{name}-work"]),
+    lift_of("{name}-top"),
+    dissolve_of("{name}-office"),
+    dissolve_of("{name}-both", "{name}-top"),
   ] {
-    expect engineer.post("/reorganizations/preview", plan.replace("NAME", name)).status() == 200
-    expect engineer.post("/reorganizations", plan.replace("NAME", name)).status() == 201
+    expect engineer.post("/reorganizations/preview", plan).status() == 200
+    expect engineer.post("/reorganizations", plan).status() == 201
   }
 
   Customer {

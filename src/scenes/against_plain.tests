@@ -4,8 +4,8 @@ import keys { KeyChecks }
 import server/scenarios { Reply }
 import server/test_db
 import ../main {
-  admin, answer_with, counts_in, dissolve_of, is_refused, lift_of, reorganize, server_keys,
-  suggested, with_quotas,
+  admin, answer_with, counts_in, dissolve_of, extract_of, is_refused, lift_of, move_of, reorganize,
+  server_keys, suggested, with_quotas,
 }
 import ../plain_catalog { PlainCatalog, Version, members_for }
 import ../quotas { Quotas }
@@ -97,7 +97,7 @@ fn Expected.act(edit self, action: Action, new_name: Text) -> Bool {
         return true
       }
 
-      @reorganize(before, json.object().text("action", "dissolve").text("profile", name).finish())
+      @reorganize(before, dissolve_of(name))
     }
     :dissolve_into(n, to) => {
       profiles = @plain.nodes.keys().filter(name => not @plain.nodes[name].is_model)
@@ -109,7 +109,7 @@ fn Expected.act(edit self, action: Action, new_name: Text) -> Bool {
     }
     :move(n, to) => {
       (name, parent) = (pick(@plain, n), pick_parent(@plain, to))
-      plan = json.object().text("action", "move").text("name", name).put("parent", parent).finish()
+      plan = move_of(name, parent)
       if @plain.move(name, parent) { return @reorganize(before, plan) }
       expect is_refused(admin().post("/reorganizations", plan), 409, "would_loop", name)
       false
@@ -122,17 +122,12 @@ fn Expected.act(edit self, action: Action, new_name: Text) -> Bool {
         at => copy all[(Int(first) + at) % all.size],
       )
       @plain.extract(new_name, models)
-      plan = json.object().text("action", "extract").text("profile", new_name).put("models", models)
-      @reorganize(before, plan.finish())
+      @reorganize(before, extract_of(new_name, models))
     }
     :extract_any(first, others) => {
       picked = Set.of(([first] + others.filter_map(n => n)).map(n => pick(@plain, n))).keys()
-      plan = json.object()
-        .text("action", "extract")
-        .text("profile", new_name)
-        .put("models", picked.filter(name => @plain.nodes[name].is_model))
-        .put("profiles", picked.filter(name => not @plain.nodes[name].is_model))
-        .finish()
+      models = picked.filter(name => @plain.nodes[name].is_model)
+      plan = extract_of(new_name, models, picked.filter(name => not models.has(name)))
       nested = @plain.nested(picked)
       if not nested.is_empty() {
         reply = admin().post("/reorganizations", plan)

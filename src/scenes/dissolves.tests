@@ -66,7 +66,7 @@ test "`into` has to name a profile, and an approver can only preview such a diss
       }
 
       for into in ["null", "1", "true", `["new"]`, `{}`, `"\u0000"`] {
-        plan = `{"action":"dissolve","profile":"old","into":INTO}`.replace("INTO", into)
+        plan = `{"action":"dissolve","profile":"old","into":` + into + `}`
         expect (into, admin().post(path, plan).status()) == (into, 400)
       }
     }

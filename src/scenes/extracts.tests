@@ -1,9 +1,9 @@
 // Giving picked models and profiles a new parent.
 import keys { KeyChecks }
-import server/scenarios { Reply }
+import server/scenarios
 import ../main {
-  admin, counts_in, families, history_size, is_refused, reorganize, server_keys, stored_lines,
-  what_ships, with_catalog, with_sample,
+  admin, counts_in, extract_of, families, history_size, is_refused, reorganize, server_keys,
+  stored_lines, what_ships, with_catalog, with_sample,
 }
 
 with scenarios
@@ -46,27 +46,25 @@ test "a picked profile counts as one child, and keeps its own children" {
   })
 }
 
-fn extract_all(picks: Str) -> Reply {
-  reorganize("\{\"action\":\"extract\",\"profile\":\"all\"{picks}}")
-}
-
 test "a wrong pick is refused, and changes nothing" {
   with_catalog(families, () => {
     before = stored_lines()
-    expect is_refused(extract_all(`,"profiles":["air"],"models":["a1"]`), 409, "nested_pick", "a1")
-    expect is_refused(extract_all(`,"profiles":["solo"]`), 404, "unknown_profile", "solo")
-    expect is_refused(extract_all(`,"profiles":["all"]`), 404, "unknown_profile", "all")
-    for picks in [
-      `,"profiles":["air","air"]`,
-      `,"profiles":["air"],"models":["air"]`,
-      `,"profiles":[],"models":[]`,
-      `,"profiles":[]`,
-      `,"profiles":["air"],"models":null`,
-      `,"profiles":["\u0000"]`,
-      "",
-    ] {
-      expect (picks, extract_all(picks).status()) == (picks, 400)
+    expect is_refused(reorganize(extract_of("all", ["a1"], ["air"])), 409, "nested_pick", "a1")
+    for name in ["solo", "all"] {
+      reply = reorganize(extract_of("all", profiles: [name]))
+      expect is_refused(reply, 404, "unknown_profile", name)
     }
+
+    malformed: List<Text> = [
+      extract_of("all", profiles: ["air", "air"]),
+      extract_of("all", ["air"], ["air"]),
+      extract_of("all", [], []),
+      extract_of("all", profiles: []),
+      `{"action":"extract","profile":"all","profiles":["air"],"models":null}`,
+      extract_of("all", profiles: ["\u{0}"]),
+      extract_of("all"),
+    ]
+    for plan in malformed { expect (plan, reorganize(plan).status()) == (plan, 400) }
 
     expect stored_lines() == before
     expect history_size(admin()) == 0

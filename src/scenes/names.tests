@@ -3,7 +3,8 @@ import json
 import keys { KeyChecks }
 import server/scenarios
 import ../main {
-  admin, is_bad_field, server_keys, stored_lines, with_catalog, with_sample, with_server,
+  admin, extract_of, is_bad_field, server_keys, stored_lines, with_catalog, with_sample,
+  with_server,
 }
 
 with scenarios
@@ -35,7 +36,7 @@ test "nothing is given a name that a path would take for something else" {
   with_sample(ann => {
     for name in ["v1;.", "..;x", "\u{fffd}"] {
       expect ann.post("/models", json.object().text("name", name).finish()).status() == 400
-      expect ann.post("/reorganizations", extract_solo_into(name)).status() == 400
+      expect ann.post("/reorganizations", extract_of(name, ["solo"])).status() == 400
     }
   })
 }
@@ -65,11 +66,7 @@ test "a name that's pasted with a stray space is refused, and others are compare
 // they build on is missing, so nothing is added, and a 404 shows that the name was accepted.
 fn statuses_for_new(name: Str) -> List<Int> {
   body = json.object().text("name", name).text("parent", "missing").finish()
-  plan = json.object()
-    .text("action", "extract")
-    .text("profile", name)
-    .put("models", ["missing"])
-    .finish()
+  plan = extract_of(name, ["missing"])
   [
     admin().post("/models", body).status(),
     admin().post("/profiles", body).status(),
@@ -124,14 +121,10 @@ test "each way of naming something accepts exactly the trimmed names that a path
       statuses = [
         ann.post("/models", body).status(),
         ann.post("/profiles", body).status(),
-        ann.post("/reorganizations/preview", extract_solo_into(name)).status(),
+        ann.post("/reorganizations/preview", extract_of(name, ["solo"])).status(),
       ]
       is_allowed = is_carried and not name.starts_with(" ") and not name.ends_with(" ")
       expect (name, statuses) == (name, if is_allowed { [404, 404, 200] } else { [400, 400, 400] })
     }
   })
-}
-
-fn extract_solo_into(name: Str) -> Text {
-  json.object().text("action", "extract").text("profile", name).put("models", ["solo"]).finish()
 }

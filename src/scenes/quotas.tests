@@ -3,8 +3,8 @@ import json
 import keys { KeyChecks }
 import server/scenarios
 import ../main {
-  admin, answer_with, counts_in, dissolve_of, is_refused, lift_of, reorganize, server_keys,
-  stored_lines, suggested, what_ships, with_catalog, with_sample,
+  admin, answer_with, counts_in, dissolve_of, extract_of, is_refused, lift_of, reorganize,
+  server_keys, stored_lines, suggested, what_ships, with_catalog, with_sample,
 }
 
 with scenarios
@@ -41,7 +41,7 @@ test "a profile can't be moved to where a model below it would be over its quota
 test "a profile can't be picked if a model below it would then be over its quota" {
   full = "model full under air: {programs(5000)}"
   with_catalog(["profile air", full, "model a: mail=4", "model b: mail=4"], () => {
-    reply = reorganize(`{"action":"extract","profile":"all","profiles":["air"],"models":["a","b"]}`)
+    reply = reorganize(extract_of("all", ["a", "b"], ["air"]))
     expect is_refused(reply, 409, "too_many_inherited", "full")
   })
 }
@@ -71,8 +71,7 @@ test "a lift is refused if a model would then be over its quota" {
 
 test "a lift that a quota would refuse isn't suggested" {
   with_nearly_full_profile(
-    () => expect suggested()
-      == answer_with([(`{"action":"extract","models":["a","b","c"],"profiles":[]}`, 2)])
+    () => expect suggested() == answer_with([(extract_of(none, ["a", "b", "c"], []), 2)])
   )
 }
 

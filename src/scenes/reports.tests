@@ -4,8 +4,8 @@ import keys { KeyChecks }
 import tasks
 import server/scenarios { Reply, TestClient, move_clock }
 import ../main {
-  add_account, add_node, admin, counts_in, history_size, hold, is_refused, lift_of, reorganize,
-  server_keys, with_catalog, with_sample,
+  add_account, add_node, admin, counts_in, dissolve_of, extract_of, history_size, hold, is_refused,
+  lift_of, move_of, reorganize, server_keys, with_catalog, with_sample,
 }
 
 with scenarios
@@ -51,13 +51,13 @@ fn with_namesakes(scene: fn([TestClient])) {
 // Each of these plans is accepted, whichever of the others come first.
 fn send_plan(senders: [TestClient], sending: Sending, at: Int) -> Reply {
   plan = match sending.kind {
-    :extract => `{"action":"extract","profile":"newN","models":["m"]}`
-    :dissolve => `{"action":"dissolve","profile":"spareN"}`
-    :move => `{"action":"move","name":"m","parent":"p"}`
-    :lift => `{"action":"lift","profile":"p"}`
+    :extract => extract_of("new{at}", ["m"])
+    :dissolve => dissolve_of("spare{at}")
+    :move => move_of("m", "p")
+    :lift => lift_of("p")
   }
 
-  report = senders[sending.by - 1].post("/reorganizations", plan.replace("N", "{at}"))
+  report = senders[sending.by - 1].post("/reorganizations", plan)
   expect report.status() == 201
   report
 }

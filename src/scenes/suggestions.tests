@@ -1,21 +1,17 @@
 // Which plans are suggested, and in what order.
-import json
 import keys { KeyChecks }
 import tasks
 import server/db
 import server/scenarios
 import server/test_db
 import ../main {
-  add_account, add_node, admin, answer_with, families, hold, lift_of, only_child, reorganize,
-  server_keys, status_after, stored_lines, suggested, two_levels, with_catalog, with_server,
+  add_account, add_node, admin, answer_with, extract_of, families, hold, lift_of, only_child,
+  reorganize, server_keys, status_after, stored_lines, suggested, two_levels, with_catalog,
+  with_server,
 }
 
 with scenarios
 with Keys, KeyChecks = server_keys()
-
-fn extract_of(models: [Text], profiles: [Text] = []) -> Text {
-  json.object().text("action", "extract").put("models", models).put("profiles", profiles).finish()
-}
 
 test "the largest saving is suggested first, and nothing once the catalog is tidy" {
   with_catalog(two_levels, () => {
@@ -23,8 +19,8 @@ test "the largest saving is suggested first, and nothing once the catalog is tid
       (lift_of("root"), 7),
       (lift_of("x"), 2),
       (lift_of("y"), 2),
-      (extract_of(["x1", "x2"]), 2),
-      (extract_of(["y1", "y2"]), 2),
+      (extract_of(none, ["x1", "x2"], []), 2),
+      (extract_of(none, ["y1", "y2"], []), 2),
     ]
     expect suggested() == answer_with(all)
     expect suggested("?limit=2") == answer_with(all[..2])
@@ -51,8 +47,10 @@ test "an approver can ask for 1 to 100 suggestions, which changes nothing" {
 
 test "a group may have both models and profiles" {
   with_catalog(families, () => {
-    expect suggested()
-      == answer_with([(extract_of([], ["air", "pro"]), 1), (extract_of(["solo"], ["air"]), 1)])
+    expect suggested() == answer_with([
+      (extract_of(none, [], ["air", "pro"]), 1),
+      (extract_of(none, ["solo"], ["air"]), 1),
+    ])
   })
 }
 
@@ -64,7 +62,10 @@ test "the same members are suggested once, and no extract is once the names are 
       "model pro: mail=4 chat=2",
     ],
     () => {
-      both = answer_with([(extract_of(["air", "go", "pro"]), 4), (extract_of(["air", "go"]), 3)])
+      both = answer_with([
+        (extract_of(none, ["air", "go", "pro"], []), 4),
+        (extract_of(none, ["air", "go"], []), 3),
+      ])
       expect suggested() == both
       with db.Pool = db.new_pool(), db.Db = test_db.of_scene() {
         db.transaction(tx => {
@@ -86,7 +87,7 @@ test "there are 20 suggestions unless a limit is given, and names sort by their 
       for line in ["model {name}: {at}=1", "model 𝄞{at}: {at}=1"] { add_node(line) }
     }
 
-    all = List.filled_by(21, at => (extract_of([copy names[at], "𝄞{at}"]), 1))
+    all = List.filled_by(21, at => (extract_of(none, [copy names[at], "𝄞{at}"], []), 1))
     expect suggested() == answer_with(all[..20])
     expect suggested("?limit=100") == answer_with(all)
   })

@@ -3,7 +3,10 @@ import json
 import keys { KeyChecks }
 import sql
 import server/scenarios
-import ../main { admin, counts_in, reorganize, server_keys, with_rows, with_token }
+import ../main {
+  admin, counts_in, dissolve_of, extract_of, lift_of, move_of, reorganize, server_keys, with_rows,
+  with_token,
+}
 
 with scenarios
 with Keys, KeyChecks = server_keys()
@@ -53,15 +56,15 @@ test "what already has a stray space in its name can be used in every way" {
     expect listed.int_at("items.size") == 2 and listed.text_at("items.0.name") == air
 
     for plan in [
-      `{"action":"extract","profile":"small","models":["air~"]}`,
-      `{"action":"move","name":"air~","parent":"eu~"}`,
-      `{"action":"dissolve","profile":"small","into":"eu~"}`,
-      `{"action":"extract","profile":"all","profiles":["eu~"]}`,
-      `{"action":"lift","profile":"eu~"}`,
-      `{"action":"dissolve","profile":"eu~"}`,
+      extract_of("small", [air]),
+      move_of(air, eu),
+      dissolve_of("small", eu),
+      extract_of("all", profiles: [eu]),
+      lift_of(eu),
+      dissolve_of(eu),
     ] {
-      expect admin().post("/reorganizations/preview", plan.replace("~", stray)).status() == 200
-      expect reorganize(plan.replace("~", stray)).status() == 201
+      expect admin().post("/reorganizations/preview", plan).status() == 200
+      expect reorganize(plan).status() == 201
     }
 
     expect admin().get("/reorganizations").text_at("items.0.plan.profile") == eu
