@@ -20,7 +20,7 @@ type Action =
   | add_profile(u8, Changes)
   | add_model(u8, Changes)
   | change(u8, Changes)
-  | delete(u8)
+  | delete_or_dissolve(u8)
   | dissolve_into(u8, u8)
   | move(u8, u8)
   | extract(u8, u8)
@@ -88,7 +88,7 @@ fn Expected.act(edit self, action: Action, new_name: Text) -> Bool {
       @plain.change(name, changes)
       @is_shown_by(admin().patch(@plain.path(name), "\{{members_for(changes)}}"), name)
     }
-    :delete(n) => {
+    :delete_or_dissolve(n) => {
       name = pick(@plain, n)
       is_model = @plain.nodes[name].is_model
       @plain.delete(name)

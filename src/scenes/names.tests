@@ -1,7 +1,7 @@
 // Which names a new profile or model may have.
 import json
 import keys { KeyChecks }
-import server/scenarios
+import server/scenarios { TestClient }
 import ../main {
   admin, extract_of, is_bad_field, server_keys, stored_lines, with_catalog, with_sample,
   with_server,
@@ -10,10 +10,12 @@ import ../main {
 with scenarios
 with Keys, KeyChecks = server_keys()
 
+fn named(name: Str) -> Text { json.object().text("name", name).finish() }
+
 test "a name is refused unless it can be used in a path" {
   with_server(() => {
     for name in ["", ".", "..", "a/b", "a\\b", "a\nb", "a".repeat(101)] {
-      expect admin().post("/models", json.object().text("name", name).finish()).status() == 400
+      expect admin().post("/models", named(name)).status() == 400
     }
 
     for name in [
@@ -26,7 +28,7 @@ test "a name is refused unless it can be used in a path" {
       `{"a",b}`,
       "é".repeat(100),
     ] {
-      expect admin().post("/models", json.object().text("name", name).finish()).status() == 201
+      expect admin().post("/models", named(name)).status() == 201
       expect admin().get("/models/{name.percent_encode()}").text_at("name") == name
     }
   })
@@ -35,7 +37,7 @@ test "a name is refused unless it can be used in a path" {
 test "nothing is given a name that a path would take for something else" {
   with_sample(ann => {
     for name in ["v1;.", "..;x", "\u{fffd}"] {
-      expect ann.post("/models", json.object().text("name", name).finish()).status() == 400
+      expect ann.post("/models", named(name)).status() == 400
       expect ann.post("/reorganizations", extract_of(name, ["solo"])).status() == 400
     }
   })
@@ -45,7 +47,7 @@ test "a name that's pasted with a stray space is refused, and others are compare
   with_catalog(["model air"], () => {
     for name in [" air", "air ", "air\u{a0}", "air\u{3000}", "air\u{200b}", "a\u{ad}ir", " "] {
       for path in ["/models", "/profiles"] {
-        expect is_bad_field(admin().post(path, json.object().text("name", name).finish()), "name")
+        expect is_bad_field(admin().post(path, named(name)), "name")
       }
     }
 
@@ -55,7 +57,7 @@ test "a name that's pasted with a stray space is refused, and others are compare
     }
 
     for name in ["Air 13", "caf\u{e9}", "cafe\u{301}"] {
-      expect admin().post("/models", json.object().text("name", name).finish()).status() == 201
+      expect admin().post("/models", named(name)).status() == 201
     }
 
     expect stored_lines() == ["model Air 13", "model air", "model cafe\u{301}", "model caf\u{e9}"]
@@ -64,14 +66,14 @@ test "a name that's pasted with a stray space is refused, and others are compare
 
 // The statuses for `name` as a new model, a new profile, an extract's preview and an extract. What
 // they build on is missing, so nothing is added, and a 404 shows that the name was accepted.
-fn statuses_for_new(name: Str) -> List<Int> {
+fn statuses_for_new(client: TestClient, name: Str) -> List<Int> {
   body = json.object().text("name", name).text("parent", "missing").finish()
   plan = extract_of(name, ["missing"])
   [
-    admin().post("/models", body).status(),
-    admin().post("/profiles", body).status(),
-    admin().post("/reorganizations/preview", plan).status(),
-    admin().post("/reorganizations", plan).status(),
+    client.post("/models", body).status(),
+    client.post("/profiles", body).status(),
+    client.post("/reorganizations/preview", plan).status(),
+    client.post("/reorganizations", plan).status(),
   ]
 }
 
@@ -99,7 +101,7 @@ test "each way of naming something refuses blank characters just where it should
           ("é{c}", at_an_end),
           ("é{c}é", inside),
         ] {
-          expect (name, statuses_for_new(name)) == (name, List.filled(4, status))
+          expect (name, statuses_for_new(admin(), name)) == (name, List.filled(4, status))
         }
       }
     }
@@ -108,6 +110,7 @@ test "each way of naming something refuses blank characters just where it should
 
 // The router is the judge here, so this also notices if the library's idea of a path changes.
 test "each way of naming something accepts exactly the trimmed names that a path can carry" {
+  set_time_limit(2m)
   pieces: List<Text> = [".", ";", "%", "%2e", "?", " ", "\u{fffd}"]
   pairs = pieces.flat_map(first => pieces.map(second => first + second))
   names = pieces + pairs + pairs.flat_map(pair => pieces.map(last => pair + last))
@@ -115,16 +118,12 @@ test "each way of naming something accepts exactly the trimmed names that a path
     for name in names {
       found = json.parse(ann.get("/models/{name.percent_encode()}").body)
       is_carried = found.at("name").opt_text() == name
-
-      // Its parent doesn't exist, so nothing is added, and a 404 shows that the name was accepted.
-      body = json.object().text("name", name).text("parent", "missing").finish()
-      statuses = [
-        ann.post("/models", body).status(),
-        ann.post("/profiles", body).status(),
-        ann.post("/reorganizations/preview", extract_of(name, ["solo"])).status(),
-      ]
       is_allowed = is_carried and not name.starts_with(" ") and not name.ends_with(" ")
-      expect (name, statuses) == (name, if is_allowed { [404, 404, 200] } else { [400, 400, 400] })
+      expect (name, statuses_for_new(ann, name))
+        == (name, List.filled(4, if is_allowed { 404 } else { 400 }))
+
+      preview = ann.post("/reorganizations/preview", extract_of(name, ["solo"]))
+      expect (name, preview.status()) == (name, if is_allowed { 200 } else { 400 })
     }
   })
 }
