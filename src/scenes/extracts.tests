@@ -70,3 +70,17 @@ test "a wrong pick is refused, and changes nothing" {
     expect history_size(admin()) == 0
   })
 }
+
+test "an unknown pick is refused ahead of a nested one, and that ahead of a name that's taken" {
+  with_catalog(["profile p", "model m under p"], () => {
+    for (plan, status, code, name) in [
+      (extract_of("p", ["m", "gone"], ["p"]), 404, "unknown_model", "gone"),
+      (extract_of("p", ["m"], ["p"]), 409, "nested_pick", "m"),
+      (extract_of("p", ["m"]), 409, "name_taken", "p"),
+    ] {
+      for path in ["/reorganizations/preview", "/reorganizations"] {
+        expect is_refused(admin().post(path, plan), status, code, name)
+      }
+    }
+  })
+}

@@ -64,6 +64,27 @@ test "a name that's pasted with a stray space is refused, and others are compare
   })
 }
 
+test "each way of naming something refuses a name in the same words" {
+  with_catalog(["model m"], () => {
+    for (name, words) in [
+      ("a/b", "has to be 1 to 100 characters that can go in a path, with no slash"),
+      ("v1;.", "would be taken for something else in a path"),
+      (" v1;.", "would be taken for something else in a path"),
+      ("eu ", "can't begin or end with a space, or have an invisible character"),
+    ] {
+      for (path, body, field) in [
+        ("/models", named(name), "name"),
+        ("/profiles", named(name), "name"),
+        ("/reorganizations/preview", extract_of(name, ["m"]), "profile"),
+        ("/reorganizations", extract_of(name, ["m"]), "profile"),
+      ] {
+        reply = admin().post(path, body)
+        expect is_bad_field(reply, field) and reply.text_at("error") == "{field}: {words}"
+      }
+    }
+  })
+}
+
 // The statuses for `name` as a new model, a new profile, an extract's preview and an extract. What
 // they build on is missing, so nothing is added, and a 404 shows that the name was accepted.
 fn statuses_for_new(client: TestClient, name: Str) -> List<Int> {

@@ -1,7 +1,8 @@
 // Adding, showing, listing, changing and deleting profiles and models.
+import json
 import keys { KeyChecks }
-import server/scenarios { kill, start }
-import ../main { is_refused, server_keys, with_sample }
+import server/scenarios { Reply, kill, start }
+import ../main { admin, is_refused, server_keys, with_catalog, with_sample, with_server }
 
 with scenarios
 with Keys, KeyChecks = server_keys()
@@ -32,6 +33,13 @@ test "lists are in order of name, and can be narrowed to one parent" {
   })
 }
 
+test "a list that's narrowed to an unknown parent is empty" {
+  with_server(() => {
+    listed = admin().get("/models?parent=nobody")
+    expect listed.status() == 200 and listed.json_at("items") == "[]"
+  })
+}
+
 test "a refusal says which name is at fault" {
   with_sample(ann => {
     expect is_refused(ann.post("/models", `{"name":"base"}`), 409, "name_taken", "base")
@@ -59,6 +67,21 @@ test "a model inherits an item again once it's given the inherited value" {
   })
 }
 
+test "a model follows its profile once they've agreed, and the profile outlasts it" {
+  with_catalog(["profile p: mail=1", "model m under p: mail=2"], () => {
+    for body in [`{"programs":{"mail":"2"}}`, `{"programs":{"mail":"1"}}`] {
+      expect admin().patch("/profiles/p", body).status() == 200
+    }
+
+    m = admin().get("/models/m")
+    expect m.json_at("overrides") == `{"programs":{},"settings":{}}`
+    expect m.json_at("final.programs") == `{"mail":"1"}`
+
+    expect admin().delete("/models/m").status() == 204
+    expect admin().get("/profiles/p").json_at("overrides.programs") == `{"mail":"1"}`
+  })
+}
+
 test "a model can be deleted, and its name used again" {
   with_sample(ann => {
     expect ann.delete("/models/desk").status() == 204
@@ -80,6 +103,22 @@ test "choices that can't be stored are refused" {
     ] {
       expect ann.patch("/models/desk", body).status() == 400
     }
+  })
+}
+
+fn patch_setting(name: Str, value: Str) -> Reply {
+  body = json.object().object("settings", json.object().text(name, value))
+  admin().patch("/models/m", body.finish())
+}
+
+test "the limits on a setting's name and value count bytes" {
+  with_catalog(["model m"], () => {
+    (name, value) = ("\u{e9}".repeat(100), "\u{e9}".repeat(250))
+    expect patch_setting(name, value).status() == 200
+    expect patch_setting("{name}a", value).status() == 400
+    expect patch_setting("a", "{value}a").status() == 400
+    expect admin().get("/models/m").json_at("final.settings")
+      == json.object().text(name, value).finish()
   })
 }
 

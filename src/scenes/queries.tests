@@ -52,6 +52,21 @@ test "a read whose query has a misspelled, empty or misplaced filter is refused"
   })
 }
 
+test "a refusal names the first unknown parameter, or else a limit that's too large" {
+  with_server(() => {
+    for (path, field) in [
+      ("/models?limit=1&zeta=1&alpha=2", "zeta"),
+      ("/models?alpha=2&zeta=1", "alpha"),
+      ("/models?limit=0&zeta", "zeta"),
+      ("/models?limit=501", "limit"),
+      ("/accounts?limit=501", "limit"),
+      ("/reorganizations?limit=101", "limit"),
+    ] {
+      expect (path, is_bad_field(admin().get(path), field)) == (path, true)
+    }
+  })
+}
+
 test "a wrong path, a stranger or too low a role is refused ahead of a query" {
   with_sample(ann => {
     expect ann.get("/models/%FF?dry").status() == ann.get("/models/%FF").status()

@@ -4,7 +4,7 @@ import server/scenarios { becomes_true }
 import server/test_db
 import ../main {
   admin, counts_in, dissolve_of, history_size, lift_of, mostly_updated, near_twins, server_keys,
-  wait_until_idle_transactions_end, what_ships, with_catalog, with_sample,
+  wait_until_idle_transactions_end, what_ships, with_catalog, with_sample, with_server, with_token,
 }
 
 with scenarios
@@ -28,6 +28,17 @@ test "a dissolve that's sent again with its key gets its first report" {
     expect first.status() == 201
     expect once.post("/reorganizations", dissolve_of("old", "new")).body == first.body
     expect history_size(admin()) == 1
+  })
+}
+
+test "a request for a token that's sent again with its key gets a new one, which ends the first" {
+  with_server(() => {
+    expect admin().post("/accounts", `{"name":"ann","role":"engineer"}`).int_at("id") == 2
+    once = admin().with_header("idempotency-key", "k")
+    (first, second) = (once.post("/accounts/2/token", ""), once.post("/accounts/2/token", ""))
+    expect first.status() == 201 and second.status() == 201
+    expect with_token("ann", first.text_at("token")).get("/models").status() == 401
+    expect with_token("ann", second.text_at("token")).get("/models").status() == 200
   })
 }
 
