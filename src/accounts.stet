@@ -25,9 +25,9 @@ fn list_accounts(admin: Admin, paging: Paging) -> Page<Listed> {
   db.page<Listed>(access.accounts_for_admin(admin), "id", paging.page())
 }
 
-type Name = Text where 1 <= it.char_count() <= 100
+type AccountName = Text where 1 <= it.char_count() <= 100
 
-data NewAccount is Json { name: Name, role: Role }
+data NewAccount is Json { name: AccountName, role: Role }
 data Added is Json, Row { id: Int }
 
 fn add_account(admin: Admin, edit tx: Tx, new: NewAccount) -> Created<Added> {

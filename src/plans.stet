@@ -10,6 +10,9 @@ import ./wire { Name }
 
 part proofs/plans
 
+// A field's type decides how text that couldn't be a name is refused. As a `Name`, it gets 400. The
+// picks and `into` are `Text` so that it gets 404, like any other name that isn't in the catalog.
+// Callers see that difference, so the types can't be made to match.
 pub type Plan = extract(Extract) | dissolve(Dissolve) | move(Move) | lift(Lift)
 
 pub Plan is Json {

@@ -16,7 +16,7 @@ import ./plans { Plan }
 import ./quotas { Quotas }
 import ./storage
 import ./suggestions { Suggestion }
-import ./wire { NewName, PathName }
+import ./wire
 
 pub fn add_routes(edit router: http.Router<Caller>) {
   router.change("POST /reorganizations", reorganize)
@@ -61,7 +61,7 @@ fn reorganize(engineer: Engineer, edit tx: Tx, plan: Plan) -> Created<Report> {
 
   claim if succeeds { add_report returned _ }
 
-  check_new_name(plan)
+  check_new_profile(plan)
   outcome = storage.update(edit tx, engineer, :reorganize(plan))
   Created(add_report(edit tx, engineer, plan, Counts.of(outcome)))
 }
@@ -81,23 +81,13 @@ fn add_report(edit tx: Tx, engineer: Engineer, plan: Plan, counts: Counts) -> Re
 }
 
 fn preview(_: Reader, plan: Plan) -> Counts {
-  check_new_name(plan)
+  check_new_profile(plan)
   storage.preview(:reorganize(plan), Counts.of)
 }
 
-// Plan's own type can't ask this, since the history's plans are read as that too.
-fn check_new_name(plan: Plan) {
-  :extract(asked) = plan else return
-  _ = error.check_field(
-    "profile",
-    PathName.of(asked.profile),
-    "would be taken for something else in a path",
-  )
-  _ = error.check_field(
-    "profile",
-    NewName.of(asked.profile),
-    "can't begin or end with a space, or have an invisible character",
-  )
+// Plan's own type can't ask for a `NewName`, since the history's plans are read as that type too.
+fn check_new_profile(plan: Plan) {
+  if plan is :extract(asked) { wire.check_new_name("profile", asked.profile) }
 }
 
 // `entries_saved` is negative if the catalog has grown.

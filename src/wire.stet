@@ -1,8 +1,13 @@
 // How names and choices are written in requests and replies.
+import error
 import json { Json }
 import unicode
 import ./choices { Choices, Item, Overrides, Section }
 
+// ## Names
+
+// Any name that a profile or a model may have. Earlier builds stored such names, in reports too, so
+// a stricter rule belongs in `NewName`.
 pub type Name = Text
   where is_name(it), "has to be 1 to 100 characters that can go in a path, with no slash"
 
@@ -11,14 +16,13 @@ fn is_name(text: Str) -> Bool {
   text.chars.all(c => c is not '/' | '\\' and not c.is_unsafe_to_print())
 }
 
-// A name for something new. Name stays wider, since stored profiles and reports may have any Name.
-pub type NewName = PathName
-  where has_no_stray_space(it), "can't begin or end with a space, or have an invisible character"
-
-pub type PathName = Name where fits_in_path(it), "would be taken for something else in a path"
+// What a new profile or model may be called. A refusal gives the first rule that's broken.
+pub type NewName = Name
+  where is_routable(it), "would be taken for something else in a path",
+    has_no_stray_space(it), "can't begin or end with a space, or have an invisible character"
 
 // The router refuses a dot segment beside a semicolon too, and takes U+FFFD for a bad escape.
-fn fits_in_path(text: Str) -> Bool {
+fn is_routable(text: Str) -> Bool {
   text != "\u{fffd}" and text.split(';').all(piece => piece != "." and piece != "..")
 }
 
@@ -27,6 +31,16 @@ fn has_no_stray_space(text: Str) -> Bool {
   unicode.trim(text) == text
     and text.chars.all(c => c is not '\u{ad}' | '\u{200b}' | '\u{2060}' | '\u{feff}')
 }
+
+// Refuses `name` as a request's `field` would be refused, if that were a `NewName`. It's read as
+// JSON because `NewName.of` doesn't say which rule was broken.
+pub fn check_new_name(field: Str, name: Name) {
+  _ = json.decode<NewName>(json.quote(name)) catch e {
+    fail error.with_field(error.new_with_cause(400, e.reason_as_sentence(), :invalid), field)
+  }
+}
+
+// ## Choices
 
 type ItemName = Text where 1 <= it.size <= 200
 type Value = Text where it.size <= 500
