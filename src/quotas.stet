@@ -18,6 +18,12 @@ pub spec fn Totals.are_of(self, nodes: Nodes) -> Bool {
   @nodes == nodes.size and @entries == tree.entry_count(nodes)
 }
 
+pub fn Totals.of(catalog: Catalog) -> Totals {
+  claim result.are_of(catalog.nodes)
+
+  Totals { nodes: catalog.nodes.size, entries: catalog.entry_count() }
+}
+
 // The entries of `place`, and of all the profiles above it.
 pub spec fn line_size(nodes: Nodes, place: Text?) -> Int {
   decreases max(rank_of(nodes, place), 0)

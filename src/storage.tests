@@ -27,10 +27,7 @@ fn catalog_of(parents: [u8; 6]) -> Catalog {
 }
 
 fn part_of(catalog: Catalog) -> changes.Part {
-  changes.Part {
-    catalog,
-    totals: Totals { nodes: catalog.nodes.size, entries: catalog.entry_count() },
-  }
+  changes.Part { catalog, totals: Totals.of(catalog) }
 }
 
 // Saves each catalog over the one before it, and then loads `scope`.

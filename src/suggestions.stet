@@ -18,82 +18,156 @@ pub data Picks { models: List<Text>, profiles: List<Text> }
 
 // Up to `count` of the plans that save something, and that no quota would refuse, best first.
 pub fn best(take catalog: Catalog, limits: Quotas, count: Size) -> List<Suggestion> {
-  totals = Totals { nodes: catalog.nodes.size, entries: catalog.entry_count() }
+  totals = Totals.of(catalog)
+  extracts = forecast_extracts(catalog.nodes)
+  var forecasts = forecast_lifts(catalog)
+  forecasts.append(extracts)
 
-  // The sort is stable, so it leaves ties with the lifts first, and each kind in order of name.
-  extracts = extracts_of(catalog.nodes, totals, limits)
-  var found = lifts_of(catalog, totals, limits) + extracts
-  found.sort_by(suggestion => -suggestion.entries_saved)
-  found.truncate(count)
-  found
+  forecasts.retain(forecast => forecast.entries_saved > 0 and forecast.fits(totals, limits))
+  forecasts.sort_with((one, other) => one.comes_before(other))
+  forecasts.first_items(count).map(forecast => forecast.suggestion())
 }
 
-// A profile's step is the same in every lift that includes it. So this takes each step once, and
-// after a profile's own, its branch is just as a lift of that profile would leave it.
-fn lifts_of(take catalog: Catalog, totals: Totals, limits: Quotas) -> List<Suggestion> {
-  var lifted = catalog, saved_in = zeros_for(lifted.nodes), below = zeros_for(lifted.nodes)
-  var found = List<(Text, Int)>()
-  for profile in tree.profiles_upward(lifted.nodes, none) {
-    children = tree.children_of(lifted.nodes, profile).keys()
-    family = children + [copy profile]
-    before = entries_of(lifted.nodes, family)
-    lifts.follow_children(edit lifted, profile)
+// ## Judging a plan
 
-    saved = before - entries_of(lifted.nodes, family) + children.sum(child => saved_in[child])
-    saved_in[profile] = saved
-    below[profile] = longest_from(lifted.nodes, children, below)
-    after = Totals { ..totals, entries: totals.entries - saved }
-    longest = quotas.entries_in_line(lifted.nodes, profile) + below[profile]
-    if saved > 0 and limits.have_room(after, longest) { found.push((copy profile, saved)) }
-  }
+// An extract's members are in order of name.
+type Candidate = lift(profile: Text) | extract(members: List<Member>)
+data Member { name: Text, is_model: Bool }
+Member is Ordered
 
-  found.sorted().map(((profile, saved)) => {
-    Suggestion { plan: :lift(plans.Lift { profile }), entries_saved: saved }
-  })
+// What a plan would do to the catalog's size.
+data Forecast {
+  plan: Candidate,
+  nodes_added: Int,
+  entries_saved: Int,
+  longest_line: Int,  // The most `quotas.entries_in_line` of anything that the plan reaches.
 }
 
-fn extracts_of(nodes: Nodes, totals: Totals, limits: Quotas) -> List<Suggestion> {
-  proved require tree.is_ordered(nodes)
+fn Forecast.fits(self, before: Totals, limits: Quotas) -> Bool {
+  after = Totals { nodes: before.nodes + @nodes_added, entries: before.entries - @entries_saved }
+  limits.have_room(after, @longest_line)
+}
 
-  var below = zeros_for(nodes)
-  for profile in tree.profiles_upward(nodes, none) {
-    below[profile] = longest_from(nodes, tree.children_of(nodes, profile).keys(), below)
+// The larger saving comes first. In a tie lifts come first, and each kind is in order of name.
+fn Forecast.comes_before(self, other: Forecast) -> Bool {
+  if @entries_saved != other.entries_saved { return @entries_saved > other.entries_saved }
+  match @plan {
+    :lift(profile) => if other.plan is :lift(rival) { profile < rival } else { true }
+    :extract(members) => other.plan is :extract(rivals) and members < rivals
   }
+}
 
-  var found = List<(List<Text>, Int)>()
-  for parent, siblings in nodes.keys().sorted().group_by(name => copy nodes[name].parent) {
-    above = if parent is some(profile) { quotas.entries_in_line(nodes, profile) } else { 0 }
-    groups.each_group(siblings.map(name => copy nodes[name].overrides), group => {
-      members = group.members.map(at => copy siblings[at])
-      saved = entries_of(nodes, members) - group.shared - group.kept.sum()
-      after = Totals { nodes: totals.nodes + 1, entries: totals.entries - saved }
-      var longest = 0
-      for at, name in members { longest = max(longest, group.kept[at] + below[name]) }
-      if saved > 0 and limits.have_room(after, above + group.shared + longest) {
-        found.push((members, saved))
-      }
+fn Forecast.suggestion(self) -> Suggestion {
+  plan: Suggested = match @plan {
+    :lift(profile) => :lift(plans.Lift { profile })
+    :extract(members) => :extract(Picks {
+      models: members.filter(member => member.is_model).map(member => copy member.name),
+      profiles: members.filter(member => not member.is_model).map(member => copy member.name),
     })
   }
 
-  found.sort()
-  found.map(((members, saved)) => {
-    picks = Picks {
-      models: members.filter(name => is_kind(nodes, name, :model)),
-      profiles: members.filter(name => is_kind(nodes, name, :profile)),
-    }
-
-    Suggestion { plan: :extract(picks), entries_saved: saved }
-  })
+  Suggestion { plan, entries_saved: @entries_saved }
 }
 
-// A number for each profile and model.
-type Amounts = Map<Text, Int>
+// ## Lifts
 
-fn zeros_for(nodes: Nodes) -> Amounts { Map.of(nodes.keys(), name => (copy name, 0)) }
+// A profile's step is the same in every lift that includes it. So this takes each step once, and
+// after a profile's own, its branch is just as a lift of that profile would leave it.
+fn forecast_lifts(take catalog: Catalog) -> List<Forecast> {
+  var lifted = catalog, forecasts = List<Forecast>()
+  var saved_in_branch = zeros_for(lifted.nodes), longest_line_below = zeros_for(lifted.nodes)
+  for profile in tree.profiles_upward(lifted.nodes, none) {
+    children = tree.children_of(lifted.nodes, profile).keys()
+    saved_by_step = take_lift_step(edit lifted, profile, children)
+    saved_in_branch[profile] = saved_by_step + children.sum(child => saved_in_branch[child])
+    longest_line_below[profile] = longest_line_from(lifted.nodes, children, longest_line_below)
+    forecasts.push(Forecast {
+      plan: :lift(copy profile),
+      nodes_added: 0,
+      entries_saved: saved_in_branch[profile],
+      longest_line: quotas.entries_in_line(lifted.nodes, profile) + longest_line_below[profile],
+    })
+  }
 
-fn entries_of(nodes: Nodes, names: [Text]) -> Int { names.sum(name => nodes[name].overrides.size) }
+  forecasts
+}
 
-// The most entries on any line that begins at one of `names`, given the most that are below each.
-fn longest_from(nodes: Nodes, names: [Text], below: Amounts) -> Int {
-  names.map(name => nodes[name].overrides.size + below[name]).max() else 0
+// Returns the number of entries that the step has saved.
+fn take_lift_step(edit catalog: Catalog, profile: Text, children: [Text]) -> Int {
+  proved require catalog.nodes.has(profile)
+  claim tree.keeps_places((old catalog).nodes, catalog.nodes)
+
+  before = entries_in_family(catalog.nodes, profile, children)
+  lifts.follow_children(edit catalog, profile)
+  before - entries_in_family(catalog.nodes, profile, children)
+}
+
+// ## Extracts
+
+fn forecast_extracts(nodes: Nodes) -> List<Forecast> {
+  proved require tree.is_ordered(nodes)
+
+  longest_line_below = longest_lines_below(nodes)
+  var forecasts = List<Forecast>()
+  for parent, siblings in nodes.keys().sorted().group_by(name => copy nodes[name].parent) {
+    entries_above = if parent is some(profile) { quotas.entries_in_line(nodes, profile) } else { 0 }
+    groups.each_group(siblings.map(name => copy nodes[name].overrides), group => {
+      forecasts.push(forecast_extract(nodes, siblings, group, entries_above, longest_line_below))
+    })
+  }
+
+  forecasts
+}
+
+// `entries_above` are those of all the profiles above `siblings`.
+fn forecast_extract(
+  nodes: Nodes,
+  siblings: [Text],
+  group: groups.Group,
+  entries_above: Int,
+  longest_line_below: EntryCounts,
+) -> Forecast {
+  var members = List<Member>(), entries_before = 0, longest_from_member = 0
+  for at, position in group.members {
+    name = siblings[position]
+    node = nodes[name]
+    members.push(Member { name, is_model: node.kind is :model })
+    entries_before += node.overrides.size
+    longest_from_member = max(longest_from_member, group.kept[at] + longest_line_below[name])
+  }
+
+  Forecast {
+    plan: :extract(members),
+    nodes_added: 1,
+    entries_saved: entries_before - group.shared - group.kept.sum(),
+    longest_line: entries_above + group.shared + longest_from_member,
+  }
+}
+
+// ## Counting entries
+
+// A number of entries for each profile and model, by its name.
+type EntryCounts = Map<Text, Int>
+
+fn zeros_for(nodes: Nodes) -> EntryCounts { Map.of(nodes.keys(), name => (copy name, 0)) }
+
+fn entries_in_family(nodes: Nodes, profile: Text, children: [Text]) -> Int {
+  nodes[profile].overrides.size + children.sum(child => nodes[child].overrides.size)
+}
+
+// For each node, the most entries on any line that goes down from it, not counting its own.
+fn longest_lines_below(nodes: Nodes) -> EntryCounts {
+  proved require tree.is_ordered(nodes)
+
+  var longest = zeros_for(nodes)
+  for profile in tree.profiles_upward(nodes, none) {
+    longest[profile] = longest_line_from(nodes, tree.children_of(nodes, profile).keys(), longest)
+  }
+
+  longest
+}
+
+// The most entries on any line that goes down from one of `names`, counting that one's own.
+fn longest_line_from(nodes: Nodes, names: [Text], longest_line_below: EntryCounts) -> Int {
+  names.map(name => nodes[name].overrides.size + longest_line_below[name]).max() else 0
 }

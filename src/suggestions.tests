@@ -66,7 +66,7 @@ fn saved_by(suggested: Suggested, catalog: Catalog, limits: Quotas) -> Int? {
   }
 
   loaded = rows.writes_for(Map(), nodes.filter((name, _) => needed.has(name))).inserted
-  totals = Totals { nodes: nodes.size, entries: catalog.entry_count() }
+  totals = Totals.of(catalog)
   outcome = change.outcome(loaded, totals, limits) catch _ { return none }
   totals.entries - outcome.after.totals.entries
 }
