@@ -33,6 +33,11 @@ pub spec fn is_ordered(nodes: Nodes) -> Bool {
   }
 }
 
+// An entry is one override, of one profile or model.
+pub spec fn entry_count(nodes: Nodes) -> Int { nodes.values().sum(node => node.overrides.size) }
+
+// ## Inherited choices
+
 // What `item` ends up as at `place`. The nearest override wins.
 pub spec fn choice(nodes: Nodes, place: Text?, item: Item) -> Text? {
   decreases max(rank_of(nodes, place), 0)
@@ -41,41 +46,6 @@ pub spec fn choice(nodes: Nodes, place: Text?, item: Item) -> Text? {
   node = nodes.get(name) else return none
   if not (0 <= rank_of(nodes, node.parent) < node.rank) { return none }
   overridden(choice(nodes, node.parent, item), node.overrides, item)
-}
-
-// Every override differs from what its node would inherit without it.
-pub spec fn is_tidy(nodes: Nodes) -> Bool {
-  every _, node in nodes {
-    every item, own in node.overrides { own != choice(nodes, node.parent, item) }
-  }
-}
-
-// Whatever is in both trees ends up with the same choices in each.
-pub spec fn keeps_choices(before: Nodes, after: Nodes) -> Bool {
-  every name: Text {
-    every item: Item {
-      if before.has(name) and after.has(name) {
-        choice(after, name, item) == choice(before, name, item)
-      }
-    }
-  }
-}
-
-// An entry is one override, of one profile or model.
-pub spec fn entry_count(nodes: Nodes) -> Int { nodes.values().sum(node => node.overrides.size) }
-
-// Both are missing, or they differ at most in their ranks.
-pub spec fn is_same(one: Node?, other: Node?) -> Bool {
-  was = one else return other is none
-  now = other else return false
-  now.kind == was.kind and now.parent == was.parent and now.overrides == was.overrides
-}
-
-// Both trees have the same profiles and models, each with the same parent.
-pub spec fn keeps_places(before: Nodes, after: Nodes) -> Bool {
-  (every name: Text { after.has(name) == before.has(name) }) and every name, was in before {
-    after[name].kind == was.kind and after[name].parent == was.parent
-  }
 }
 
 pub fn choices_at(nodes: Nodes, place: Text?) -> Choices {
@@ -109,6 +79,13 @@ pub fn choices_among(nodes: Nodes, place: Text?, wanted: Overrides) -> Choices {
   choices.apply(choices_among(nodes, node.parent, wanted), choices.among(node.overrides, wanted))
 }
 
+// Every override differs from what its node would inherit without it.
+pub spec fn is_tidy(nodes: Nodes) -> Bool {
+  every _, node in nodes {
+    every item, own in node.overrides { own != choice(nodes, node.parent, item) }
+  }
+}
+
 // Drops each override that changes nothing.
 pub fn tidied(nodes: Nodes) -> Nodes {
   proved require is_ordered(nodes)
@@ -134,18 +111,7 @@ pub fn tidied(nodes: Nodes) -> Nodes {
   tidy
 }
 
-pub fn children_of(nodes: Nodes, profile: Text) -> Set<Text> {
-  claim every name: Text {
-    result.has(name) == (nodes.get(name) is some(node) and node.parent == profile)
-  }
-
-  var children = Set<Text>()
-  for name, node in nodes {
-    if node.parent == profile { children.add(name) }
-  }
-
-  children
-}
+// ## Children
 
 // `names` has each of the profile's children once, and nothing else.
 pub spec fn are_children(nodes: Nodes, profile: Text, names: [Text]) -> Bool {
@@ -160,44 +126,20 @@ pub spec fn child_list(nodes: Nodes, profile: Text) -> [Text] {
   nodes.keys().filter(name => nodes.get(name) is some(node) and node.parent == profile)
 }
 
-pub spec fn is_upward(nodes: Nodes, names: [Text]) -> Bool {
-  every j in 0..names.size {
-    every i in 0..j {
-      names[i] != names[j] and rank_of(nodes, names[i]) >= rank_of(nodes, names[j])
-    }
+pub fn children_of(nodes: Nodes, profile: Text) -> Set<Text> {
+  claim every name: Text {
+    result.has(name) == (nodes.get(name) is some(node) and node.parent == profile)
   }
-}
 
-// `after` differs from `before` only in the overrides of `profile` and of its children.
-pub spec fn only_touches_family(before: Nodes, after: Nodes, profile: Text) -> Bool {
-  keeps_places(before, after) and every name, was in before {
-    name == profile or was.parent == profile or identical(after[name], was)
-  }
-}
-
-pub spec fn is_profile_under(nodes: Nodes, name: Text, place: Text?) -> Bool {
-  is_kind(nodes, name, :profile)
-    and if place is some(top) { is_under(nodes, name, top) } else { true }
-}
-
-// The profiles at or under `place`, each after those below it.
-pub fn profiles_upward(nodes: Nodes, place: Text?) -> List<Text> {
-  proved require is_ordered(nodes)
-  claim every name: Text { result.has(name) == is_profile_under(nodes, name, place) }
-  claim is_upward(nodes, result)
-
-  var profiles = Set<Text>()
+  var children = Set<Text>()
   for name, node in nodes {
-    invariant every other: Text {
-      profiles.has(other) == (is_profile_under(nodes, other, place) and not _rest.has(other))
-    }
-
-    if place is some(top) and not leads_to(nodes, name, top) { continue }
-    if node.kind is :profile { profiles.add(name) }
+    if node.parent == profile { children.add(name) }
   }
 
-  profiles.keys().sorted_by(name => -rank_of(nodes, name))
+  children
 }
+
+// ## What's above and below
 
 // Whether `place` is `top`, or inherits from it.
 pub spec fn is_under(nodes: Nodes, place: Text?, top: Text) -> Bool {
@@ -210,28 +152,9 @@ pub spec fn is_under(nodes: Nodes, place: Text?, top: Text) -> Bool {
   0 <= rank_of(nodes, node.parent) < node.rank and is_under(nodes, node.parent, top)
 }
 
-// Whether `place` gets `item` from `top`. It's `top`, or is under it with no override in between.
-pub spec fn follows(nodes: Nodes, place: Text?, top: Text, item: Item) -> Bool {
-  claim if result { is_under(nodes, place, top) }
-  decreases max(rank_of(nodes, place), 0)
-
-  name = place else return false
-  if name == top { return true }
-  node = nodes.get(name) else return false
-  if node.overrides.has(item) { return false }
-  0 <= rank_of(nodes, node.parent) < node.rank and follows(nodes, node.parent, top, item)
-}
-
-// `top` ends up with `changes`, and so does each node that got those items from it. Every other
-// choice stays as it was, and nothing is added, removed or moved.
-pub spec fn is_edited(before: Nodes, after: Nodes, top: Text, changes: Overrides) -> Bool {
-  keeps_places(before, after) and every name: Text {
-    every item: Item {
-      was = choice(before, name, item)
-      choice(after, name, item)
-        == if follows(before, name, top, item) { overridden(was, changes, item) } else { was }
-    }
-  }
+// Whether `name` inherits from `top`.
+pub spec fn is_below(nodes: Nodes, name: Text, top: Text) -> Bool {
+  nodes.get(name) is some(node) and is_under(nodes, node.parent, top)
 }
 
 pub fn leads_to(nodes: Nodes, place: Text?, top: Text) -> Bool {
@@ -302,19 +225,45 @@ pub fn rank_above(edit nodes: Nodes, top: Text, parent: Text?) {
   }
 }
 
-// Whether `after` differs from `before` only in ranks, and in the parent and overrides of `moved`.
-pub spec fn only_moves(before: Nodes, after: Nodes, moved: [Text]) -> Bool {
-  (every name: Text { after.has(name) == before.has(name) }) and every name, was in before {
-    now = after[name]
-    now.kind == was.kind
-      and (moved.has(name)
-        or (now.parent == was.parent and identical(now.overrides, was.overrides)))
+// ## A branch's profiles, from the bottom up
+
+pub spec fn is_profile_under(nodes: Nodes, name: Text, place: Text?) -> Bool {
+  is_kind(nodes, name, :profile)
+    and if place is some(top) { is_under(nodes, name, top) } else { true }
+}
+
+// No name comes twice, or before one that's below it.
+pub spec fn is_upward(nodes: Nodes, names: [Text]) -> Bool {
+  every j in 0..names.size {
+    every i in 0..j {
+      names[i] != names[j] and rank_of(nodes, names[i]) >= rank_of(nodes, names[j])
+    }
   }
 }
 
-// Whether `name` inherits from `top`.
-pub spec fn is_below(nodes: Nodes, name: Text, top: Text) -> Bool {
-  nodes.get(name) is some(node) and is_under(nodes, node.parent, top)
+// The profiles at or under `place`, each after those below it.
+pub fn profiles_upward(nodes: Nodes, place: Text?) -> List<Text> {
+  proved require is_ordered(nodes)
+  claim every name: Text { result.has(name) == is_profile_under(nodes, name, place) }
+  claim is_upward(nodes, result)
+
+  var profiles = Set<Text>()
+  for name, node in nodes {
+    invariant every other: Text {
+      profiles.has(other) == (is_profile_under(nodes, other, place) and not _rest.has(other))
+    }
+
+    if place is some(top) and not leads_to(nodes, name, top) { continue }
+    if node.kind is :profile { profiles.add(name) }
+  }
+
+  profiles.keys().sorted_by(name => -rank_of(nodes, name))
+}
+
+// ## The lowest profile in common
+
+pub spec fn is_common(nodes: Nodes, names: [Text], profile: Text) -> Bool {
+  every name in names { is_below(nodes, name, profile) }
 }
 
 // All of `names` inherit from `place`, and from no profile in common but it and those above it.
@@ -326,10 +275,6 @@ pub spec fn is_lowest_common(nodes: Nodes, names: [Text], place: Text?) -> Bool 
         is_under(nodes, place, profile)
       }
     }
-}
-
-pub spec fn is_common(nodes: Nodes, names: [Text], profile: Text) -> Bool {
-  every name in names { is_below(nodes, name, profile) }
 }
 
 // The lowest profile that all of `names` inherit from, or none if they have none in common.
@@ -353,4 +298,73 @@ pub fn common_profile(nodes: Nodes, names: [Text]) -> Text? {
   }
 
   common
+}
+
+// ## Comparing a tree before and after a change
+// These are only for claims.
+
+// Both are missing, or they differ at most in their ranks.
+pub spec fn is_same(one: Node?, other: Node?) -> Bool {
+  was = one else return other is none
+  now = other else return false
+  now.kind == was.kind and now.parent == was.parent and now.overrides == was.overrides
+}
+
+// Whatever is in both trees ends up with the same choices in each.
+pub spec fn keeps_choices(before: Nodes, after: Nodes) -> Bool {
+  every name: Text {
+    every item: Item {
+      if before.has(name) and after.has(name) {
+        choice(after, name, item) == choice(before, name, item)
+      }
+    }
+  }
+}
+
+// Both trees have the same profiles and models, each with the same parent.
+pub spec fn keeps_places(before: Nodes, after: Nodes) -> Bool {
+  (every name: Text { after.has(name) == before.has(name) }) and every name, was in before {
+    after[name].kind == was.kind and after[name].parent == was.parent
+  }
+}
+
+// Whether `after` differs from `before` only in ranks, and in the parent and overrides of `moved`.
+pub spec fn only_moves(before: Nodes, after: Nodes, moved: [Text]) -> Bool {
+  (every name: Text { after.has(name) == before.has(name) }) and every name, was in before {
+    now = after[name]
+    now.kind == was.kind
+      and (moved.has(name)
+        or (now.parent == was.parent and identical(now.overrides, was.overrides)))
+  }
+}
+
+// `after` differs from `before` only in the overrides of `profile` and of its children.
+pub spec fn only_touches_family(before: Nodes, after: Nodes, profile: Text) -> Bool {
+  keeps_places(before, after) and every name, was in before {
+    name == profile or was.parent == profile or identical(after[name], was)
+  }
+}
+
+// Whether `place` gets `item` from `top`. It's `top`, or is under it with no override in between.
+pub spec fn follows(nodes: Nodes, place: Text?, top: Text, item: Item) -> Bool {
+  claim if result { is_under(nodes, place, top) }
+  decreases max(rank_of(nodes, place), 0)
+
+  name = place else return false
+  if name == top { return true }
+  node = nodes.get(name) else return false
+  if node.overrides.has(item) { return false }
+  0 <= rank_of(nodes, node.parent) < node.rank and follows(nodes, node.parent, top, item)
+}
+
+// `top` ends up with `changes`, and so does each node that got those items from it. Every other
+// choice stays as it was, and nothing is added, removed or moved.
+pub spec fn is_edited(before: Nodes, after: Nodes, top: Text, changes: Overrides) -> Bool {
+  keeps_places(before, after) and every name: Text {
+    every item: Item {
+      was = choice(before, name, item)
+      choice(after, name, item)
+        == if follows(before, name, top, item) { overridden(was, changes, item) } else { was }
+    }
+  }
 }
