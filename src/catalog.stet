@@ -92,7 +92,7 @@ pub fn Catalog.change_choices(edit self, kind: Kind, name: Text, changes: Overri
 
   // What isn't under it is left alone.
   claim every other: Text {
-    tree.is_under(old @nodes, other, name)
+    tree.is_at_or_below(old @nodes, other, name)
       or tree.is_same((old @nodes).get(other), @nodes.get(other))
   }
 
@@ -127,11 +127,11 @@ pub fn Catalog.move(edit self, name: Text, parent: Text?) {
   claim succeeds
     == ((old @nodes).has(name)
       and tree.can_be_parent(old @nodes, parent)
-      and not tree.is_under(old @nodes, parent, name))
+      and not tree.is_at_or_below(old @nodes, parent, name))
 
   if not @nodes.has(name) { fail Refusal { reason: :unknown_name, name } }
   if parent is some(profile) { @check_has(:profile, profile) }
-  if tree.leads_to(@nodes, parent, name) { fail Refusal { reason: :would_loop, name } }
+  if tree.lies_at_or_below(@nodes, parent, name) { fail Refusal { reason: :would_loop, name } }
 
   overrides = @overrides_under(parent, name)
   tree.rank_above(edit @nodes, name, parent)

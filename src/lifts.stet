@@ -2,7 +2,7 @@
 import ./catalog { Catalog }
 import ./choices { Item }
 import ./majority { is_majority }
-import ./tree { Nodes, choice, entry_count, is_kind, is_same, is_under, keeps_places }
+import ./tree { Nodes, choice, entry_count, is_kind, is_same, is_at_or_below, keeps_places }
 
 part proofs/lifts
 
@@ -10,11 +10,11 @@ part proofs/lifts
 // and nothing outside that branch changes.
 pub spec fn is_lifted(before: Nodes, after: Nodes, top: Text) -> Bool {
   keeps_places(before, after) and every name, was in before {
-    if was.kind is :profile and is_under(before, name, top) {
+    if was.kind is :profile and is_at_or_below(before, name, top) {
       has_followed(before, after, name, tree.child_list(before, name))
     } else {
       (every item: Item { choice(after, name, item) == choice(before, name, item) })
-        and (is_under(before, name, top) or is_same(was, after.get(name)))
+        and (is_at_or_below(before, name, top) or is_same(was, after.get(name)))
     }
   }
 }

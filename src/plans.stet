@@ -73,7 +73,7 @@ pub spec fn Plan.is_valid(self, nodes: Nodes) -> Bool {
     :dissolve(asked) => can_dissolve(nodes, asked)
     :move(asked) => nodes.has(asked.name)
       and tree.can_be_parent(nodes, asked.parent)
-      and not tree.is_under(nodes, asked.parent, asked.name)
+      and not tree.is_at_or_below(nodes, asked.parent, asked.name)
     :lift(asked) => is_kind(nodes, asked.profile, :profile)
   }
 }
@@ -87,14 +87,14 @@ pub spec fn can_pick(nodes: Nodes, asked: Extract) -> Bool {
   (every model in asked.names_of(:model) { is_kind(nodes, model, :model) })
     and every profile in asked.names_of(:profile) {
       is_kind(nodes, profile, :profile)
-        and every name in asked.picked() { not tree.is_below(nodes, name, profile) }
+        and every name in asked.picked() { not tree.is_strictly_below(nodes, name, profile) }
     }
 }
 
 pub spec fn can_dissolve(nodes: Nodes, asked: Dissolve) -> Bool {
   is_kind(nodes, asked.profile, :profile)
     and tree.can_be_parent(nodes, asked.into)
-    and not tree.is_under(nodes, asked.into, asked.profile)
+    and not tree.is_at_or_below(nodes, asked.into, asked.profile)
 }
 
 // All that a plan does. No node keeps an idle override, so this settles their overrides too.

@@ -1,5 +1,5 @@
 // The part of the catalog that a request loads, and what it may then change.
-import ./tree { Nodes, is_kind, is_same, is_under }
+import ./tree { Nodes, is_kind, is_same, is_at_or_below }
 
 // The part of the catalog that a request needs. All that's above it is loaded too, so the part is a
 // catalog in its own right. A name that nothing has is ignored.
@@ -13,7 +13,7 @@ pub fn Scope.of_child(name: Text, parent: Text?) -> Scope {
 }
 
 pub spec fn Scope.has_in_subtree(self, nodes: Nodes, name: Text) -> Bool {
-  any top in @subtrees { is_under(nodes, name, top) }
+  any top in @subtrees { is_at_or_below(nodes, name, top) }
 }
 
 // A change from `before` to `after` can't reach anything that wasn't loaded. It only adds a name

@@ -142,24 +142,25 @@ pub fn children_of(nodes: Nodes, profile: Text) -> Set<Text> {
 // ## What's above and below
 
 // Whether `place` is `top`, or inherits from it.
-pub spec fn is_under(nodes: Nodes, place: Text?, top: Text) -> Bool {
+pub spec fn is_at_or_below(nodes: Nodes, place: Text?, top: Text) -> Bool {
   claim if result and nodes.has(top) { rank_of(nodes, top) <= rank_of(nodes, place) }
   decreases max(rank_of(nodes, place), 0)
 
   name = place else return false
   if name == top { return true }
   node = nodes.get(name) else return false
-  0 <= rank_of(nodes, node.parent) < node.rank and is_under(nodes, node.parent, top)
+  0 <= rank_of(nodes, node.parent) < node.rank and is_at_or_below(nodes, node.parent, top)
 }
 
 // Whether `name` inherits from `top`.
-pub spec fn is_below(nodes: Nodes, name: Text, top: Text) -> Bool {
-  nodes.get(name) is some(node) and is_under(nodes, node.parent, top)
+pub spec fn is_strictly_below(nodes: Nodes, name: Text, top: Text) -> Bool {
+  nodes.get(name) is some(node) and is_at_or_below(nodes, node.parent, top)
 }
 
-pub fn leads_to(nodes: Nodes, place: Text?, top: Text) -> Bool {
+// `is_at_or_below`, for code that runs.
+pub fn lies_at_or_below(nodes: Nodes, place: Text?, top: Text) -> Bool {
   proved require is_ordered(nodes)
-  claim result == is_under(nodes, place, top)
+  claim result == is_at_or_below(nodes, place, top)
 
   var at = place
   while at is some(name) {
@@ -173,12 +174,12 @@ pub fn leads_to(nodes: Nodes, place: Text?, top: Text) -> Bool {
 // `place` and the profiles above it.
 pub fn line_of(nodes: Nodes, place: Text?) -> Set<Text> {
   proved require is_ordered(nodes)
-  claim every top: Text { result.has(top) == is_under(nodes, place, top) }
+  claim every top: Text { result.has(top) == is_at_or_below(nodes, place, top) }
 
   var line = Set<Text>(), at = place
   while at is some(name) {
     invariant every top: Text {
-      is_under(nodes, place, top) == (line.has(top) or is_under(nodes, at, top))
+      is_at_or_below(nodes, place, top) == (line.has(top) or is_at_or_below(nodes, at, top))
     }
 
     line.add(name)
@@ -191,7 +192,7 @@ pub fn line_of(nodes: Nodes, place: Text?) -> Set<Text> {
 // Raises ranks, so that `top` can be given `parent`. It raises all but that parent's line, which is
 // quicker than finding what's under `top`, and also makes room for the rest of a plan's moves.
 pub fn rank_above(edit nodes: Nodes, top: Text, parent: Text?) {
-  proved require is_ordered(nodes) and nodes.has(top) and not is_under(nodes, parent, top)
+  proved require is_ordered(nodes) and nodes.has(top) and not is_at_or_below(nodes, parent, top)
   claim is_ordered(nodes) and nodes[top].rank > rank_of(nodes, parent)
   claim every name: Text { nodes.has(name) == (old nodes).has(name) }
   claim every name, was in old nodes {
@@ -227,9 +228,9 @@ pub fn rank_above(edit nodes: Nodes, top: Text, parent: Text?) {
 
 // ## A branch's profiles, from the bottom up
 
-pub spec fn is_profile_under(nodes: Nodes, name: Text, place: Text?) -> Bool {
+pub spec fn is_profile_at_or_below(nodes: Nodes, name: Text, place: Text?) -> Bool {
   is_kind(nodes, name, :profile)
-    and if place is some(top) { is_under(nodes, name, top) } else { true }
+    and if place is some(top) { is_at_or_below(nodes, name, top) } else { true }
 }
 
 // No name comes twice, or before one that's below it.
@@ -241,19 +242,22 @@ pub spec fn is_upward(nodes: Nodes, names: [Text]) -> Bool {
   }
 }
 
-// The profiles at or under `place`, each after those below it.
+// The profiles at or below `place`, each after those below it.
 pub fn profiles_upward(nodes: Nodes, place: Text?) -> List<Text> {
   proved require is_ordered(nodes)
-  claim every name: Text { result.has(name) == is_profile_under(nodes, name, place) }
+  claim every name: Text {
+    result.has(name) == is_profile_at_or_below(nodes, name, place)
+  }
+
   claim is_upward(nodes, result)
 
   var profiles = Set<Text>()
   for name, node in nodes {
     invariant every other: Text {
-      profiles.has(other) == (is_profile_under(nodes, other, place) and not _rest.has(other))
+      profiles.has(other) == (is_profile_at_or_below(nodes, other, place) and not _rest.has(other))
     }
 
-    if place is some(top) and not leads_to(nodes, name, top) { continue }
+    if place is some(top) and not lies_at_or_below(nodes, name, top) { continue }
     if node.kind is :profile { profiles.add(name) }
   }
 
@@ -263,7 +267,7 @@ pub fn profiles_upward(nodes: Nodes, place: Text?) -> List<Text> {
 // ## The lowest profile in common
 
 pub spec fn is_common(nodes: Nodes, names: [Text], profile: Text) -> Bool {
-  every name in names { is_below(nodes, name, profile) }
+  every name in names { is_strictly_below(nodes, name, profile) }
 }
 
 // All of `names` inherit from `place`, and from no profile in common but it and those above it.
@@ -272,7 +276,7 @@ pub spec fn is_lowest_common(nodes: Nodes, names: [Text], place: Text?) -> Bool 
     and (if place is some(lowest) { is_common(nodes, names, lowest) } else { true })
     and every profile: Text {
       if is_kind(nodes, profile, :profile) and is_common(nodes, names, profile) {
-        is_under(nodes, place, profile)
+        is_at_or_below(nodes, place, profile)
       }
     }
 }
@@ -288,7 +292,7 @@ pub fn common_profile(nodes: Nodes, names: [Text]) -> Text? {
     // All the names so far inherit from `common`.
     invariant if common is some(profile) { is_common(nodes, names[..at], profile) }
 
-    while common is some(profile) and not leads_to(nodes, nodes[name].parent, profile) {
+    while common is some(profile) and not lies_at_or_below(nodes, nodes[name].parent, profile) {
       invariant is_not_too_high(nodes, names, common)
       invariant if common is some(lowest) { is_common(nodes, names[..at], lowest) }
 
@@ -347,7 +351,7 @@ pub spec fn only_touches_family(before: Nodes, after: Nodes, profile: Text) -> B
 
 // Whether `place` gets `item` from `top`. It's `top`, or is under it with no override in between.
 pub spec fn follows(nodes: Nodes, place: Text?, top: Text, item: Item) -> Bool {
-  claim if result { is_under(nodes, place, top) }
+  claim if result { is_at_or_below(nodes, place, top) }
   decreases max(rank_of(nodes, place), 0)
 
   name = place else return false

@@ -8,7 +8,7 @@ import ./quotas { Quotas, Totals, line_size }
 import ./rows { EntryRow, NodeRow, Rows, Writes }
 import ./scopes { Scope }
 import ./tree {
-  Node, Nodes, choice, entry_count, is_kind, is_ordered, is_same, is_tidy, is_under, rank_of,
+  Node, Nodes, choice, entry_count, is_kind, is_ordered, is_same, is_tidy, is_at_or_below, rank_of,
 }
 
 part proofs/whole, proofs/whole_changes

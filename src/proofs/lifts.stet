@@ -137,7 +137,7 @@ spec fn is_lifted_so_far(before: Nodes, after: Nodes, top: Text, done: [Text]) -
       has_followed(before, after, name, tree.child_list(before, name))
     } else {
       (every item: Item { choice(after, name, item) == choice(before, name, item) })
-        and (is_under(before, name, top) or identical(after[name], was))
+        and (is_at_or_below(before, name, top) or identical(after[name], was))
     }
   }
 }
@@ -151,7 +151,7 @@ proof fn step_is_next(
   done: [Text],
   profile: Text,
 ) {
-  require tree.is_ordered(before), before.has(profile), is_under(before, profile, top)
+  require tree.is_ordered(before), before.has(profile), is_at_or_below(before, profile, top)
   require is_lifted_so_far(before, was, top, done), is_step(was, now, profile)
   require every name in done { name != profile and before[profile].parent != name }
   claim is_lifted_so_far(before, now, top, done + [profile])
@@ -179,7 +179,7 @@ proof fn step_is_next(
   }
 
   prove every name, node in before {
-    if not is_under(before, name, top) and not done.has(name) { identical(now[name], node) }
+    if not is_at_or_below(before, name, top) and not done.has(name) { identical(now[name], node) }
   }
 }
 
@@ -195,7 +195,10 @@ proof fn choice_stays(
 ) {
   require tree.is_ordered(first), every _, node in first { node.rank <= highest }
   require is_lifted(first, second, top), is_lifted(second, third, top), first.has(name)
-  require every other: Text { is_under(second, other, top) == is_under(first, other, top) }
+  require every other: Text {
+    is_at_or_below(second, other, top) == is_at_or_below(first, other, top)
+  }
+
   claim every item: Item { choice(third, name, item) == choice(second, name, item) }
   decreases highest - tree.rank_of(first, name)
 
@@ -206,7 +209,7 @@ proof fn choice_stays(
     choice_stays(first, second, third, top, highest, child)
   }
 
-  if first[name].kind is :profile and is_under(first, name, top) {
+  if first[name].kind is :profile and is_at_or_below(first, name, top) {
     following_agrees(second, third, second, third, name, tree.child_list(second, name), children)
     profile_stays(first, second, third, name, children)
   }
@@ -227,7 +230,7 @@ proof fn profile_stays(first: Nodes, second: Nodes, third: Nodes, profile: Text,
 
 proof fn branch_stays(before: Nodes, after: Nodes, top: Text, name: Text) {
   require tree.is_ordered(before), tree.is_ordered(after), keeps_places(before, after)
-  claim is_under(after, name, top) == is_under(before, name, top)
+  claim is_at_or_below(after, name, top) == is_at_or_below(before, name, top)
   decreases tree.rank_of(before, name)
 
   if before.get(name) is some(node) and node.parent is some(parent) {
@@ -246,7 +249,7 @@ pub proof fn lifting_again_changes_nothing(
   claim every name: Text { is_same(second.nodes.get(name), third.nodes.get(name)) }
 
   prove every name: Text {
-    is_under(second.nodes, name, top) == is_under(first.nodes, name, top)
+    is_at_or_below(second.nodes, name, top) == is_at_or_below(first.nodes, name, top)
   } by {
     branch_stays(first.nodes, second.nodes, top, name)
   }

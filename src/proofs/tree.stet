@@ -99,11 +99,11 @@ pub proof fn rest_is_unedited(before: Nodes, after: Nodes, top: Text, changes: O
   require is_ordered(before), is_tidy(before), is_ordered(after), is_tidy(after)
   require is_edited(before, after, top, changes)
   claim every name: Text {
-    is_under(before, name, top) or is_same(before.get(name), after.get(name))
+    is_at_or_below(before, name, top) or is_same(before.get(name), after.get(name))
   }
 
   prove every name, was in before {
-    if not is_under(before, name, top) { after[name].overrides == was.overrides }
+    if not is_at_or_below(before, name, top) { after[name].overrides == was.overrides }
   } by {
     prove every item: Item { after[name].overrides.get(item) == was.overrides.get(item) }
   }
@@ -201,27 +201,27 @@ pub proof fn only_profile_changes(
 spec fn is_not_too_high(nodes: Nodes, names: [Text], place: Text?) -> Bool {
   can_be_parent(nodes, place) and every profile: Text {
     if is_kind(nodes, profile, :profile) and is_common(nodes, names, profile) {
-      is_under(nodes, place, profile)
+      is_at_or_below(nodes, place, profile)
     }
   }
 }
 
-proof fn is_under_parent(nodes: Nodes, name: Text, profile: Text, parent: Text) {
-  require is_ordered(nodes), is_under(nodes, name, profile)
+proof fn is_at_or_below_parent(nodes: Nodes, name: Text, profile: Text, parent: Text) {
+  require is_ordered(nodes), is_at_or_below(nodes, name, profile)
   require nodes.has(profile), nodes[profile].parent == parent
-  claim is_under(nodes, name, parent)
+  claim is_at_or_below(nodes, name, parent)
   decreases rank_of(nodes, name)
 
   if name != profile and nodes[name].parent is some(above) {
-    is_under_parent(nodes, above, profile, parent)
+    is_at_or_below_parent(nodes, above, profile, parent)
   }
 }
 
 proof fn line_is_closed(nodes: Nodes, place: Text?) {
   require is_ordered(nodes)
   claim every name, node in nodes {
-    if is_under(nodes, place, name) and node.parent is some(parent) {
-      is_under(nodes, place, parent)
+    if is_at_or_below(nodes, place, name) and node.parent is some(parent) {
+      is_at_or_below(nodes, place, parent)
     }
   }
 }
@@ -231,8 +231,8 @@ proof fn parent_is_common(nodes: Nodes, names: [Text], profile: Text) {
   claim if nodes[profile].parent is some(parent) { is_common(nodes, names, parent) }
 
   if nodes[profile].parent is some(parent) {
-    prove every name in names { is_below(nodes, name, parent) } by {
-      if nodes[name].parent is some(above) { is_under_parent(nodes, above, profile, parent) }
+    prove every name in names { is_strictly_below(nodes, name, parent) } by {
+      if nodes[name].parent is some(above) { is_at_or_below_parent(nodes, above, profile, parent) }
     }
   }
 }

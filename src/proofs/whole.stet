@@ -5,7 +5,7 @@ part of whole
 proof fn place_agrees(piece: Nodes, whole: Nodes, name: Text, top: Text, item: Item) {
   require is_ordered(piece), is_ordered(whole), is_part(piece, whole), piece.has(name)
   claim choice(piece, name, item) == choice(whole, name, item)
-  claim is_under(piece, name, top) == is_under(whole, name, top)
+  claim is_at_or_below(piece, name, top) == is_at_or_below(whole, name, top)
   claim tree.follows(piece, name, top, item) == tree.follows(whole, name, top, item)
   decreases rank_of(piece, name)
 
@@ -35,7 +35,9 @@ proof fn ancestors_agree(piece: Nodes, whole: Nodes) {
   require is_ordered(piece), is_ordered(whole), is_part(piece, whole)
   claim every name: Text {
     every top: Text {
-      if piece.has(name) { is_under(piece, name, top) == is_under(whole, name, top) }
+      if piece.has(name) {
+        is_at_or_below(piece, name, top) == is_at_or_below(whole, name, top)
+      }
     }
   } by {
     place_agrees(piece, whole, name, top, Item { section: :program, name: "" })

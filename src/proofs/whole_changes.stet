@@ -157,7 +157,7 @@ proof fn lowest_common_agrees(piece: Nodes, whole: Nodes, names: [Text], place: 
   ancestors_agree(piece, whole)
   prove every profile: Text {
     if is_kind(whole, profile, :profile) and tree.is_common(whole, names, profile) {
-      is_under(whole, place, profile)
+      is_at_or_below(whole, place, profile)
     }
   } by {
     if piece[names[0]].parent is some(parent) { ancestor_is_loaded(piece, parent, profile) }
@@ -165,7 +165,7 @@ proof fn lowest_common_agrees(piece: Nodes, whole: Nodes, names: [Text], place: 
 }
 
 proof fn ancestor_is_loaded(nodes: Nodes, name: Text, top: Text) {
-  require is_ordered(nodes), nodes.has(name), is_under(nodes, name, top)
+  require is_ordered(nodes), nodes.has(name), is_at_or_below(nodes, name, top)
   claim nodes.has(top)
   decreases rank_of(nodes, name)
 
@@ -218,7 +218,7 @@ proof fn dissolve_is_done(
 
   nodes_are_carried(changed, whole, before, after, scope)
   prove every name, node in whole {
-    if node.parent == asked.profile { is_under(whole, name, asked.profile) }
+    if node.parent == asked.profile { is_at_or_below(whole, name, asked.profile) }
   }
 }
 
@@ -239,12 +239,12 @@ proof fn lift_is_done(
   ancestors_agree(before, whole)
   prove tree.keeps_places(whole, changed)
   prove every name, was in whole {
-    if was.kind is :profile and is_under(whole, name, top) {
+    if was.kind is :profile and is_at_or_below(whole, name, top) {
       lifts.has_followed(whole, changed, name, tree.child_list(whole, name))
     }
   } by {
     prove every child, node in whole {
-      if node.parent == name { is_under(whole, child, top) }
+      if node.parent == name { is_at_or_below(whole, child, top) }
     }
 
     lifts.following_agrees(
