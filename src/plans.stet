@@ -252,8 +252,8 @@ fn check_picks(catalog: Catalog, asked: Extract) {
   }
 }
 
-// Deletes a profile. Its children take over its overrides, and inherit from its parent instead.
-// With `into`, it's first moved under that, which is refused if it would make a loop.
+// Deletes a profile, and hands its children to `into`, or without that to its parent. Each child
+// gets the overrides that it needs there, to end up as it did.
 fn dissolve(edit catalog: Catalog, asked: Dissolve, limits: Quotas) {
   spec before = (old catalog).nodes
   claim ships_the_same(before, catalog.nodes) and keeps_choices(before, catalog.nodes)
@@ -267,6 +267,9 @@ fn dissolve(edit catalog: Catalog, asked: Dissolve, limits: Quotas) {
 
   profile = asked.profile
   catalog.check_has(:profile, profile)
+
+  // This makes `into` its parent, so the rest is the same either way. It also refuses an `into`
+  // that's no profile or would make a loop, even if there are no children to move.
   if asked.into is some(into) { catalog.move(profile, into) }
 
   children = tree.children_of(catalog.nodes, profile).keys()

@@ -115,7 +115,7 @@ fn show_report(_: Reader, id: Id<Reports>) -> Report {
 type Limit = Int where 1 <= it <= 100
 data Wanted is http.Query { limit: Limit = 20 }
 
-// `complete` says that every plan was weighed, even if the limit has left some out.
+// `complete` is always true, since every plan is weighed, however few the limit lets through.
 data Suggestions is Json { items: List<Suggestion>, complete: Bool }
 
 fn suggest(_: Reader, wanted: Wanted) -> Suggestions {
