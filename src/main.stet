@@ -68,7 +68,7 @@ fn serve(limits: Quotas) {
 
   // Up to four cores serve requests. They share what's created above, and the database's
   // connections. Each has its own copy of anything that's created inside this call.
-  with storage.Previews = Semaphore.new(1), storage.Surveys = Semaphore.new(1) {
+  with storage.OutcomeQueue = Semaphore.new(1), storage.CatalogQueue = Semaphore.new(1) {
     cores.each(config.core_count(port), _ => {
       with Db = opened, settings.Given = settings.give(limits) {
         http.serve(

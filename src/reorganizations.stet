@@ -82,7 +82,7 @@ fn add_report(edit tx: Tx, engineer: Engineer, plan: Plan, counts: Counts) -> Re
 
 fn preview(_: Reader, plan: Plan) -> Counts {
   check_new_profile(plan)
-  storage.preview(:reorganize(plan), Counts.of)
+  storage.compute_from_outcome(:reorganize(plan), Counts.of)
 }
 
 // Plan's own type can't ask for a `NewName`, since the history's plans are read as that type too.
@@ -120,6 +120,6 @@ data Suggestions is Json { items: List<Suggestion>, complete: Bool }
 
 fn suggest(_: Reader, wanted: Wanted) -> Suggestions {
   limits = settings.Given<Quotas>.get()
-  items = storage.survey(catalog => suggestions.best(catalog, limits, wanted.limit))
+  items = storage.compute_from_catalog(catalog => suggestions.best(catalog, limits, wanted.limit))
   Suggestions { items, complete: true }
 }

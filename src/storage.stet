@@ -17,25 +17,25 @@ import ./refusals
 import ./rows { EntryRow, NodeRow, Rows }
 import ./scopes { Scope }
 
-pub type Nodes {}
+pub type NodeTable {}
 
-Nodes is tables.Shared {
+NodeTable is tables.Shared {
   name = "node"
   fixed = ["name", "kind"]
 }
 
-pub Nodes is row_ids.Table {
-  fn column() -> row_ids.Column { Nodes.whole().ids_in("name") }
+pub NodeTable is row_ids.Table {
+  fn column() -> row_ids.Column { NodeTable.whole().ids_in("name") }
 }
 
-type Entries {}
-Entries is tables.Shared { name = "entry" }
+type EntryTable {}
+EntryTable is tables.Shared { name = "entry" }
 
 // Its one row has the totals, and is the lock that every change takes.
-type Whole {}
-Whole is tables.Shared { name = "catalog" }
+type CatalogTable {}
+CatalogTable is tables.Shared { name = "catalog" }
 
-pub fn nodes() -> sql.Rows<Nodes> { Nodes.rows().read_only() }
+pub fn nodes() -> sql.Rows<NodeTable> { NodeTable.rows().read_only() }
 
 // ## Reading
 
@@ -50,34 +50,26 @@ fn load(edit tx: Tx, scope: Scope) -> Rows {
     with recursive
       below (name) as (
         select unnest({scope.subtrees}::text[])
-        union select node.name from {Nodes.rows()} join below on node.parent = below.name),
+        union select node.name from {NodeTable.rows()} join below on node.parent = below.name),
       needed (name) as (
         select unnest({scope.names}::text[]) union select name from below
-        union select node.parent from {Nodes.rows()} join needed using (name))
-    select name, kind, parent from {Nodes.rows()} join needed using (name)
+        union select node.parent from {NodeTable.rows()} join needed using (name))
+    select name, kind, parent from {NodeTable.rows()} join needed using (name)
     """)
   names = found.map(node => copy node.name)
-  entries = tx.all<EntryRow>("select * from {Entries.rows()} where node = any({names})")
+  entries = tx.all<EntryRow>("select * from {EntryTable.rows()} where node = any({names})")
   Rows { nodes: found, entries }
 }
 
-// Surveys take turns, to bound their memory. They have their own queue, so no preview waits for
-// one.
-pub locked port Surveys = Semaphore
-
-// Returns what `f` makes of the whole catalog at one moment. It takes no lock, and works that out
-// on a helper thread after its transaction has ended, so other requests don't wait.
-pub fn survey<T: Copy + Owned>(f: pure fn(take Catalog) -> T) -> T {
-  semaphore.with_permit(Surveys, () => {
-    loaded = db.snapshot(tx => Rows {
-      nodes: tx.all<NodeRow>("select name, kind, parent from {Nodes.rows()}"),
-      entries: tx.all<EntryRow>("select * from {Entries.rows()}"),
-    })
-
-    cores.compute(() => f(rows.assemble(loaded))) else fail error.unavailable(code: "busy")
-  }) catch tasks.CancelReason(_) {
-    fail error.unavailable(code: "busy")
+fn load_all(edit tx: Tx) -> Rows {
+  Rows {
+    nodes: tx.all<NodeRow>("select name, kind, parent from {NodeTable.rows()}"),
+    entries: tx.all<EntryRow>("select * from {EntryTable.rows()}"),
   }
+}
+
+fn load_totals(edit tx: Tx) -> Totals {
+  row.required(tx.one<Totals>("select * from {CatalogTable.rows()}"))
 }
 
 // ## Changing
@@ -113,27 +105,8 @@ pub fn update(edit tx: Tx, engineer: Engineer, change: Change) -> Outcome {
   outcome
 }
 
-// A preview can take as much time and memory as a change, so previews take turns too.
-pub locked port Previews = Semaphore
-
-// Returns what `f` makes of the outcome that `update` would have, or fails as that would, but saves
-// nothing. It works that out on a helper thread, so that its core's other requests don't wait.
-pub fn preview<T: Copy + Owned>(change: Change, f: pure fn(Outcome) -> T) -> T {
-  limits = settings.Given<Quotas>.get()
-  semaphore.with_permit(Previews, () => {
-    (totals, loaded) = db.snapshot(tx => {
-      (row.required(tx.one<Totals>("select * from {Whole.rows()}")), load(edit tx, change.scope()))
-    })
-
-    shown = cores.compute(() => f(try_change(change, loaded, totals, limits)))
-    shown else fail error.unavailable(code: "busy")
-  }) catch tasks.CancelReason(_) {
-    fail error.unavailable(code: "busy")
-  }
-}
-
 fn lock(edit tx: Tx) -> Totals {
-  row.required(tx.one<Totals>("select * from {Whole.rows()} for update"))
+  row.required(tx.one<Totals>("select * from {CatalogTable.rows()} for update"))
 }
 
 fn try_change(change: Change, take loaded: Rows, totals: Totals, limits: Quotas) -> Outcome {
@@ -142,10 +115,49 @@ fn try_change(change: Change, take loaded: Rows, totals: Totals, limits: Quotas)
 
 fn save(edit tx: Tx, outcome: Outcome) {
   (writes, totals) = (outcome.writes(), outcome.after.totals)
-  tx.execute("delete from {Nodes.rows()} where name = any({writes.deleted})")
-  _ = tx.insert_all(Nodes.rows(), writes.inserted.nodes)
-  _ = tx.insert_all(Entries.rows(), writes.inserted.entries)
+  tx.execute("delete from {NodeTable.rows()} where name = any({writes.deleted})")
+  _ = tx.insert_all(NodeTable.rows(), writes.inserted.nodes)
+  _ = tx.insert_all(EntryTable.rows(), writes.inserted.entries)
 
   // The database has counted those rows itself, and refuses totals that differ from its own.
-  tx.execute("update {Whole.rows()} set nodes = {totals.nodes}, entries = {totals.entries}")
+  tx.execute("update {CatalogTable.rows()} set nodes = {totals.nodes}, entries = {totals.entries}")
+}
+
+// ## Long computations that save nothing
+
+// These can take as much time and memory as a change, so they take turns too. There are two queues,
+// so that no preview waits for suggestions.
+pub locked port CatalogQueue = Semaphore
+pub locked port OutcomeQueue = Semaphore
+
+// Returns what `f` makes of the whole catalog.
+pub fn compute_from_catalog<T: Copy + Owned>(f: pure fn(take Catalog) -> T) -> T {
+  compute_in_turn(CatalogQueue, tx => load_all(edit tx), loaded => f(rows.assemble(loaded)))
+}
+
+// Returns what `f` makes of the outcome that `update` would have, or fails as that would.
+pub fn compute_from_outcome<T: Copy + Owned>(change: Change, f: pure fn(Outcome) -> T) -> T {
+  limits = settings.Given<Quotas>.get()
+  compute_in_turn(
+    OutcomeQueue,
+    tx => (load_totals(edit tx), load(edit tx, change.scope())),
+    ((totals, loaded)) => f(try_change(change, loaded, totals, limits)),
+  )
+}
+
+// Waits for a turn in `queue`, and has `fetch` read the database at one moment, with no lock. Once
+// that transaction has ended, `compute` runs on a helper thread, so other requests don't wait.
+fn compute_in_turn<Loaded: Copy + Owned, T: Copy + Owned>(
+  queue: port Semaphore,
+  fetch: fn(edit Tx) -> Loaded fails error.Error,
+  compute: pure fn(Loaded) -> T fails error.Error,
+) -> T {
+  computed = semaphore.with_permit(queue, () => {
+    loaded = db.snapshot(tx => fetch(edit tx))
+    cores.compute(() => compute(loaded))
+  }) catch tasks.CancelReason(_) {
+    none
+  }
+
+  computed else fail error.unavailable(code: "busy")
 }
