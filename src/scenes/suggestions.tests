@@ -5,9 +5,9 @@ import server/db
 import server/scenarios
 import server/test_db
 import ../main {
-  add_account, add_node, admin, answer_with, extract_of, families, hold, lift_of, only_child,
-  reorganize, server_keys, status_after, stored_lines, suggested, two_levels, with_catalog,
-  with_server,
+  add_account, add_node, admin, answer_with, counts_in, extract_of, families, hold, lift_of,
+  only_child, reorganize, server_keys, status_after, stored_lines, suggested, two_levels,
+  with_catalog, with_server,
 }
 
 with scenarios
@@ -52,6 +52,32 @@ test "a group may have both models and profiles" {
       (extract_of(none, ["solo"], ["air"]), 1),
     ])
   })
+}
+
+test "versions are compared as exact text, in a group and in its extract" {
+  with_catalog(
+    [
+      "model a: mail=1.0 game=1",
+      "model b: mail=1.0 game=1",
+      "model c: mail=1.00 game=1",
+      "model d: mail=1.00 game=1",
+    ],
+    () => {
+      expect suggested() == answer_with([
+        (extract_of(none, ["a", "b", "c", "d"], []), 3),
+        (extract_of(none, ["a", "b"], []), 2),
+        (extract_of(none, ["c", "d"], []), 2),
+      ])
+      expect counts_in(reorganize(extract_of("new", ["a", "b", "c", "d"]))) == (8, 5, 3)
+      expect stored_lines() == [
+        "model a under new: mail=1.0",
+        "model b under new: mail=1.0",
+        "model c under new: mail=1.00",
+        "model d under new: mail=1.00",
+        "profile new: game=1",
+      ]
+    },
+  )
 }
 
 test "the same members are suggested once, and no extract is once the names are used up" {
