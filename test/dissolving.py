@@ -1,21 +1,17 @@
 #!/usr/bin/env python3
 """Dissolves one large profile into another on the built server, with a catalog that's nearly full."""
-from harness import NAME_SIZE, VALUE_SIZE, call, reorganize, with_server
+from harness import call, reorganize, settings_of, with_server
 
 MODELS, OWN = 1998, 144
 SHARED = 5000 - OWN - 2
 
 
-def settings_of(prefix, count, value):
-    return {f"{prefix}{i}".zfill(NAME_SIZE): str(value).zfill(VALUE_SIZE) for i in range(count)}
-
-
 def run():
     call("POST", "/profiles", {"name": "old"}, 201)
     for model in range(MODELS):
-        own = settings_of("own", OWN, model)
+        own = settings_of([model] * OWN, "own")
         call("POST", "/models", {"name": f"m{model}", "parent": "old", "settings": own}, 201)
-    shared = settings_of("shared", SHARED, 1)
+    shared = settings_of([1] * SHARED, "shared")
     call("PATCH", "/profiles/old", {"settings": shared})
 
     # Each model would have to take over all that it inherits.
@@ -30,7 +26,7 @@ def run():
     for model in range(0, MODELS, 333):
         shown = call("GET", f"/models/m{model}")
         assert shown["parent"] == "new"
-        assert shown["final"]["settings"] == {**shared, **settings_of("own", OWN, model)}
+        assert shown["final"]["settings"] == {**shared, **settings_of([model] * OWN, "own")}
 
 
 with_server(run)

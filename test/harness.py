@@ -14,6 +14,11 @@ URL, TOKEN = os.environ["URL"], secrets.token_hex(16)
 NAME_SIZE, VALUE_SIZE = (200, 500) if "--longest" in sys.argv else (10, 10)
 
 
+def settings_of(values, prefix=""):
+    """A numbered setting for each value, with names and values padded to this run's sizes."""
+    return {f"{prefix}{i}".zfill(NAME_SIZE): str(v).zfill(VALUE_SIZE) for i, v in enumerate(values)}
+
+
 def call(method, path, body=None, status=200):
     request = urllib.request.Request(
         URL + path,

@@ -1,6 +1,6 @@
 #!/usr/bin/env python3
 """Fills the built server to its quotas, and runs each route on that catalog."""
-from harness import NAME_SIZE, VALUE_SIZE, among_readers, call, reorganize, with_server
+from harness import among_readers, call, reorganize, settings_of, with_server
 
 MODELS, ITEMS, LEVELS = 999, 300, 1000
 
@@ -70,7 +70,7 @@ def run():
     assert reorganize(409, action="move", name="p0", parent="common")["code"] == "would_loop"
 
     # Give them as many inherited entries as they may have, which is too many to push down.
-    settings = {f"{i:0{NAME_SIZE}}": "x" * VALUE_SIZE for i in range(5000 - ITEMS - 1)}
+    settings = settings_of(["x"] * (5000 - ITEMS - 1))
     call("PATCH", "/profiles/p0", {"settings": settings})
     assert call("GET", "/models/m0")["final"]["settings"] == settings
     refusal = call("PATCH", "/profiles/p1", {"settings": {"one": "more"}}, 409)

@@ -3,11 +3,7 @@
 import random
 import sys
 
-from harness import NAME_SIZE, VALUE_SIZE, among_readers, call, reorganize, timed, with_server
-
-
-def settings_of(values, prefix=""):
-    return {f"{prefix}{i}".zfill(NAME_SIZE): str(v).zfill(VALUE_SIZE) for i, v in enumerate(values)}
+from harness import among_readers, call, reorganize, settings_of, timed, with_server
 
 
 def suggest():
