@@ -219,7 +219,9 @@ pub fn answer_with(plans: [(Text, Int)]) -> Text {
 
 // Holds the rows that `lock` reads, in a transaction of its own.
 pub fn hold(lock: sql.Statement<Int>, time: Duration) {
-  with db.Pool = db.new_pool(), db.Db = test_db.of_scene() {
+  var connection = test_db.of_scene()
+  connection.idle_transaction_timeout = time + 3s
+  with db.Pool = db.new_pool(), db.Db = connection {
     db.transaction_no_retry(tx => {
       _ = tx.one<Int>(lock)
       _ = tasks.sleep(time)

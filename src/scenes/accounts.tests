@@ -185,8 +185,8 @@ fn add_team(name: Str) -> Customer {
 test "each route refuses the roles that may not use it" {
   set_time_limit(5m)
 
-  // A new token signs out its account, which may be one of this test's people. The first test in
-  // this file covers that route.
+  // A new token signs out its account, which may be one of this test's people. The tests of
+  // tokens, above, cover that route.
   exceptions: List<access_test.Exception> = [:shared("/*"), :untested("POST /accounts/:id/token")]
   access_test.run(with_server, add_team, exceptions, test_db.rows)
 }

@@ -2,8 +2,8 @@
 import keys { KeyChecks }
 import server/scenarios
 import ../main {
-  add_account, admin, counts_in, families, is_refused, lift_of, mostly_updated, only_child,
-  reorganize, server_keys, stored_lines, two_levels, with_catalog,
+  add_account, add_node, admin, counts_in, families, is_refused, lift_of, mostly_updated,
+  only_child, reorganize, server_keys, stored_lines, two_levels, with_catalog,
 }
 
 with scenarios
@@ -50,6 +50,18 @@ test "a lift changes nothing outside its branch" {
       "model y2 under y: game=- mail=5",
     ]
   })
+}
+
+test "after a lift, a new model lacks a program that most of the children left out" {
+  with_catalog(
+    ["profile p: game=1", "model a under p: game=-", "model b under p: game=-", "model c under p"],
+    () => {
+      expect reorganize(lift_of("p")).status() == 201
+      add_node("model new under p")
+      expect admin().get("/models/c").json_at("final.programs") == `{"game":"1"}`
+      expect admin().get("/models/new").json_at("final.programs") == `{}`
+    },
+  )
 }
 
 test "nothing is lifted from an only child" {

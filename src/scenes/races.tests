@@ -4,8 +4,8 @@ import tasks
 import server/scenarios
 import server/test_db
 import ../main {
-  admin, dissolve_of, history_size, lift_of, merged_twins, near_twins, reorganize, server_keys,
-  stored_lines, two_levels, with_catalog, with_sample,
+  admin, dissolve_of, history_size, hold, lift_of, merged_twins, near_twins, reorganize,
+  server_keys, status_after, stored_lines, two_levels, with_catalog, with_sample,
 }
 
 with scenarios
@@ -77,5 +77,17 @@ test "of two profiles that are dissolved into each other at once, one is left" {
     ]
     expect stored_lines() == if replies[0] == 201 { merged_twins } else { merged_into_old }
     expect history_size(admin()) == 1
+  })
+}
+
+test "a change that waits 30 seconds for its turn gets 503, and saves nothing" {
+  with_catalog(["model m: mail=1"], () => {
+    change = admin().new_request("PATCH", "/models/m", `{"programs":{"mail":"2"}}`)
+    (_, status) = tasks.all(
+      () => hold("select 1 from catalog for update", 32s),
+      () => status_after(500ms, change),
+    )
+    expect status == 503
+    expect stored_lines() == ["model m: mail=1"]
   })
 }
