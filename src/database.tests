@@ -14,20 +14,31 @@ const check_violation: Str = "23514"
 // A rule can't check a truncate, so it refuses any, with this code.
 const cannot_truncate: Str = "55000"
 
-// The name of the rule that refuses `statement`, or else Postgres's code. It's none if it's
-// accepted.
-fn rule_against(statement: sql.Statement) -> Text? {
+// `broken_rule` is the name of the rule that refused a transaction, or else Postgres's code.
+data Answer { rows: List<Int> = [], broken_rule: Text? = none }
+
+// Runs `writes` and then `query` in one transaction, on a connection of its own.
+fn transact(writes: [sql.Statement], query: sql.Statement<Int>) -> Answer {
   test_db.connect(
     db.all_read_committed(),
     connection => with db.Pool = db.new_pool(), db.Db = connection {
-      _ = db.execute(statement) catch e {
-        return some(copy "{e}".strip_prefix("it broke the rule ") else e.code)
+      rows = db.transaction(tx => {
+        for statement in writes { tx.execute(statement) }
+        tx.all<Int>(query)
+      }) catch e {
+        return Answer {
+          broken_rule: some(copy "{e}".strip_prefix("it broke the rule ") else e.code),
+        }
       }
 
-      none
+      Answer { rows }
     },
   )
 }
+
+// It's none if `statement` is accepted. The query sends it ahead of the commit, so that two of
+// these calls can overlap.
+fn rule_against(statement: sql.Statement) -> Text? { transact([statement], "select 1").broken_rule }
 
 fn send(statement: sql.Statement) { expect rule_against(statement) is none }
 
@@ -52,21 +63,10 @@ test "two transactions can't each add half of a loop" {
   send("insert into node values ('a', 'profile', null), ('b', 'profile', null)")
   send("insert into node values ('under a', 'profile', 'a'), ('under b', 'profile', 'b')")
   moves = [("a", "under b"), ("b", "under a")]
-  codes = test_db.connect(
-    db.all_read_committed(),
-    connection => with db.Pool = db.new_pool(), db.Db = connection {
-      tasks.map_index(2, at => {
-        db.transaction(tx => {
-          tx.execute("update node set parent = {moves[at].1} where name = {moves[at].0}")
-          _ = tx.one<Int>("select 1")  // This sends the update before either commits.
-        }) catch e {
-          return copy e.code
-        }
+  codes = tasks.map_index(2, at => {
+    rule_against("update node set parent = {moves[at].1} where name = {moves[at].0}") else "saved"
+  })
 
-        "saved"
-      })
-    },
-  )
   expect codes.sorted() == [check_violation, "saved"]
 }
 
@@ -107,12 +107,7 @@ fn add_entries() {
 }
 
 fn totals() -> List<Int> {
-  test_db.connect(
-    db.all_read_committed(),
-    connection => with db.Pool = db.new_pool(), db.Db = connection {
-      db.all<Int>("select unnest(array[nodes, entries]) from catalog")
-    },
-  )
+  transact([], "select unnest(array[nodes, entries]) from catalog").rows
 }
 
 test "the totals follow the rows, even those that go with their node" {

@@ -30,7 +30,8 @@ fn part_of(catalog: Catalog) -> changes.Part {
   changes.Part { catalog, totals: Totals.of(catalog) }
 }
 
-// Saves each catalog over the one before it, and then loads `scope`.
+// Saves each catalog over the one before it, and then loads `scope`. It opens its own connection,
+// since a shared helper's `with` wouldn't reach the calls to `save` and `load`.
 fn save_and_load(catalogs: [Catalog], scope: Scope) -> Rows {
   test_db.connect(
     db.all_read_committed(),
