@@ -54,7 +54,7 @@ fn list(kind: Kind, filter: Filter, paging: Paging) -> Page<Listed> {
 
 // ## Showing
 
-data View { name: Id<storage.NodeTable>, parent: Text?, overrides: Listing, final: Listing }
+data View { name: Id<storage.Nodes>, parent: Text?, overrides: Listing, final: Listing }
 View is Json { writes_null = true }
 
 View is row_ids.Searchable {
@@ -87,7 +87,7 @@ fn view_of(catalog: Catalog, name: Text) -> View {
   node = catalog.nodes[name]
   final = Listing.of_choices(catalog.choices_at(name))
   View {
-    name: Id<storage.NodeTable>(name),
+    name: Id<storage.Nodes>(name),
     parent: node.parent,
     overrides: Listing.of(node.overrides),
     final,

@@ -17,25 +17,27 @@ import ./refusals
 import ./rows { EntryRow, NodeRow, Rows }
 import ./scopes { Scope }
 
-pub type NodeTable {}
+// The table of profiles and models. Don't rename this type: a change that's sent again with its
+// Idempotency-Key after the upgrade would then get 409, and not its first reply.
+pub type Nodes {}
 
-NodeTable is tables.Shared {
+Nodes is tables.Shared {
   name = "node"
   fixed = ["name", "kind"]
 }
 
-pub NodeTable is row_ids.Table {
-  fn column() -> row_ids.Column { NodeTable.whole().ids_in("name") }
+pub Nodes is row_ids.Table {
+  fn column() -> row_ids.Column { Nodes.whole().ids_in("name") }
 }
 
-type EntryTable {}
-EntryTable is tables.Shared { name = "entry" }
+type Entries {}
+Entries is tables.Shared { name = "entry" }
 
 // Its one row has the totals, and is the lock that every change takes.
-type CatalogTable {}
-CatalogTable is tables.Shared { name = "catalog" }
+type Whole {}
+Whole is tables.Shared { name = "catalog" }
 
-pub fn nodes() -> sql.Rows<NodeTable> { NodeTable.rows().read_only() }
+pub fn nodes() -> sql.Rows<Nodes> { Nodes.rows().read_only() }
 
 // ## Reading
 
@@ -50,26 +52,26 @@ fn load(edit tx: Tx, scope: Scope) -> Rows {
     with recursive
       below (name) as (
         select unnest({scope.subtrees}::text[])
-        union select node.name from {NodeTable.rows()} join below on node.parent = below.name),
+        union select node.name from {Nodes.rows()} join below on node.parent = below.name),
       needed (name) as (
         select unnest({scope.names}::text[]) union select name from below
-        union select node.parent from {NodeTable.rows()} join needed using (name))
-    select name, kind, parent from {NodeTable.rows()} join needed using (name)
+        union select node.parent from {Nodes.rows()} join needed using (name))
+    select name, kind, parent from {Nodes.rows()} join needed using (name)
     """)
   names = found.map(node => copy node.name)
-  entries = tx.all<EntryRow>("select * from {EntryTable.rows()} where node = any({names})")
+  entries = tx.all<EntryRow>("select * from {Entries.rows()} where node = any({names})")
   Rows { nodes: found, entries }
 }
 
 fn load_all(edit tx: Tx) -> Rows {
   Rows {
-    nodes: tx.all<NodeRow>("select name, kind, parent from {NodeTable.rows()}"),
-    entries: tx.all<EntryRow>("select * from {EntryTable.rows()}"),
+    nodes: tx.all<NodeRow>("select name, kind, parent from {Nodes.rows()}"),
+    entries: tx.all<EntryRow>("select * from {Entries.rows()}"),
   }
 }
 
 fn load_totals(edit tx: Tx) -> Totals {
-  row.required(tx.one<Totals>("select * from {CatalogTable.rows()}"))
+  row.required(tx.one<Totals>("select * from {Whole.rows()}"))
 }
 
 // ## Changing
@@ -106,7 +108,7 @@ pub fn update(edit tx: Tx, engineer: Engineer, change: Change) -> Outcome {
 }
 
 fn lock(edit tx: Tx) -> Totals {
-  row.required(tx.one<Totals>("select * from {CatalogTable.rows()} for update"))
+  row.required(tx.one<Totals>("select * from {Whole.rows()} for update"))
 }
 
 fn try_change(change: Change, take loaded: Rows, totals: Totals, limits: Quotas) -> Outcome {
@@ -115,12 +117,12 @@ fn try_change(change: Change, take loaded: Rows, totals: Totals, limits: Quotas)
 
 fn save(edit tx: Tx, outcome: Outcome) {
   (writes, totals) = (outcome.writes(), outcome.after.totals)
-  tx.execute("delete from {NodeTable.rows()} where name = any({writes.deleted})")
-  _ = tx.insert_all(NodeTable.rows(), writes.inserted.nodes)
-  _ = tx.insert_all(EntryTable.rows(), writes.inserted.entries)
+  tx.execute("delete from {Nodes.rows()} where name = any({writes.deleted})")
+  _ = tx.insert_all(Nodes.rows(), writes.inserted.nodes)
+  _ = tx.insert_all(Entries.rows(), writes.inserted.entries)
 
   // The database has counted those rows itself, and refuses totals that differ from its own.
-  tx.execute("update {CatalogTable.rows()} set nodes = {totals.nodes}, entries = {totals.entries}")
+  tx.execute("update {Whole.rows()} set nodes = {totals.nodes}, entries = {totals.entries}")
 }
 
 // ## Long computations that save nothing
