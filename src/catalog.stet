@@ -1,9 +1,9 @@
 // The catalog as a value, and every way to change it.
 import maps
 import ./choices { Choices, Item, Overrides, overridden }
-import ./tree { Kind, Node, Nodes, choice, keeps_choices }
+import ./tree { Kind, Node, NodeMap, choice, keeps_choices }
 
-pub type Catalog { pub readonly nodes: Nodes = Map() }
+pub type Catalog { pub readonly nodes: NodeMap = Map() }
   // No profile inherits from itself.
   claim tree.is_ordered(@nodes)
 

@@ -5,7 +5,7 @@ import ./plans { Plan }
 import ./quotas { Quotas, Totals }
 import ./rows { Rows, Writes }
 import ./scopes { Scope }
-import ./tree { Kind, Nodes, choice, is_kind, is_same, keeps_choices }
+import ./tree { Kind, NodeMap, choice, is_kind, is_same, keeps_choices }
 
 pub type Change =
   | add(kind: Kind, name: Text, parent: Text?, overrides: Overrides)
@@ -36,7 +36,7 @@ pub fn Change.scope(self) -> Scope {
   }
 }
 
-pub spec fn Change.is_valid(self, nodes: Nodes) -> Bool {
+pub spec fn Change.is_valid(self, nodes: NodeMap) -> Bool {
   match self {
     :add(_, name, parent, _) => not nodes.has(name) and tree.can_be_parent(nodes, parent)
     :change_choices(kind, name, _) => is_kind(nodes, name, kind)
@@ -45,7 +45,7 @@ pub spec fn Change.is_valid(self, nodes: Nodes) -> Bool {
   }
 }
 
-pub spec fn Change.is_done(self, before: Nodes, after: Nodes) -> Bool {
+pub spec fn Change.is_done(self, before: NodeMap, after: NodeMap) -> Bool {
   match self {
     :add(kind, name, parent, overrides) => keeps_the_rest(before, after, name)
       and is_kind(after, name, kind)
@@ -59,7 +59,7 @@ pub spec fn Change.is_done(self, before: Nodes, after: Nodes) -> Bool {
   }
 }
 
-pub spec fn keeps_the_rest(before: Nodes, after: Nodes, name: Text) -> Bool {
+pub spec fn keeps_the_rest(before: NodeMap, after: NodeMap, name: Text) -> Bool {
   keeps_choices(before, after) and every other: Text {
     other == name or is_same(before.get(other), after.get(other))
   }

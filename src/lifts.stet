@@ -2,13 +2,13 @@
 import ./catalog { Catalog }
 import ./choices { Item }
 import ./majority { is_majority }
-import ./tree { Nodes, choice, entry_count, is_kind, is_same, is_at_or_below, keeps_places }
+import ./tree { NodeMap, choice, entry_count, is_kind, is_same, is_at_or_below, keeps_places }
 
 part proofs/lifts
 
 // `top` and each profile below it has followed its children. Nothing is added, removed or moved,
 // and nothing outside that branch changes.
-pub spec fn is_lifted(before: Nodes, after: Nodes, top: Text) -> Bool {
+pub spec fn is_lifted(before: NodeMap, after: NodeMap, top: Text) -> Bool {
   keeps_places(before, after) and every name, was in before {
     if was.kind is :profile and is_at_or_below(before, name, top) {
       has_followed(before, after, name, tree.child_list(before, name))
@@ -21,7 +21,7 @@ pub spec fn is_lifted(before: Nodes, after: Nodes, top: Text) -> Bool {
 
 // If it has two or more children, `profile` ends up with each choice that more than half of them
 // end up with. Its other choices stay as they were.
-pub spec fn has_followed(before: Nodes, after: Nodes, profile: Text, children: [Text]) -> Bool {
+pub spec fn has_followed(before: NodeMap, after: NodeMap, profile: Text, children: [Text]) -> Bool {
   every item: Item {
     now = choice(after, profile, item)
     (every value: Text? {

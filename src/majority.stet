@@ -1,18 +1,18 @@
 // Finds the choices that most of some profiles and models share.
 import ./catalog { Catalog }
 import ./choices { Item, Overrides }
-import ./tree { Nodes, choice }
+import ./tree { NodeMap, choice }
 
 // How many of `names` end up with `value` for `item`. A value of none counts those that lack it.
-pub spec fn sharing(nodes: Nodes, names: [Text], item: Item, value: Text?) -> Int {
+pub spec fn sharing(nodes: NodeMap, names: [Text], item: Item, value: Text?) -> Int {
   names.count(name => choice(nodes, name, item) == value)
 }
 
-pub spec fn is_majority(nodes: Nodes, names: [Text], item: Item, value: Text?) -> Bool {
+pub spec fn is_majority(nodes: NodeMap, names: [Text], item: Item, value: Text?) -> Bool {
   2 * sharing(nodes, names, item, value) > names.size
 }
 
-proof fn has_one_majority(nodes: Nodes, names: [Text], item: Item, one: Text?, other: Text?) {
+proof fn has_one_majority(nodes: NodeMap, names: [Text], item: Item, one: Text?, other: Text?) {
   about is_majority(nodes, names, item, one), is_majority(nodes, names, item, other)
   claim one == other
     or sharing(nodes, names, item, one) + sharing(nodes, names, item, other) <= names.size
@@ -67,7 +67,7 @@ fn count_votes(catalog: Catalog, names: [Text], parent: Text?) -> Map<(Item, Tex
 
 spec fn is_tally(
   votes: Map<(Item, Text?), Int>,
-  nodes: Nodes,
+  nodes: NodeMap,
   names: [Text],
   parent: Text?,
 ) -> Bool {

@@ -5,7 +5,7 @@ import ./choices { Item }
 import ./lifts
 import ./majority { is_majority }
 import ./quotas { Quotas }
-import ./tree { Kind, Node, Nodes, choice, is_kind, is_same, keeps_choices, only_moves }
+import ./tree { Kind, Node, NodeMap, choice, is_kind, is_same, keeps_choices, only_moves }
 import ./wire { Name }
 
 part proofs/plans
@@ -59,7 +59,7 @@ pub data Move { name: Name, parent: Name? = none }
 pub data Lift { profile: Name }
 
 // Both trees have the same models, and each ships with the same programs and settings in both.
-pub spec fn ships_the_same(before: Nodes, after: Nodes) -> Bool {
+pub spec fn ships_the_same(before: NodeMap, after: NodeMap) -> Bool {
   every name: Text {
     is_kind(after, name, :model) == is_kind(before, name, :model) and every item: Item {
       if is_kind(before, name, :model) { choice(after, name, item) == choice(before, name, item) }
@@ -67,7 +67,7 @@ pub spec fn ships_the_same(before: Nodes, after: Nodes) -> Bool {
   }
 }
 
-pub spec fn Plan.is_valid(self, nodes: Nodes) -> Bool {
+pub spec fn Plan.is_valid(self, nodes: NodeMap) -> Bool {
   match self {
     :extract(asked) => can_extract(nodes, asked)
     :dissolve(asked) => can_dissolve(nodes, asked)
@@ -78,12 +78,12 @@ pub spec fn Plan.is_valid(self, nodes: Nodes) -> Bool {
   }
 }
 
-pub spec fn can_extract(nodes: Nodes, asked: Extract) -> Bool {
+pub spec fn can_extract(nodes: NodeMap, asked: Extract) -> Bool {
   not nodes.has(asked.profile) and can_pick(nodes, asked)
 }
 
 // Each is of the kind that it was picked as, and none is below another.
-pub spec fn can_pick(nodes: Nodes, asked: Extract) -> Bool {
+pub spec fn can_pick(nodes: NodeMap, asked: Extract) -> Bool {
   (every model in asked.names_of(:model) { is_kind(nodes, model, :model) })
     and every profile in asked.names_of(:profile) {
       is_kind(nodes, profile, :profile)
@@ -91,14 +91,14 @@ pub spec fn can_pick(nodes: Nodes, asked: Extract) -> Bool {
     }
 }
 
-pub spec fn can_dissolve(nodes: Nodes, asked: Dissolve) -> Bool {
+pub spec fn can_dissolve(nodes: NodeMap, asked: Dissolve) -> Bool {
   is_kind(nodes, asked.profile, :profile)
     and tree.can_be_parent(nodes, asked.into)
     and not tree.is_at_or_below(nodes, asked.into, asked.profile)
 }
 
 // All that a plan does. No node keeps an idle override, so this settles their overrides too.
-pub spec fn Plan.is_done(self, before: Nodes, after: Nodes) -> Bool {
+pub spec fn Plan.is_done(self, before: NodeMap, after: NodeMap) -> Bool {
   // Only a lift changes what a profile ends up with.
   (self is :lift(_) or keeps_choices(before, after)) and match self {
     :extract(asked) => is_extracted(before, after, asked.profile, asked.picked())
@@ -110,7 +110,7 @@ pub spec fn Plan.is_done(self, before: Nodes, after: Nodes) -> Bool {
   }
 }
 
-pub spec fn is_only_moved(before: Nodes, after: Nodes, asked: Move) -> Bool {
+pub spec fn is_only_moved(before: NodeMap, after: NodeMap, asked: Move) -> Bool {
   every name: Text {
     if name == asked.name {
       is_moved(before.get(name), after.get(name), asked.parent)
@@ -125,7 +125,7 @@ pub spec fn is_moved(before: Node?, after: Node?, parent: Text?) -> Bool {
 }
 
 // `profile` is the parent of `picked`, and is under the lowest profile that they had in common.
-pub spec fn is_extracted(before: Nodes, after: Nodes, profile: Text, picked: [Text]) -> Bool {
+pub spec fn is_extracted(before: NodeMap, after: NodeMap, profile: Text, picked: [Text]) -> Bool {
   is_kind(after, profile, :profile)
     and tree.is_lowest_common(before, picked, after[profile].parent)
     and every name: Text {
@@ -140,8 +140,8 @@ pub spec fn is_extracted(before: Nodes, after: Nodes, profile: Text, picked: [Te
 // `profile` has an entry only for a choice that more than half of `picked` shared, and it ends up
 // with every such choice.
 pub spec fn has_majority_choices(
-  before: Nodes,
-  after: Nodes,
+  before: NodeMap,
+  after: NodeMap,
   profile: Text,
   picked: [Text],
 ) -> Bool {
@@ -155,7 +155,7 @@ pub spec fn has_majority_choices(
 }
 
 // The profile is gone, and its children are under `into`, or without that under its parent.
-pub spec fn is_dissolved(before: Nodes, after: Nodes, asked: Dissolve) -> Bool {
+pub spec fn is_dissolved(before: NodeMap, after: NodeMap, asked: Dissolve) -> Bool {
   before.has(asked.profile) and not after.has(asked.profile) and every name: Text {
     if before.get(name) is some(was) and was.parent == asked.profile {
       is_moved(before.get(name), after.get(name), asked.into else before[asked.profile].parent)
@@ -166,13 +166,13 @@ pub spec fn is_dissolved(before: Nodes, after: Nodes, asked: Dissolve) -> Bool {
 }
 
 // The nodes that have been given another parent have more entries than a whole catalog may.
-pub spec fn is_overfull(before: Nodes, after: Nodes, limits: Quotas) -> Bool {
+pub spec fn is_overfull(before: NodeMap, after: NodeMap, limits: Quotas) -> Bool {
   any moved: List<Text> {
     are_moved(before, after, moved) and entries_of(after, moved) > limits.entries
   }
 }
 
-spec fn are_moved(before: Nodes, after: Nodes, names: [Text]) -> Bool {
+spec fn are_moved(before: NodeMap, after: NodeMap, names: [Text]) -> Bool {
   (every name in names {
     before.has(name) and after.has(name) and after[name].parent != before[name].parent
   })
@@ -181,7 +181,7 @@ spec fn are_moved(before: Nodes, after: Nodes, names: [Text]) -> Bool {
     }
 }
 
-spec fn entries_of(nodes: Nodes, names: [Text]) -> Int {
+spec fn entries_of(nodes: NodeMap, names: [Text]) -> Int {
   names.sum(name => if nodes.get(name) is some(node) { node.overrides.size } else { 0 })
 }
 

@@ -1,7 +1,7 @@
 // How large the catalog may grow. These bound the time and memory that one request can take.
 import sql
 import ./catalog { Catalog, Refusal }
-import ./tree { Nodes, rank_of }
+import ./tree { NodeMap, rank_of }
 
 pub data Quotas {
   nodes: Size,
@@ -14,7 +14,7 @@ pub const standard = Quotas { nodes: 2000, entries: 300_000, entries_in_line: 50
 pub data Totals { nodes: Int, entries: Int }
 pub Totals is sql.Row
 
-pub spec fn Totals.are_of(self, nodes: Nodes) -> Bool {
+pub spec fn Totals.are_of(self, nodes: NodeMap) -> Bool {
   @nodes == nodes.size and @entries == tree.entry_count(nodes)
 }
 
@@ -25,7 +25,7 @@ pub fn Totals.of(catalog: Catalog) -> Totals {
 }
 
 // The entries of `place`, and of all the profiles above it.
-pub spec fn line_size(nodes: Nodes, place: Text?) -> Int {
+pub spec fn line_size(nodes: NodeMap, place: Text?) -> Int {
   decreases max(rank_of(nodes, place), 0)
 
   name = place else return 0
@@ -35,16 +35,16 @@ pub spec fn line_size(nodes: Nodes, place: Text?) -> Int {
 }
 
 // Whether a whole catalog is within every quota.
-pub spec fn Quotas.allow(self, nodes: Nodes) -> Bool {
+pub spec fn Quotas.allow(self, nodes: NodeMap) -> Bool {
   nodes.size <= @nodes and tree.entry_count(nodes) <= @entries and @allow_lines(nodes)
 }
 
-pub spec fn Quotas.allow_lines(self, nodes: Nodes) -> Bool {
+pub spec fn Quotas.allow_lines(self, nodes: NodeMap) -> Bool {
   every name, _ in nodes { line_size(nodes, name) <= @entries_in_line }
 }
 
 // The same, as far as can be told from its totals, and a part that has changed.
-pub spec fn Quotas.allow_change(self, whole: Totals, before: Nodes, after: Nodes) -> Bool {
+pub spec fn Quotas.allow_change(self, whole: Totals, before: NodeMap, after: NodeMap) -> Bool {
   whole.nodes - before.size + after.size <= @nodes
     and whole.entries - tree.entry_count(before) + tree.entry_count(after) <= @entries
     and @allow_lines(after)
@@ -83,7 +83,7 @@ pub fn Quotas.have_room(self, totals: Totals, longest_line: Int) -> Bool {
   totals.nodes <= @nodes and totals.entries <= @entries and longest_line <= @entries_in_line
 }
 
-pub fn entries_in_line(nodes: Nodes, name: Text) -> Int {
+pub fn entries_in_line(nodes: NodeMap, name: Text) -> Int {
   proved require tree.is_ordered(nodes)
   claim result == line_size(nodes, name)
 

@@ -2,7 +2,7 @@
 import sql { Row }
 import ./catalog { Catalog }
 import ./choices { Item, Overrides, Section }
-import ./tree { Kind, Node, Nodes, is_same }
+import ./tree { Kind, Node, NodeMap, is_same }
 
 pub data NodeRow { name: Text, kind: Kind, parent: Text? }
 pub NodeRow is Row
@@ -12,11 +12,11 @@ pub EntryRow is Row
 
 pub data Rows { nodes: List<NodeRow> = [], entries: List<EntryRow> = [] }
 
-pub spec fn NodeRow.is_in(self, nodes: Nodes) -> Bool {
+pub spec fn NodeRow.is_in(self, nodes: NodeMap) -> Bool {
   nodes.get(@name) is some(node) and node.kind == @kind and node.parent == @parent
 }
 
-pub spec fn EntryRow.is_in(self, nodes: Nodes) -> Bool {
+pub spec fn EntryRow.is_in(self, nodes: NodeMap) -> Bool {
   nodes.get(@node) is some(node) and @is_one_of(node.overrides)
 }
 
@@ -25,7 +25,7 @@ pub spec fn EntryRow.is_one_of(self, overrides: Overrides) -> Bool {
 }
 
 // There's a row for each node and each override, and no other.
-pub spec fn Rows.stand_for(self, nodes: Nodes) -> Bool {
+pub spec fn Rows.stand_for(self, nodes: NodeMap) -> Bool {
   (every row: NodeRow { @nodes.has(row) == row.is_in(nodes) })
     and every row: EntryRow { @entries.has(row) == row.is_in(nodes) }
 }
@@ -119,7 +119,7 @@ pub spec fn Writes.turn(self, stored: Rows, saved: Rows) -> Bool {
 }
 
 // They replace just the nodes that differ.
-pub spec fn Writes.are_difference(self, before: Nodes, after: Nodes) -> Bool {
+pub spec fn Writes.are_difference(self, before: NodeMap, after: NodeMap) -> Bool {
   (every name: Text {
     @deleted.has(name) == (before.has(name) and differs(before, after, name))
   })
@@ -131,11 +131,11 @@ pub spec fn Writes.are_difference(self, before: Nodes, after: Nodes) -> Bool {
     }
 }
 
-pub spec fn differs(before: Nodes, after: Nodes, name: Text) -> Bool {
+pub spec fn differs(before: NodeMap, after: NodeMap, name: Text) -> Bool {
   not is_same(before.get(name), after.get(name))
 }
 
-pub fn writes_for(before: Nodes, after: Nodes) -> Writes {
+pub fn writes_for(before: NodeMap, after: NodeMap) -> Writes {
   claim result.are_difference(before, after)
 
   var inserted = Rows {}
@@ -168,7 +168,7 @@ fn add_entries(edit entries: List<EntryRow>, node: Text, overrides: Overrides) {
   }
 }
 
-fn is_unchanged(before: Nodes, after: Nodes, name: Text) -> Bool {
+fn is_unchanged(before: NodeMap, after: NodeMap, name: Text) -> Bool {
   was = before.get(name) else return false
   now = after.get(name) else return false
   was.kind == now.kind and was.parent == now.parent and was.overrides == now.overrides
@@ -176,8 +176,8 @@ fn is_unchanged(before: Nodes, after: Nodes, name: Text) -> Bool {
 
 // Rows that stood for the catalog before a change stand for it afterward, once it's saved.
 pub proof fn saving_is_faithful(
-  before: Nodes,
-  after: Nodes,
+  before: NodeMap,
+  after: NodeMap,
   writes: Writes,
   stored: Rows,
   saved: Rows,

@@ -1,5 +1,5 @@
 // The part of the catalog that a request loads, and what it may then change.
-import ./tree { Nodes, is_kind, is_same, is_at_or_below }
+import ./tree { NodeMap, is_kind, is_same, is_at_or_below }
 
 // The part of the catalog that a request needs. All that's above it is loaded too, so the part is a
 // catalog in its own right. A name that nothing has is ignored.
@@ -12,13 +12,13 @@ pub fn Scope.of_child(name: Text, parent: Text?) -> Scope {
   Scope { names: if parent is some(profile) { [name, profile] } else { [name] } }
 }
 
-pub spec fn Scope.has_in_subtree(self, nodes: Nodes, name: Text) -> Bool {
+pub spec fn Scope.has_in_subtree(self, nodes: NodeMap, name: Text) -> Bool {
   any top in @subtrees { is_at_or_below(nodes, name, top) }
 }
 
 // A change from `before` to `after` can't reach anything that wasn't loaded. It only adds a name
 // that was looked for, and only touches a profile if all that's below it was loaded.
-pub spec fn Scope.contains_change(self, before: Nodes, after: Nodes) -> Bool {
+pub spec fn Scope.contains_change(self, before: NodeMap, after: NodeMap) -> Bool {
   every name: Text {
     (before.has(name) or not after.has(name) or @names.has(name))
       and (not is_kind(before, name, :profile)

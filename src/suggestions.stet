@@ -6,7 +6,7 @@ import ./groups
 import ./lifts
 import ./plans
 import ./quotas { Quotas, Totals }
-import ./tree { Nodes, is_kind }
+import ./tree { NodeMap, is_kind }
 
 pub data Suggestion is Json { plan: Suggested, entries_saved: Int }
 
@@ -104,7 +104,7 @@ fn take_lift_step(edit catalog: Catalog, profile: Text, children: [Text]) -> Int
 
 // ## Extracts
 
-fn forecast_extracts(nodes: Nodes) -> List<Forecast> {
+fn forecast_extracts(nodes: NodeMap) -> List<Forecast> {
   proved require tree.is_ordered(nodes)
 
   longest_line_below = longest_lines_below(nodes)
@@ -121,7 +121,7 @@ fn forecast_extracts(nodes: Nodes) -> List<Forecast> {
 
 // `entries_above` are those of all the profiles above `siblings`.
 fn forecast_extract(
-  nodes: Nodes,
+  nodes: NodeMap,
   siblings: [Text],
   group: groups.Group,
   entries_above: Int,
@@ -149,14 +149,14 @@ fn forecast_extract(
 // A number of entries for each profile and model, by its name.
 type EntryCounts = Map<Text, Int>
 
-fn zeros_for(nodes: Nodes) -> EntryCounts { Map.of(nodes.keys(), name => (copy name, 0)) }
+fn zeros_for(nodes: NodeMap) -> EntryCounts { Map.of(nodes.keys(), name => (copy name, 0)) }
 
-fn entries_in_family(nodes: Nodes, profile: Text, children: [Text]) -> Int {
+fn entries_in_family(nodes: NodeMap, profile: Text, children: [Text]) -> Int {
   nodes[profile].overrides.size + children.sum(child => nodes[child].overrides.size)
 }
 
 // For each node, the most entries on any line that goes down from it, not counting its own.
-fn longest_lines_below(nodes: Nodes) -> EntryCounts {
+fn longest_lines_below(nodes: NodeMap) -> EntryCounts {
   proved require tree.is_ordered(nodes)
 
   var longest = zeros_for(nodes)
@@ -168,6 +168,6 @@ fn longest_lines_below(nodes: Nodes) -> EntryCounts {
 }
 
 // The most entries on any line that goes down from one of `names`, counting that one's own.
-fn longest_line_from(nodes: Nodes, names: [Text], longest_line_below: EntryCounts) -> Int {
+fn longest_line_from(nodes: NodeMap, names: [Text], longest_line_below: EntryCounts) -> Int {
   names.map(name => nodes[name].overrides.size + longest_line_below[name]).max() else 0
 }

@@ -27,7 +27,7 @@ fn catalog_of(new_nodes: [NewNode]) -> Catalog {
 }
 
 // Every plan that's to be weighed, in the order for ties.
-fn all_plans(nodes: Nodes) -> List<Suggested> {
+fn all_plans(nodes: NodeMap) -> List<Suggested> {
   names = nodes.keys().sorted()
   var found = Set<List<Text>>()
   for _, node in nodes {

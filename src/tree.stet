@@ -12,34 +12,34 @@ pub Kind is sql.Row
 pub data Node { kind: Kind, parent: Text?, overrides: Overrides, rank: Int }
 
 // A place in the tree is the name of one of these, or none for the top, which has no choices.
-pub type Nodes = Map<Text, Node>
+pub type NodeMap = Map<Text, Node>
 
-pub fn is_kind(nodes: Nodes, name: Text, kind: Kind) -> Bool {
+pub fn is_kind(nodes: NodeMap, name: Text, kind: Kind) -> Bool {
   nodes.get(name) is some(node) and node.kind == kind
 }
 
-pub fn can_be_parent(nodes: Nodes, place: Text?) -> Bool {
+pub fn can_be_parent(nodes: NodeMap, place: Text?) -> Bool {
   if place is some(name) { is_kind(nodes, name, :profile) } else { true }
 }
 
-pub fn rank_of(nodes: Nodes, place: Text?) -> Int {
+pub fn rank_of(nodes: NodeMap, place: Text?) -> Int {
   if place is some(name) and nodes.get(name) is some(node) { node.rank } else { 0 }
 }
 
 // Each parent is a profile, and has a lower rank than its children.
-pub spec fn is_ordered(nodes: Nodes) -> Bool {
+pub spec fn is_ordered(nodes: NodeMap) -> Bool {
   every _, node in nodes {
     can_be_parent(nodes, node.parent) and 0 <= rank_of(nodes, node.parent) < node.rank
   }
 }
 
 // An entry is one override, of one profile or model.
-pub spec fn entry_count(nodes: Nodes) -> Int { nodes.values().sum(node => node.overrides.size) }
+pub spec fn entry_count(nodes: NodeMap) -> Int { nodes.values().sum(node => node.overrides.size) }
 
 // ## Inherited choices
 
 // What `item` ends up as at `place`. The nearest override wins.
-pub spec fn choice(nodes: Nodes, place: Text?, item: Item) -> Text? {
+pub spec fn choice(nodes: NodeMap, place: Text?, item: Item) -> Text? {
   decreases max(rank_of(nodes, place), 0)
 
   name = place else return none
@@ -48,7 +48,7 @@ pub spec fn choice(nodes: Nodes, place: Text?, item: Item) -> Text? {
   overridden(choice(nodes, node.parent, item), node.overrides, item)
 }
 
-pub fn choices_at(nodes: Nodes, place: Text?) -> Choices {
+pub fn choices_at(nodes: NodeMap, place: Text?) -> Choices {
   proved require is_ordered(nodes)
   claim every item: Item { result.get(item) == choice(nodes, place, item) }
   claim terminates
@@ -63,7 +63,7 @@ pub fn choices_at(nodes: Nodes, place: Text?) -> Choices {
 
 // The choices at `place` for just the items in `wanted`. Where this is asked for each node, it
 // saves going through all that's above each of them.
-pub fn choices_among(nodes: Nodes, place: Text?, wanted: Overrides) -> Choices {
+pub fn choices_among(nodes: NodeMap, place: Text?, wanted: Overrides) -> Choices {
   proved require is_ordered(nodes)
   claim every item: Item {
     result.get(item) == if wanted.has(item) { choice(nodes, place, item) } else { none }
@@ -80,14 +80,14 @@ pub fn choices_among(nodes: Nodes, place: Text?, wanted: Overrides) -> Choices {
 }
 
 // Every override differs from what its node would inherit without it.
-pub spec fn is_tidy(nodes: Nodes) -> Bool {
+pub spec fn is_tidy(nodes: NodeMap) -> Bool {
   every _, node in nodes {
     every item, own in node.overrides { own != choice(nodes, node.parent, item) }
   }
 }
 
 // Drops each override that changes nothing.
-pub fn tidied(nodes: Nodes) -> Nodes {
+pub fn tidied(nodes: NodeMap) -> NodeMap {
   proved require is_ordered(nodes)
   claim is_ordered(result) and is_tidy(result) and keeps_choices(nodes, result)
   claim keeps_places(nodes, result)
@@ -114,19 +114,19 @@ pub fn tidied(nodes: Nodes) -> Nodes {
 // ## Children
 
 // `names` has each of the profile's children once, and nothing else.
-pub spec fn are_children(nodes: Nodes, profile: Text, names: [Text]) -> Bool {
+pub spec fn are_children(nodes: NodeMap, profile: Text, names: [Text]) -> Bool {
   names.all_distinct(name => name) and every name: Text {
     names.has(name) == (nodes.get(name) is some(node) and node.parent == profile)
   }
 }
 
-pub spec fn child_list(nodes: Nodes, profile: Text) -> [Text] {
+pub spec fn child_list(nodes: NodeMap, profile: Text) -> [Text] {
   claim are_children(nodes, profile, result)
 
   nodes.keys().filter(name => nodes.get(name) is some(node) and node.parent == profile)
 }
 
-pub fn children_of(nodes: Nodes, profile: Text) -> Set<Text> {
+pub fn children_of(nodes: NodeMap, profile: Text) -> Set<Text> {
   claim every name: Text {
     result.has(name) == (nodes.get(name) is some(node) and node.parent == profile)
   }
@@ -142,7 +142,7 @@ pub fn children_of(nodes: Nodes, profile: Text) -> Set<Text> {
 // ## What's above and below
 
 // Whether `place` is `top`, or inherits from it.
-pub spec fn is_at_or_below(nodes: Nodes, place: Text?, top: Text) -> Bool {
+pub spec fn is_at_or_below(nodes: NodeMap, place: Text?, top: Text) -> Bool {
   claim if result and nodes.has(top) { rank_of(nodes, top) <= rank_of(nodes, place) }
   decreases max(rank_of(nodes, place), 0)
 
@@ -153,12 +153,12 @@ pub spec fn is_at_or_below(nodes: Nodes, place: Text?, top: Text) -> Bool {
 }
 
 // Whether `name` inherits from `top`.
-pub spec fn is_strictly_below(nodes: Nodes, name: Text, top: Text) -> Bool {
+pub spec fn is_strictly_below(nodes: NodeMap, name: Text, top: Text) -> Bool {
   nodes.get(name) is some(node) and is_at_or_below(nodes, node.parent, top)
 }
 
 // `is_at_or_below`, for code that runs.
-pub fn lies_at_or_below(nodes: Nodes, place: Text?, top: Text) -> Bool {
+pub fn lies_at_or_below(nodes: NodeMap, place: Text?, top: Text) -> Bool {
   proved require is_ordered(nodes)
   claim result == is_at_or_below(nodes, place, top)
 
@@ -172,7 +172,7 @@ pub fn lies_at_or_below(nodes: Nodes, place: Text?, top: Text) -> Bool {
 }
 
 // `place` and the profiles above it.
-pub fn line_of(nodes: Nodes, place: Text?) -> Set<Text> {
+pub fn line_of(nodes: NodeMap, place: Text?) -> Set<Text> {
   proved require is_ordered(nodes)
   claim every top: Text { result.has(top) == is_at_or_below(nodes, place, top) }
 
@@ -191,7 +191,7 @@ pub fn line_of(nodes: Nodes, place: Text?) -> Set<Text> {
 
 // Raises ranks, so that `top` can be given `parent`. It raises all but that parent's line, which is
 // quicker than finding what's under `top`, and also makes room for the rest of a plan's moves.
-pub fn rank_above(edit nodes: Nodes, top: Text, parent: Text?) {
+pub fn rank_above(edit nodes: NodeMap, top: Text, parent: Text?) {
   proved require is_ordered(nodes) and nodes.has(top) and not is_at_or_below(nodes, parent, top)
   claim is_ordered(nodes) and nodes[top].rank > rank_of(nodes, parent)
   claim every name: Text { nodes.has(name) == (old nodes).has(name) }
@@ -228,13 +228,13 @@ pub fn rank_above(edit nodes: Nodes, top: Text, parent: Text?) {
 
 // ## A branch's profiles, from the bottom up
 
-pub spec fn is_profile_at_or_below(nodes: Nodes, name: Text, place: Text?) -> Bool {
+pub spec fn is_profile_at_or_below(nodes: NodeMap, name: Text, place: Text?) -> Bool {
   is_kind(nodes, name, :profile)
     and if place is some(top) { is_at_or_below(nodes, name, top) } else { true }
 }
 
 // No name comes twice, or before one that's below it.
-pub spec fn is_upward(nodes: Nodes, names: [Text]) -> Bool {
+pub spec fn is_upward(nodes: NodeMap, names: [Text]) -> Bool {
   every j in 0..names.size {
     every i in 0..j {
       names[i] != names[j] and rank_of(nodes, names[i]) >= rank_of(nodes, names[j])
@@ -243,7 +243,7 @@ pub spec fn is_upward(nodes: Nodes, names: [Text]) -> Bool {
 }
 
 // The profiles at or below `place`, each after those below it.
-pub fn profiles_upward(nodes: Nodes, place: Text?) -> List<Text> {
+pub fn profiles_upward(nodes: NodeMap, place: Text?) -> List<Text> {
   proved require is_ordered(nodes)
   claim every name: Text {
     result.has(name) == is_profile_at_or_below(nodes, name, place)
@@ -266,12 +266,12 @@ pub fn profiles_upward(nodes: Nodes, place: Text?) -> List<Text> {
 
 // ## The lowest profile in common
 
-pub spec fn is_common(nodes: Nodes, names: [Text], profile: Text) -> Bool {
+pub spec fn is_common(nodes: NodeMap, names: [Text], profile: Text) -> Bool {
   every name in names { is_strictly_below(nodes, name, profile) }
 }
 
 // All of `names` inherit from `place`, and from no profile in common but it and those above it.
-pub spec fn is_lowest_common(nodes: Nodes, names: [Text], place: Text?) -> Bool {
+pub spec fn is_lowest_common(nodes: NodeMap, names: [Text], place: Text?) -> Bool {
   can_be_parent(nodes, place)
     and (if place is some(lowest) { is_common(nodes, names, lowest) } else { true })
     and every profile: Text {
@@ -282,7 +282,7 @@ pub spec fn is_lowest_common(nodes: Nodes, names: [Text], place: Text?) -> Bool 
 }
 
 // The lowest profile that all of `names` inherit from, or none if they have none in common.
-pub fn common_profile(nodes: Nodes, names: [Text]) -> Text? {
+pub fn common_profile(nodes: NodeMap, names: [Text]) -> Text? {
   proved require is_ordered(nodes) and names.size > 0
   proved require every name in names { nodes.has(name) }
   claim is_lowest_common(nodes, names, result)
@@ -315,7 +315,7 @@ pub spec fn is_same(one: Node?, other: Node?) -> Bool {
 }
 
 // Whatever is in both trees ends up with the same choices in each.
-pub spec fn keeps_choices(before: Nodes, after: Nodes) -> Bool {
+pub spec fn keeps_choices(before: NodeMap, after: NodeMap) -> Bool {
   every name: Text {
     every item: Item {
       if before.has(name) and after.has(name) {
@@ -326,14 +326,14 @@ pub spec fn keeps_choices(before: Nodes, after: Nodes) -> Bool {
 }
 
 // Both trees have the same profiles and models, each with the same parent.
-pub spec fn keeps_places(before: Nodes, after: Nodes) -> Bool {
+pub spec fn keeps_places(before: NodeMap, after: NodeMap) -> Bool {
   (every name: Text { after.has(name) == before.has(name) }) and every name, was in before {
     after[name].kind == was.kind and after[name].parent == was.parent
   }
 }
 
 // Whether `after` differs from `before` only in ranks, and in the parent and overrides of `moved`.
-pub spec fn only_moves(before: Nodes, after: Nodes, moved: [Text]) -> Bool {
+pub spec fn only_moves(before: NodeMap, after: NodeMap, moved: [Text]) -> Bool {
   (every name: Text { after.has(name) == before.has(name) }) and every name, was in before {
     now = after[name]
     now.kind == was.kind
@@ -343,14 +343,14 @@ pub spec fn only_moves(before: Nodes, after: Nodes, moved: [Text]) -> Bool {
 }
 
 // `after` differs from `before` only in the overrides of `profile` and of its children.
-pub spec fn only_touches_family(before: Nodes, after: Nodes, profile: Text) -> Bool {
+pub spec fn only_touches_family(before: NodeMap, after: NodeMap, profile: Text) -> Bool {
   keeps_places(before, after) and every name, was in before {
     name == profile or was.parent == profile or identical(after[name], was)
   }
 }
 
 // Whether `place` gets `item` from `top`. It's `top`, or is under it with no override in between.
-pub spec fn follows(nodes: Nodes, place: Text?, top: Text, item: Item) -> Bool {
+pub spec fn follows(nodes: NodeMap, place: Text?, top: Text, item: Item) -> Bool {
   claim if result { is_at_or_below(nodes, place, top) }
   decreases max(rank_of(nodes, place), 0)
 
@@ -363,7 +363,7 @@ pub spec fn follows(nodes: Nodes, place: Text?, top: Text, item: Item) -> Bool {
 
 // `top` ends up with `changes`, and so does each node that got those items from it. Every other
 // choice stays as it was, and nothing is added, removed or moved.
-pub spec fn is_edited(before: Nodes, after: Nodes, top: Text, changes: Overrides) -> Bool {
+pub spec fn is_edited(before: NodeMap, after: NodeMap, top: Text, changes: Overrides) -> Bool {
   keeps_places(before, after) and every name: Text {
     every item: Item {
       was = choice(before, name, item)

@@ -8,14 +8,15 @@ import ./quotas { Quotas, Totals, line_size }
 import ./rows { EntryRow, NodeRow, Rows, Writes }
 import ./scopes { Scope }
 import ./tree {
-  Node, Nodes, choice, entry_count, is_kind, is_ordered, is_same, is_tidy, is_at_or_below, rank_of,
+  Node, NodeMap, choice, entry_count, is_kind, is_ordered, is_same, is_tidy, is_at_or_below,
+  rank_of,
 }
 
 part proofs/whole, proofs/whole_changes
 
 // What `storage.load` has to return: some of the nodes, with all of their entries, and among them
 // each that `scope` asks for.
-pub spec fn is_load_of(loaded: Rows, whole: Nodes, scope: Scope) -> Bool {
+pub spec fn is_load_of(loaded: Rows, whole: NodeMap, scope: Scope) -> Bool {
   (every row in loaded.nodes { row.is_in(whole) })
     and (every row: EntryRow {
       loaded.entries.has(row) == (row.is_in(whole) and has_node(loaded, whole, row.node))
@@ -27,13 +28,13 @@ pub spec fn is_load_of(loaded: Rows, whole: Nodes, scope: Scope) -> Bool {
     }
 }
 
-spec fn has_node(loaded: Rows, whole: Nodes, name: Text) -> Bool {
+spec fn has_node(loaded: Rows, whole: NodeMap, name: Text) -> Bool {
   whole.get(name) is some(node)
     and loaded.nodes.has(NodeRow { name, kind: node.kind, parent: node.parent })
 }
 
 // `nodes` is the whole catalog, once `writes` are saved.
-pub data Updated { outcome: Outcome, writes: Writes, nodes: Nodes }
+pub data Updated { outcome: Outcome, writes: Writes, nodes: NodeMap }
 
 // Makes the calls that `storage.update` makes between its statements, on any catalog `whole`.
 pub fn update(
@@ -109,21 +110,21 @@ pub fn update(
 }
 
 // Each node of `piece` is as it is in `whole`.
-pub spec fn is_part(piece: Nodes, whole: Nodes) -> Bool {
+pub spec fn is_part(piece: NodeMap, whole: NodeMap) -> Bool {
   every name: Text {
     not piece.has(name) or is_same(whole.get(name), piece.get(name))
   }
 }
 
 // `piece` has all of `whole` that `scope` asks for.
-pub spec fn is_loaded(piece: Nodes, whole: Nodes, scope: Scope) -> Bool {
+pub spec fn is_loaded(piece: NodeMap, whole: NodeMap, scope: Scope) -> Bool {
   is_part(piece, whole) and every name, _ in whole {
     if scope.names.has(name) or scope.has_in_subtree(whole, name) { piece.has(name) }
   }
 }
 
 // `changed` is `whole` with `after` in place of `before`.
-pub spec fn is_merged(changed: Nodes, whole: Nodes, before: Nodes, after: Nodes) -> Bool {
+pub spec fn is_merged(changed: NodeMap, whole: NodeMap, before: NodeMap, after: NodeMap) -> Bool {
   every name: Text {
     is_same(
       if before.has(name) or after.has(name) { after.get(name) } else { whole.get(name) },
@@ -132,13 +133,13 @@ pub spec fn is_merged(changed: Nodes, whole: Nodes, before: Nodes, after: Nodes)
   }
 }
 
-pub spec fn adds_up(changed: Nodes, whole: Nodes, before: Nodes, after: Nodes) -> Bool {
+pub spec fn adds_up(changed: NodeMap, whole: NodeMap, before: NodeMap, after: NodeMap) -> Bool {
   changed.size == whole.size - before.size + after.size
     and entry_count(changed) == entry_count(whole) - entry_count(before) + entry_count(after)
 }
 
 // A change that keeps the rules in the part that was loaded keeps them in the whole catalog.
-pub fn merge(whole: Catalog, before: Catalog, after: Catalog, scope: Scope) -> Nodes {
+pub fn merge(whole: Catalog, before: Catalog, after: Catalog, scope: Scope) -> NodeMap {
   proved require is_loaded(before.nodes, whole.nodes, scope)
   proved require scope.contains_change(before.nodes, after.nodes)
   claim is_merged(result, whole.nodes, before.nodes, after.nodes)
@@ -156,7 +157,7 @@ pub fn merge(whole: Catalog, before: Catalog, after: Catalog, scope: Scope) -> N
   changed
 }
 
-fn highest_rank(nodes: Nodes) -> Int {
+fn highest_rank(nodes: NodeMap) -> Int {
   claim result >= 0 and every _, node in nodes { node.rank <= result }
 
   var highest = 0
@@ -164,7 +165,7 @@ fn highest_rank(nodes: Nodes) -> Int {
   highest
 }
 
-fn raised(nodes: Nodes, rise: Int) -> Nodes {
+fn raised(nodes: NodeMap, rise: Int) -> NodeMap {
   claim result.size == nodes.size and entry_count(result) == entry_count(nodes)
   claim every name: Text { result.has(name) == nodes.has(name) }
   claim every name, was in nodes {
@@ -186,7 +187,7 @@ fn raised(nodes: Nodes, rise: Int) -> Nodes {
   higher
 }
 
-fn without_part(whole: Nodes, piece: Nodes) -> Nodes {
+fn without_part(whole: NodeMap, piece: NodeMap) -> NodeMap {
   proved require is_part(piece, whole)
   claim result.size == whole.size - piece.size
     and entry_count(result) == entry_count(whole) - entry_count(piece)
@@ -212,7 +213,7 @@ fn without_part(whole: Nodes, piece: Nodes) -> Nodes {
   rest
 }
 
-fn with_part(rest: Nodes, piece: Nodes) -> Nodes {
+fn with_part(rest: NodeMap, piece: NodeMap) -> NodeMap {
   proved require every name, _ in piece { not rest.has(name) }
   claim result.size == rest.size + piece.size
     and entry_count(result) == entry_count(rest) + entry_count(piece)

@@ -11,7 +11,7 @@ pub spec fn are_reordered(one: [Text], other: [Text]) -> Bool {
 
 // However a profile's children are listed, and in any tree where they end up the same, they have
 // the same majorities.
-proof fn votes_agree(one: Nodes, other: Nodes, names: [Text], same_names: [Text]) {
+proof fn votes_agree(one: NodeMap, other: NodeMap, names: [Text], same_names: [Text]) {
   require are_reordered(names, same_names)
   require every name in names {
     every item: Item { choice(one, name, item) == choice(other, name, item) }
@@ -29,10 +29,10 @@ proof fn votes_agree(one: Nodes, other: Nodes, names: [Text], same_names: [Text]
 
 // Whether a profile has followed its children only depends on its choices and theirs.
 pub proof fn following_agrees(
-  before: Nodes,
-  after: Nodes,
-  other_before: Nodes,
-  other_after: Nodes,
+  before: NodeMap,
+  after: NodeMap,
+  other_before: NodeMap,
+  other_after: NodeMap,
   profile: Text,
   children: [Text],
   other_children: [Text],
@@ -58,7 +58,7 @@ pub proof fn following_agrees(
 
 // ## From steps to a lift
 
-pub spec fn is_step(before: Nodes, after: Nodes, profile: Text) -> Bool {
+pub spec fn is_step(before: NodeMap, after: NodeMap, profile: Text) -> Bool {
   tree.only_touches_family(before, after, profile)
     and has_followed(before, after, profile, tree.child_list(before, profile))
     and every name: Text {
@@ -70,8 +70,8 @@ pub spec fn is_step(before: Nodes, after: Nodes, profile: Text) -> Bool {
 
 // More children lose an entry than gain one, which pays for the profile's own.
 proof fn majority_outweighs(
-  before: Nodes,
-  now: Nodes,
+  before: NodeMap,
+  now: NodeMap,
   profile: Text,
   children: [Text],
   item: Item,
@@ -87,8 +87,8 @@ proof fn majority_outweighs(
 }
 
 proof fn step_is_done(
-  before: Nodes,
-  after: Nodes,
+  before: NodeMap,
+  after: NodeMap,
   profile: Text,
   children: [Text],
   shared: choices.Overrides,
@@ -131,7 +131,7 @@ proof fn step_is_done(
   )
 }
 
-spec fn is_lifted_so_far(before: Nodes, after: Nodes, top: Text, done: [Text]) -> Bool {
+spec fn is_lifted_so_far(before: NodeMap, after: NodeMap, top: Text, done: [Text]) -> Bool {
   keeps_places(before, after) and every name, was in before {
     if done.has(name) {
       has_followed(before, after, name, tree.child_list(before, name))
@@ -144,9 +144,9 @@ spec fn is_lifted_so_far(before: Nodes, after: Nodes, top: Text, done: [Text]) -
 
 // A step doesn't disturb those before it, since its profile isn't a child of any of theirs.
 proof fn step_is_next(
-  before: Nodes,
-  was: Nodes,
-  now: Nodes,
+  before: NodeMap,
+  was: NodeMap,
+  now: NodeMap,
   top: Text,
   done: [Text],
   profile: Text,
@@ -186,9 +186,9 @@ proof fn step_is_next(
 // ## A second lift
 
 proof fn choice_stays(
-  first: Nodes,
-  second: Nodes,
-  third: Nodes,
+  first: NodeMap,
+  second: NodeMap,
+  third: NodeMap,
   top: Text,
   highest: Int,
   name: Text,
@@ -215,7 +215,13 @@ proof fn choice_stays(
   }
 }
 
-proof fn profile_stays(first: Nodes, second: Nodes, third: Nodes, profile: Text, children: [Text]) {
+proof fn profile_stays(
+  first: NodeMap,
+  second: NodeMap,
+  third: NodeMap,
+  profile: Text,
+  children: [Text],
+) {
   require has_followed(first, second, profile, children),
     has_followed(second, third, profile, children)
   require children.all_distinct(name => name)
@@ -228,7 +234,7 @@ proof fn profile_stays(first: Nodes, second: Nodes, third: Nodes, profile: Text,
   }
 }
 
-proof fn branch_stays(before: Nodes, after: Nodes, top: Text, name: Text) {
+proof fn branch_stays(before: NodeMap, after: NodeMap, top: Text, name: Text) {
   require tree.is_ordered(before), tree.is_ordered(after), keeps_places(before, after)
   claim is_at_or_below(after, name, top) == is_at_or_below(before, name, top)
   decreases tree.rank_of(before, name)

@@ -2,7 +2,7 @@ part of tree
 
 // Each node that's in both trees, given what its new parent used to end up with, would end up as
 // it used to. Unlike `keeps_choices`, this can be seen one node at a time.
-pub spec fn fits_old_choices(before: Nodes, after: Nodes) -> Bool {
+pub spec fn fits_old_choices(before: NodeMap, after: NodeMap) -> Bool {
   every name, node in after {
     if before.has(name) {
       can_be_parent(before, node.parent) and every item: Item {
@@ -14,7 +14,7 @@ pub spec fn fits_old_choices(before: Nodes, after: Nodes) -> Bool {
 }
 
 // `now` is `was` without the overrides that change nothing in `nodes`.
-spec fn is_tidied(nodes: Nodes, was: Node, now: Node) -> Bool {
+spec fn is_tidied(nodes: NodeMap, was: Node, now: Node) -> Bool {
   now.kind == was.kind and now.parent == was.parent and now.rank == was.rank and every item: Item {
     inherited = choice(nodes, was.parent, item)
     wanted = overridden(inherited, was.overrides, item)
@@ -22,7 +22,7 @@ spec fn is_tidied(nodes: Nodes, was: Node, now: Node) -> Bool {
   }
 }
 
-proof fn choice_is_kept(before: Nodes, after: Nodes, name: Text, item: Item) {
+proof fn choice_is_kept(before: NodeMap, after: NodeMap, name: Text, item: Item) {
   require is_ordered(after), fits_old_choices(before, after), before.has(name), after.has(name)
   claim choice(after, name, item) == choice(before, name, item)
   decreases rank_of(after, name)
@@ -30,7 +30,7 @@ proof fn choice_is_kept(before: Nodes, after: Nodes, name: Text, item: Item) {
   if after[name].parent is some(parent) { choice_is_kept(before, after, parent, item) }
 }
 
-pub proof fn choices_are_kept(before: Nodes, after: Nodes) {
+pub proof fn choices_are_kept(before: NodeMap, after: NodeMap) {
   require is_ordered(after), fits_old_choices(before, after)
   claim keeps_choices(before, after)
 
@@ -46,7 +46,7 @@ pub proof fn choices_are_kept(before: Nodes, after: Nodes) {
 }
 
 // `after` is `before` with `changes` added to the overrides of `top`.
-pub spec fn adds_overrides(before: Nodes, after: Nodes, top: Text, changes: Overrides) -> Bool {
+pub spec fn adds_overrides(before: NodeMap, after: NodeMap, top: Text, changes: Overrides) -> Bool {
   before.has(top)
     and after.has(top)
     and identical(after[top], Node { ..before[top], overrides: after[top].overrides })
@@ -58,8 +58,8 @@ pub spec fn adds_overrides(before: Nodes, after: Nodes, top: Text, changes: Over
 }
 
 proof fn item_is_followed(
-  before: Nodes,
-  after: Nodes,
+  before: NodeMap,
+  after: NodeMap,
   top: Text,
   changes: Overrides,
   name: Text,
@@ -80,7 +80,7 @@ proof fn item_is_followed(
   }
 }
 
-pub proof fn edit_is_followed(before: Nodes, after: Nodes, top: Text, changes: Overrides) {
+pub proof fn edit_is_followed(before: NodeMap, after: NodeMap, top: Text, changes: Overrides) {
   require is_ordered(before), adds_overrides(before, after, top, changes)
   claim is_ordered(after) and is_edited(before, after, top, changes)
 
@@ -95,7 +95,7 @@ pub proof fn edit_is_followed(before: Nodes, after: Nodes, top: Text, changes: O
   }
 }
 
-pub proof fn rest_is_unedited(before: Nodes, after: Nodes, top: Text, changes: Overrides) {
+pub proof fn rest_is_unedited(before: NodeMap, after: NodeMap, top: Text, changes: Overrides) {
   require is_ordered(before), is_tidy(before), is_ordered(after), is_tidy(after)
   require is_edited(before, after, top, changes)
   claim every name: Text {
@@ -110,7 +110,7 @@ pub proof fn rest_is_unedited(before: Nodes, after: Nodes, top: Text, changes: O
 }
 
 // With no idle overrides, there's only one way to have the same choices in the same places.
-pub proof fn choices_settle_overrides(before: Nodes, after: Nodes) {
+pub proof fn choices_settle_overrides(before: NodeMap, after: NodeMap) {
   require is_ordered(before), is_tidy(before), is_ordered(after), is_tidy(after)
   require keeps_places(before, after), keeps_choices(before, after)
   claim every name: Text { is_same(before.get(name), after.get(name)) }
@@ -133,8 +133,8 @@ pub spec fn has_chosen(was: Node, now: Node, item: Item, wanted: Text?, inherite
 
 // `profile` has chosen `value`, and each of its children has chosen what it had.
 pub spec fn family_has_chosen(
-  before: Nodes,
-  after: Nodes,
+  before: NodeMap,
+  after: NodeMap,
   profile: Text,
   item: Item,
   value: Text?,
@@ -151,8 +151,8 @@ pub spec fn family_has_chosen(
 }
 
 proof fn item_is_chosen(
-  before: Nodes,
-  after: Nodes,
+  before: NodeMap,
+  after: NodeMap,
   profile: Text,
   item: Item,
   value: Text?,
@@ -171,8 +171,8 @@ proof fn item_is_chosen(
 }
 
 pub proof fn only_profile_changes(
-  before: Nodes,
-  after: Nodes,
+  before: NodeMap,
+  after: NodeMap,
   profile: Text,
   item: Item,
   value: Text?,
@@ -198,7 +198,7 @@ pub proof fn only_profile_changes(
   }
 }
 
-spec fn is_not_too_high(nodes: Nodes, names: [Text], place: Text?) -> Bool {
+spec fn is_not_too_high(nodes: NodeMap, names: [Text], place: Text?) -> Bool {
   can_be_parent(nodes, place) and every profile: Text {
     if is_kind(nodes, profile, :profile) and is_common(nodes, names, profile) {
       is_at_or_below(nodes, place, profile)
@@ -206,7 +206,7 @@ spec fn is_not_too_high(nodes: Nodes, names: [Text], place: Text?) -> Bool {
   }
 }
 
-proof fn is_at_or_below_parent(nodes: Nodes, name: Text, profile: Text, parent: Text) {
+proof fn is_at_or_below_parent(nodes: NodeMap, name: Text, profile: Text, parent: Text) {
   require is_ordered(nodes), is_at_or_below(nodes, name, profile)
   require nodes.has(profile), nodes[profile].parent == parent
   claim is_at_or_below(nodes, name, parent)
@@ -217,7 +217,7 @@ proof fn is_at_or_below_parent(nodes: Nodes, name: Text, profile: Text, parent: 
   }
 }
 
-proof fn line_is_closed(nodes: Nodes, place: Text?) {
+proof fn line_is_closed(nodes: NodeMap, place: Text?) {
   require is_ordered(nodes)
   claim every name, node in nodes {
     if is_at_or_below(nodes, place, name) and node.parent is some(parent) {
@@ -226,7 +226,7 @@ proof fn line_is_closed(nodes: Nodes, place: Text?) {
   }
 }
 
-proof fn parent_is_common(nodes: Nodes, names: [Text], profile: Text) {
+proof fn parent_is_common(nodes: NodeMap, names: [Text], profile: Text) {
   require is_ordered(nodes), nodes.has(profile), is_common(nodes, names, profile)
   claim if nodes[profile].parent is some(parent) { is_common(nodes, names, parent) }
 
@@ -238,14 +238,14 @@ proof fn parent_is_common(nodes: Nodes, names: [Text], profile: Text) {
 }
 
 // The place that's reached by following `steps` parents. This doesn't look at ranks.
-spec fn ancestor(nodes: Nodes, place: Text?, steps: Int) -> Text? {
+spec fn ancestor(nodes: NodeMap, place: Text?, steps: Int) -> Text? {
   if steps <= 0 { return place }
   name = ancestor(nodes, place, steps - 1) else return none
   node = nodes.get(name) else return none
   node.parent
 }
 
-proof fn ancestors_rank_lower(nodes: Nodes, name: Text, steps: Int) {
+proof fn ancestors_rank_lower(nodes: NodeMap, name: Text, steps: Int) {
   require is_ordered(nodes), steps >= 1
   claim if ancestor(nodes, name, steps) is some(above) {
     rank_of(nodes, above) < rank_of(nodes, name)
@@ -255,7 +255,7 @@ proof fn ancestors_rank_lower(nodes: Nodes, name: Text, steps: Int) {
 }
 
 // No profile inherits from itself, however many parents lie between.
-pub proof fn has_no_loop(nodes: Nodes, name: Text, steps: Int) {
+pub proof fn has_no_loop(nodes: NodeMap, name: Text, steps: Int) {
   require is_ordered(nodes), steps >= 1
   claim ancestor(nodes, name, steps) != name
 

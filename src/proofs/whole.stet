@@ -2,7 +2,7 @@ part of whole
 
 // ## A part has all that's above each of its nodes, so it agrees with the whole about them
 
-proof fn place_agrees(piece: Nodes, whole: Nodes, name: Text, top: Text, item: Item) {
+proof fn place_agrees(piece: NodeMap, whole: NodeMap, name: Text, top: Text, item: Item) {
   require is_ordered(piece), is_ordered(whole), is_part(piece, whole), piece.has(name)
   claim choice(piece, name, item) == choice(whole, name, item)
   claim is_at_or_below(piece, name, top) == is_at_or_below(whole, name, top)
@@ -12,7 +12,7 @@ proof fn place_agrees(piece: Nodes, whole: Nodes, name: Text, top: Text, item: I
   if piece[name].parent is some(parent) { place_agrees(piece, whole, parent, top, item) }
 }
 
-proof fn line_agrees(piece: Nodes, whole: Nodes, name: Text) {
+proof fn line_agrees(piece: NodeMap, whole: NodeMap, name: Text) {
   require is_ordered(piece), is_ordered(whole), is_part(piece, whole), piece.has(name)
   claim line_size(piece, name) == line_size(whole, name)
   decreases rank_of(piece, name)
@@ -20,7 +20,7 @@ proof fn line_agrees(piece: Nodes, whole: Nodes, name: Text) {
   if piece[name].parent is some(parent) { line_agrees(piece, whole, parent) }
 }
 
-proof fn choices_agree(piece: Nodes, whole: Nodes) {
+proof fn choices_agree(piece: NodeMap, whole: NodeMap) {
   require is_ordered(piece), is_ordered(whole), is_part(piece, whole)
   claim every name: Text {
     every item: Item {
@@ -31,7 +31,7 @@ proof fn choices_agree(piece: Nodes, whole: Nodes) {
   }
 }
 
-proof fn ancestors_agree(piece: Nodes, whole: Nodes) {
+proof fn ancestors_agree(piece: NodeMap, whole: NodeMap) {
   require is_ordered(piece), is_ordered(whole), is_part(piece, whole)
   claim every name: Text {
     every top: Text {
@@ -46,7 +46,7 @@ proof fn ancestors_agree(piece: Nodes, whole: Nodes) {
 
 // ## What a change can't reach stays as it was
 
-spec fn is_change(whole: Nodes, before: Nodes, after: Nodes, scope: Scope) -> Bool {
+spec fn is_change(whole: NodeMap, before: NodeMap, after: NodeMap, scope: Scope) -> Bool {
   is_ordered(whole)
     and is_ordered(before)
     and is_ordered(after)
@@ -55,13 +55,13 @@ spec fn is_change(whole: Nodes, before: Nodes, after: Nodes, scope: Scope) -> Bo
 }
 
 // It wasn't loaded, or it's a profile that the change may not touch.
-spec fn is_out_of_reach(whole: Nodes, before: Nodes, scope: Scope, name: Text) -> Bool {
+spec fn is_out_of_reach(whole: NodeMap, before: NodeMap, scope: Scope, name: Text) -> Bool {
   whole.has(name)
     and not scope.has_in_subtree(whole, name)
     and (not before.has(name) or is_kind(whole, name, :profile))
 }
 
-proof fn rest_keeps_parents(whole: Nodes, before: Nodes, after: Nodes, scope: Scope) {
+proof fn rest_keeps_parents(whole: NodeMap, before: NodeMap, after: NodeMap, scope: Scope) {
   require is_change(whole, before, after, scope)
   claim every name, _ in whole {
     if not before.has(name) {
@@ -84,10 +84,10 @@ proof fn rest_keeps_parents(whole: Nodes, before: Nodes, after: Nodes, scope: Sc
 }
 
 proof fn place_is_kept(
-  changed: Nodes,
-  whole: Nodes,
-  before: Nodes,
-  after: Nodes,
+  changed: NodeMap,
+  whole: NodeMap,
+  before: NodeMap,
+  after: NodeMap,
   scope: Scope,
   name: Text,
   item: Item,
@@ -107,7 +107,13 @@ proof fn place_is_kept(
   }
 }
 
-proof fn rest_is_kept(changed: Nodes, whole: Nodes, before: Nodes, after: Nodes, scope: Scope) {
+proof fn rest_is_kept(
+  changed: NodeMap,
+  whole: NodeMap,
+  before: NodeMap,
+  after: NodeMap,
+  scope: Scope,
+) {
   require is_change(whole, before, after, scope),
     is_merged(changed, whole, before, after),
     is_ordered(changed)
@@ -122,7 +128,13 @@ proof fn rest_is_kept(changed: Nodes, whole: Nodes, before: Nodes, after: Nodes,
   }
 }
 
-proof fn merged_is_tidy(changed: Nodes, whole: Nodes, before: Nodes, after: Nodes, scope: Scope) {
+proof fn merged_is_tidy(
+  changed: NodeMap,
+  whole: NodeMap,
+  before: NodeMap,
+  after: NodeMap,
+  scope: Scope,
+) {
   require is_change(whole, before, after, scope),
     is_merged(changed, whole, before, after),
     is_ordered(changed)
@@ -147,10 +159,10 @@ proof fn merged_is_tidy(changed: Nodes, whole: Nodes, before: Nodes, after: Node
 
 // A change is judged to be within the quotas just when the whole catalog still is.
 pub proof fn quotas_agree(
-  changed: Nodes,
-  whole: Nodes,
-  before: Nodes,
-  after: Nodes,
+  changed: NodeMap,
+  whole: NodeMap,
+  before: NodeMap,
+  after: NodeMap,
   scope: Scope,
   totals: Totals,
   limits: Quotas,

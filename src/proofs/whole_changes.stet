@@ -5,7 +5,7 @@ import ../majority
 
 // ## Loading and saving
 
-proof fn rows_are_loaded(loaded: Rows, piece: Nodes, whole: Nodes, scope: Scope) {
+proof fn rows_are_loaded(loaded: Rows, piece: NodeMap, whole: NodeMap, scope: Scope) {
   require is_load_of(loaded, whole, scope), loaded.stand_for(piece)
   claim is_loaded(piece, whole, scope)
 
@@ -36,10 +36,10 @@ proof fn rows_are_loaded(loaded: Rows, piece: Nodes, whole: Nodes, scope: Scope)
 }
 
 proof fn writes_agree(
-  changed: Nodes,
-  whole: Nodes,
-  before: Nodes,
-  after: Nodes,
+  changed: NodeMap,
+  whole: NodeMap,
+  before: NodeMap,
+  after: NodeMap,
   scope: Scope,
   writes: Writes,
 ) {
@@ -55,14 +55,14 @@ proof fn writes_agree(
 
 // ## Whether a change is valid
 
-proof fn validity_agrees(piece: Nodes, whole: Nodes, change: Change) {
+proof fn validity_agrees(piece: NodeMap, whole: NodeMap, change: Change) {
   require is_ordered(piece), is_ordered(whole), is_loaded(piece, whole, change.scope())
   claim change.is_valid(piece) == change.is_valid(whole)
 
   ancestors_agree(piece, whole)
 }
 
-proof fn every_load_is_enough(loaded: Rows, whole: Nodes, change: Change) {
+proof fn every_load_is_enough(loaded: Rows, whole: NodeMap, change: Change) {
   require is_ordered(whole), is_load_of(loaded, whole, change.scope())
   claim every piece: Catalog {
     if loaded.stand_for(piece.nodes) {
@@ -77,17 +77,23 @@ proof fn every_load_is_enough(loaded: Rows, whole: Nodes, change: Change) {
 
 // ## What it does
 
-spec fn is_saved(changed: Nodes, whole: Nodes, before: Nodes, after: Nodes, scope: Scope) -> Bool {
+spec fn is_saved(
+  changed: NodeMap,
+  whole: NodeMap,
+  before: NodeMap,
+  after: NodeMap,
+  scope: Scope,
+) -> Bool {
   is_change(whole, before, after, scope)
     and is_merged(changed, whole, before, after)
     and is_ordered(changed)
 }
 
 proof fn choices_are_carried(
-  changed: Nodes,
-  whole: Nodes,
-  before: Nodes,
-  after: Nodes,
+  changed: NodeMap,
+  whole: NodeMap,
+  before: NodeMap,
+  after: NodeMap,
   scope: Scope,
 ) {
   require is_saved(changed, whole, before, after, scope)
@@ -108,10 +114,10 @@ proof fn choices_are_carried(
 }
 
 proof fn nodes_are_carried(
-  changed: Nodes,
-  whole: Nodes,
-  before: Nodes,
-  after: Nodes,
+  changed: NodeMap,
+  whole: NodeMap,
+  before: NodeMap,
+  after: NodeMap,
   scope: Scope,
 ) {
   require is_saved(changed, whole, before, after, scope)
@@ -125,10 +131,10 @@ proof fn nodes_are_carried(
 }
 
 proof fn edit_is_done(
-  changed: Nodes,
-  whole: Nodes,
-  before: Nodes,
-  after: Nodes,
+  changed: NodeMap,
+  whole: NodeMap,
+  before: NodeMap,
+  after: NodeMap,
   scope: Scope,
   top: Text,
   sent: choices.Overrides,
@@ -148,7 +154,7 @@ proof fn edit_is_done(
   }
 }
 
-proof fn lowest_common_agrees(piece: Nodes, whole: Nodes, names: [Text], place: Text?) {
+proof fn lowest_common_agrees(piece: NodeMap, whole: NodeMap, names: [Text], place: Text?) {
   require is_ordered(piece), is_ordered(whole), is_part(piece, whole)
   require names.size > 0, every name in names { piece.has(name) }
   require tree.is_lowest_common(piece, names, place)
@@ -164,7 +170,7 @@ proof fn lowest_common_agrees(piece: Nodes, whole: Nodes, names: [Text], place: 
   }
 }
 
-proof fn ancestor_is_loaded(nodes: Nodes, name: Text, top: Text) {
+proof fn ancestor_is_loaded(nodes: NodeMap, name: Text, top: Text) {
   require is_ordered(nodes), nodes.has(name), is_at_or_below(nodes, name, top)
   claim nodes.has(top)
   decreases rank_of(nodes, name)
@@ -172,7 +178,7 @@ proof fn ancestor_is_loaded(nodes: Nodes, name: Text, top: Text) {
   if name != top and nodes[name].parent is some(parent) { ancestor_is_loaded(nodes, parent, top) }
 }
 
-proof fn majority_agrees(piece: Nodes, whole: Nodes, names: [Text]) {
+proof fn majority_agrees(piece: NodeMap, whole: NodeMap, names: [Text]) {
   require is_ordered(piece), is_ordered(whole), is_part(piece, whole)
   require every name in names { piece.has(name) }
   claim every item: Item {
@@ -185,10 +191,10 @@ proof fn majority_agrees(piece: Nodes, whole: Nodes, names: [Text]) {
 }
 
 proof fn extract_is_done(
-  changed: Nodes,
-  whole: Nodes,
-  before: Nodes,
-  after: Nodes,
+  changed: NodeMap,
+  whole: NodeMap,
+  before: NodeMap,
+  after: NodeMap,
   scope: Scope,
   asked: Extract,
 ) {
@@ -205,10 +211,10 @@ proof fn extract_is_done(
 }
 
 proof fn dissolve_is_done(
-  changed: Nodes,
-  whole: Nodes,
-  before: Nodes,
-  after: Nodes,
+  changed: NodeMap,
+  whole: NodeMap,
+  before: NodeMap,
+  after: NodeMap,
   scope: Scope,
   asked: plans.Dissolve,
 ) {
@@ -223,10 +229,10 @@ proof fn dissolve_is_done(
 }
 
 proof fn lift_is_done(
-  changed: Nodes,
-  whole: Nodes,
-  before: Nodes,
-  after: Nodes,
+  changed: NodeMap,
+  whole: NodeMap,
+  before: NodeMap,
+  after: NodeMap,
   scope: Scope,
   top: Text,
 ) {
@@ -260,10 +266,10 @@ proof fn lift_is_done(
 }
 
 proof fn move_is_done(
-  changed: Nodes,
-  whole: Nodes,
-  before: Nodes,
-  after: Nodes,
+  changed: NodeMap,
+  whole: NodeMap,
+  before: NodeMap,
+  after: NodeMap,
   scope: Scope,
   asked: plans.Move,
 ) {
@@ -274,10 +280,10 @@ proof fn move_is_done(
 }
 
 proof fn kept_choices_are_carried(
-  changed: Nodes,
-  whole: Nodes,
-  before: Nodes,
-  after: Nodes,
+  changed: NodeMap,
+  whole: NodeMap,
+  before: NodeMap,
+  after: NodeMap,
   scope: Scope,
 ) {
   require is_saved(changed, whole, before, after, scope), tree.keeps_choices(before, after)
@@ -287,10 +293,10 @@ proof fn kept_choices_are_carried(
 }
 
 proof fn plan_is_done(
-  changed: Nodes,
-  whole: Nodes,
-  before: Nodes,
-  after: Nodes,
+  changed: NodeMap,
+  whole: NodeMap,
+  before: NodeMap,
+  after: NodeMap,
   scope: Scope,
   plan: plans.Plan,
 ) {
@@ -312,16 +318,16 @@ proof fn plan_is_done(
   }
 }
 
-proof fn plan_ships_the_same(before: Nodes, after: Nodes, plan: plans.Plan) {
+proof fn plan_ships_the_same(before: NodeMap, after: NodeMap, plan: plans.Plan) {
   require plan.is_valid(before), plan.is_done(before, after)
   claim plans.ships_the_same(before, after)
 }
 
 proof fn rest_is_carried(
-  changed: Nodes,
-  whole: Nodes,
-  before: Nodes,
-  after: Nodes,
+  changed: NodeMap,
+  whole: NodeMap,
+  before: NodeMap,
+  after: NodeMap,
   scope: Scope,
   name: Text,
 ) {
@@ -333,7 +339,13 @@ proof fn rest_is_carried(
   kept_choices_are_carried(changed, whole, before, after, scope)
 }
 
-proof fn change_is_done(changed: Nodes, whole: Nodes, before: Nodes, after: Nodes, change: Change) {
+proof fn change_is_done(
+  changed: NodeMap,
+  whole: NodeMap,
+  before: NodeMap,
+  after: NodeMap,
+  change: Change,
+) {
   require is_saved(changed, whole, before, after, change.scope())
   require change.is_valid(before),
     change.is_done(before, after),
